@@ -1,0 +1,31 @@
+# Notes
+
+## Open questions about the spec
+
+- **Do pots take bench space in the week they're sold?** Assumed not: they're ready on that week's
+  Monday, and leave the benches then.
+- **"A crop occupies exactly one stage each week" is read as being about one batch,** which is the
+  pots of one crop for one sale week. A crop that's sold in several weeks has several batches, which
+  can be in different stages at once.
+- **May tender plants go outside after the frost date?** The spec only forbids it before. Assumed
+  yes, but only if they're sold within 120 days of that date. Otherwise a frost date left over from
+  last year would send this year's tomatoes out in March.
+- **The spec names no units.** Space is in square feet, to two places, and time is in whole weeks.
+
+## Rules that must always hold
+
+1. I sow whole trays, and enough of them that my target is still met after the losses at every stage.
+2. I never sow a tray more than that takes.
+3. From the week it's sown until the week it's ready, a batch is in exactly one stage each week.
+4. A week's heated and unheated totals count every tray that's on those benches, once.
+5. I'm never told to put tender plants outside before my frost date, nor any plants that still need
+   heat.
+6. What the screen shows is what's saved, and my plan is never overwritten by an older or a damaged
+   one.
+
+## Other rules
+
+- Survivors are rounded down at each stage.
+- Only the sowing is rounded up to whole trays. A later stage takes just the plants that it needs,
+  and its last tray takes a whole tray's space even if it's part full.
+- Batches don't share trays.
