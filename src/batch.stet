@@ -1,0 +1,143 @@
+// Works backward from a sale week to the sowing, for one crop.
+import ./calendar { Week }
+import ./plan { Area, Crop, Hardiness, LossPercent, Name, Pots, Stage }
+
+// Heavy losses multiply, so this stops them before they overflow.
+pub type Count = Int where 1 <= it <= 1_000_000_000
+
+// The time that a batch spends in one stage. It starts with `plants`, in `trays`.
+pub data Step { stage: Stage, start: Week, plants: Count, trays: Count }
+
+// Returns the first week after the step.
+pub fn Step.end(self) -> Int { @start + @stage.weeks }
+
+pub fn Step.covers(self, week: Int) -> Bool { @start <= week < @end() }
+
+pub fn Step.area(self) -> Area { @stage.tray_area * @trays }
+
+// The pots of one crop that are wanted in one week.
+pub type Batch {
+  pub readonly crop: Name,
+  pub readonly hardiness: Hardiness,
+  pub readonly ready: Week,
+  pub readonly pots: Pots,
+  pub readonly steps: List<Step>,
+}
+  claim @steps.size > 0
+  // Each stage begins as the one before it ends, and the last ends in the sale week.
+  claim runs_until(@steps, @ready)
+  // The sowing is whole trays.
+  claim @steps[0].plants == @steps[0].trays * @steps[0].stage.cells_per_tray
+  // Each stage leaves enough plants for the next, and the last leaves enough to sell.
+  claim supplies(@steps, @pots)
+  // The plants fit in their trays, and no tray is empty.
+  claim every step in @steps { has_right_trays(step) }
+
+spec fn survivors(plants: Int, loss_percent: Int) -> Int { plants * (100 - loss_percent) / 100 }
+
+spec fn runs_until(steps: [Step], ready: Int) -> Bool {
+  every i in 0..steps.size {
+    steps[i].start + steps[i].stage.weeks
+      == if i + 1 < steps.size { steps[i + 1].start } else { ready }
+  }
+}
+
+spec fn supplies(steps: [Step], pots: Int) -> Bool {
+  every i in 0..steps.size {
+    survivors(steps[i].plants, steps[i].stage.loss_percent)
+      >= if i + 1 < steps.size { steps[i + 1].plants } else { pots }
+  }
+}
+
+spec fn has_right_trays(step: Step) -> Bool {
+  (step.trays - 1) * step.stage.cells_per_tray
+    < step.plants
+    <= step.trays * step.stage.cells_per_tray
+}
+
+// Grows these plants forward through the stages, and returns how many are left to sell.
+spec fn harvest(stages: [Stage], plants: Int) -> Int {
+  if stages.size == 0 { return plants }
+  harvest(stages[1..], survivors(plants, stages[0].loss_percent))
+}
+
+pub table Problem | message: Str {
+  too_many_plants | "would need more than a billion plants"
+  too_early       | "would have to be sown before the year 2000"
+}
+
+// Returns the fewest plants that leave `wanted` after the loss.
+fn plants_needed(wanted: Count, loss_percent: LossPercent) -> Int {
+  claim every plants: Int {
+    (survivors(plants, loss_percent) >= wanted) == (plants >= result)
+  }
+
+  (wanted * 100).ceil_div(100 - loss_percent)
+}
+
+pub fn Batch.new(crop: Crop, ready: Week, pots: Pots) -> Batch {
+  claim if succeeds {
+    result.crop == crop.name
+      and result.hardiness == crop.hardiness
+      and result.ready == ready
+      and result.pots == pots
+      and result.steps.size == crop.stages.size
+      and every i, step in result.steps { step.stage == crop.stages[i] }
+  }
+
+  // The sowing meets the target, and one tray fewer wouldn't.
+  claim if succeeds { harvest(crop.stages, result.steps[0].plants) >= pots }
+  claim if succeeds {
+    harvest(crop.stages, result.steps[0].plants - crop.stages[0].cells_per_tray) < pots
+  }
+
+  var steps = List<Step>(), wanted: Count = pots, end: Week = ready
+  for index, stage in reverse crop.stages {
+    invariant steps.size == crop.stages.size - index
+    invariant wanted == if steps.is_empty() { pots } else { steps[0].plants }
+    invariant end == if steps.is_empty() { ready } else { steps[0].start }
+    invariant supplies(steps, pots) and runs_until(steps, ready)
+
+    // `wanted` is the fewest plants that get through the stages so far, until it's rounded up.
+    invariant if index > 0 {
+      every plants: Int {
+        (harvest(crop.stages[index..], plants) >= pots) == (plants >= wanted)
+      }
+    }
+
+    invariant if index == 0 {
+      harvest(crop.stages, wanted) >= pots
+        and harvest(crop.stages, wanted - crop.stages[0].cells_per_tray) < pots
+    }
+
+    needed = plants_needed(wanted, stage.loss_percent)
+    trays = needed.ceil_div(stage.cells_per_tray)
+    plants = if index == 0 { trays * stage.cells_per_tray } else { needed }
+    prove survivors(plants, stage.loss_percent) >= wanted
+    wanted = Count.of(plants) else fail Problem.too_many_plants
+    end = Week.of(end - stage.weeks) else fail Problem.too_early
+    steps.insert(0, Step { stage, start: end, plants: wanted, trays })
+  }
+
+  Batch { crop: crop.name, hardiness: crop.hardiness, ready, pots, steps }
+}
+
+pub fn Batch.sowing(self) -> read Step { @steps[0] }
+
+// From its sowing until it's ready, a batch is in exactly one stage. At other times it's in none.
+pub proof fn has_one_stage_a_week(batch: Batch, week: Int) {
+  claim batch.steps.count(step => step.covers(week))
+    == if batch.steps[0].start <= week < batch.ready { 1 } else { 0 }
+
+  steps_tile(batch.steps, batch.ready, week)
+}
+
+proof fn steps_tile(steps: [Step], ready: Int, week: Int) {
+  require steps.size > 0 and runs_until(steps, ready)
+  claim steps[0].start < ready
+  claim steps.count(step => step.covers(week)) == if steps[0].start <= week < ready { 1 } else { 0 }
+
+  if steps.size > 1 {
+    steps_tile(steps[..steps.size - 1], steps[steps.size - 1].start, week)
+  }
+}

@@ -1,0 +1,51 @@
+// What the grower enters. Everything else is worked out from this.
+import time { Date }
+import ./calendar
+
+pub type Area = Decimal(2)  // in square feet
+pub type BenchArea = Area where 0 <= it <= 10_000_000
+pub type TrayArea = Area where 0 < it <= 100
+
+pub type Pots = Int where 1 <= it <= 1_000_000
+pub type Cells = Int where 1 <= it <= 10_000
+pub type StageWeeks = Int where 1 <= it <= 104
+
+// If every plant were lost, no sowing would be enough.
+pub type LossPercent = Int where 0 <= it <= 99
+
+// Names are printed, so they can't hold anything that would control a terminal or a printer.
+pub type Name = Text where is_name(it), "must be one line of text, and not blank"
+
+fn is_name(text: Str) -> Bool {
+  not text.is_blank() and not text.chars.any(char => char.is_unsafe_to_print() or char < ' ')
+}
+
+pub type Bench = heated | unheated
+pub type Hardiness = tender | hardy
+
+pub data Stage {
+  name: Name,
+  weeks: StageWeeks,
+  cells_per_tray: Cells,
+  tray_area: TrayArea,
+  loss_percent: LossPercent,
+  bench: Bench,
+}
+
+// A crop is sown into its first stage, and sold from its last.
+pub type Stages = List<Stage> where it.size > 0, "must have at least one stage"
+
+// The pots that are wanted each week, by the week's Monday.
+pub type Orders = Map<Date, Pots>
+  where it.all((date, _) => is_monday(date)), "must be Mondays from 2000 to 2099"
+
+fn is_monday(date: Date) -> Bool { date.weekday() == 1 and calendar.week_of(date) is not none }
+
+pub data Crop { name: Name, hardiness: Hardiness, stages: Stages, orders: Orders = Map() }
+
+pub data Greenhouse { heated_area: BenchArea = 0, unheated_area: BenchArea = 0, frost_date: Date? }
+
+pub data Plan { greenhouse: Greenhouse = Greenhouse { frost_date: none }, crops: List<Crop> = [] }
+
+expect is_name("Basil 'Genovese'") and is_name("Œillet")
+expect not is_name(each("", "  ", "a\nb", "a\tb", "\x1b[2J"))
