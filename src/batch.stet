@@ -1,6 +1,6 @@
 // Works backward from a sale week to the sowing, for one crop.
 import ./calendar { Week }
-import ./plan { Area, Crop, Hardiness, LossPercent, Name, Pots, Stage }
+import ./plan { Area, Bench, Crop, Hardiness, LossPercent, Name, Pots, Stage }
 
 // Heavy losses multiply, so this stops them before they overflow.
 pub type Count = Int where 1 <= it <= 1_000_000_000
@@ -123,6 +123,20 @@ pub fn Batch.new(crop: Crop, ready: Week, pots: Pots) -> Batch {
 }
 
 pub fn Batch.sowing(self) -> read Step { @steps[0] }
+
+// Returns the space that the batch takes on that kind of bench in that week.
+pub fn Batch.area_on(self, bench: Bench, week: Week) -> Area {
+  claim result == tray_space(self, week, bench)
+
+  @steps.sum(step => if step.covers(week) and step.stage.bench == bench { step.area() } else { 0 })
+}
+
+pub spec fn tray_space(batch: Batch, week: Int, bench: Bench) -> Area {
+  batch.steps.sum(step => {
+    is_there = step.stage.bench == bench and step.start <= week < step.start + step.stage.weeks
+    if is_there { step.stage.tray_area * step.trays } else { 0 }
+  })
+}
 
 // From its sowing until it's ready, a batch is in exactly one stage. At other times it's in none.
 pub proof fn has_one_stage_a_week(batch: Batch, week: Int) {

@@ -1,7 +1,9 @@
 // Crops and dates that the tests share.
 import time { Date }
 import ./calendar { Week }
-import ./plan { Bench, Cells, Crop, LossPercent, Stage, StageWeeks }
+import ./plan {
+  Bench, Cells, Crop, Greenhouse, Hardiness, LossPercent, Plan, Pots, Stage, StageWeeks,
+}
 
 pub fn date(text: Str) -> Date { Date.parse(text) else panic("{text} isn't a date") }
 
@@ -17,4 +19,62 @@ pub fn stage(name: Str, weeks: StageWeeks, cells: Cells, loss: LossPercent, benc
 pub fn tomato() -> Crop {
   stages = [stage("Plug", 3, 72, 20, :heated), stage("Pot", 4, 18, 5, :unheated)]
   Crop { name: "Tomato", hardiness: :tender, stages }
+}
+
+pub fn pansy() -> Crop {
+  stages = [stage("Plug", 2, 100, 0, :heated), stage("Pack", 3, 10, 0, :unheated)]
+  Crop { name: "Pansy", hardiness: :hardy, stages }
+}
+
+pub fn ordered(crop: Crop, orders: [(Str, Pots)]) -> Crop {
+  Crop { ..crop, orders: Map.of(orders, order => (date(order.0), order.1)) }
+}
+
+// The tomatoes take 6 heated square feet from 22 March, and 18 unheated from 12 April. The pansies
+// take 1.5 heated from 29 March, and 15 unheated from 12 April.
+pub fn spring() -> Plan {
+  Plan {
+    greenhouse: Greenhouse { heated_area: 7, unheated_area: 20, frost_date: date("2027-05-01") },
+    crops: [ordered(pansy(), [("2027-05-03", 100)]), ordered(tomato(), [("2027-05-10", 200)])],
+  }
+}
+
+// The parts of a generated plan. The ranges are small so that batches overlap and benches fill.
+type Few = Int where 0 <= it <= 7
+type Some = Int where 0 <= it <= 99
+pub data StageDraw { weeks: Few, cells: Some, loss: Few, bench: Bench }
+
+pub data CropDraw {
+  hardiness: Hardiness,
+  first: StageDraw,
+  later: List<StageDraw>,
+  orders: List<(Few, Some)>,
+}
+
+pub data PlanDraw { heated: Some, unheated: Some, frost_day: Some?, crops: List<CropDraw> }
+
+pub fn PlanDraw.to_plan(self) -> Plan {
+  var crops = List<Crop>()
+  for index, crop in @crops {
+    stages = ([crop.first] + crop.later.first_items(4)).map(draw => {
+      stage("Stage", draw.weeks + 1, draw.cells + 1, draw.loss * 7, draw.bench)
+    })
+
+    orders = Map.of(crop.orders, order => {
+      (
+        calendar.monday(week("2027-04-05") + order.0),
+        Pots.of(order.1 * 3 + 1) else panic("it's small"),
+      )
+    })
+
+    crops.push(Crop { name: "Crop {index}", hardiness: crop.hardiness, stages, orders })
+  }
+
+  greenhouse = Greenhouse {
+    heated_area: plan.Area.units(@heated * 100),
+    unheated_area: plan.Area.units(@unheated * 100),
+    frost_date: @frost_day.map(days => date("2027-03-01").plus_days(days) else panic("it's near")),
+  }
+
+  Plan { greenhouse, crops }
 }
