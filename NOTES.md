@@ -29,3 +29,8 @@
 - Only the sowing is rounded up to whole trays. A later stage takes just the plants that it needs,
   and its last tray takes a whole tray's space even if it's part full.
 - Batches don't share trays.
+- The two kinds of bench are totaled apart. Spare room on one isn't lent to the other.
+- A move outside is suggested only in a week when the unheated benches are too full, and never in
+  the week that the batch is sown. Hardy batches go before tender ones, and larger before smaller.
+  A batch goes whole, and stays out until it's ready. There's always room outside.
+- Until a frost date is entered, no tender plant is suggested for outdoors.

@@ -2,9 +2,11 @@
 import time { Date }
 import ./batch { Batch }
 import ./calendar { Week }
+import ./outdoors { Move }
 import ./plan { Area, Bench, Crop, Name, Plan, Pots }
 
-pub data BenchWeek { week: Week, heated: Area, unheated: Area }
+// `outside` is the part of `unheated` that the suggested moves would take off the benches.
+pub data BenchWeek { week: Week, heated: Area, unheated: Area, outside: Area }
 
 pub type Sheet {
   pub readonly plan: Plan,
@@ -12,7 +14,9 @@ pub type Sheet {
   pub readonly batches: List<Batch>,
   // From the first sowing to the last sale.
   pub readonly weeks: List<BenchWeek>,
+  pub readonly moves: List<Move>,
 }
+  claim every move in @moves { outdoors.is_harmless(move, @plan.greenhouse.frost_date) }
   claim every row in @weeks {
     row.heated == tray_space(@batches, row.week, :heated)
       and row.unheated == tray_space(@batches, row.week, :unheated)
@@ -31,7 +35,7 @@ pub Unplannable is Shown {
   }
 }
 
-pub fn Sheet.empty() -> Sheet { Sheet { plan: Plan {}, batches: [], weeks: [] } }
+pub fn Sheet.empty() -> Sheet { Sheet { plan: Plan {}, batches: [], weeks: [], moves: [] } }
 
 pub fn Sheet.new(take plan: Plan) -> Sheet {
   claim if succeeds { identical(result.plan, old plan) }
@@ -42,13 +46,16 @@ pub fn Sheet.new(take plan: Plan) -> Sheet {
   }
 
   batches.sort_by(each => (each.sowing().start, each.ready))
-  weeks = season(batches).map(week => BenchWeek {
+  all_weeks = season(batches)
+  moves = outdoors.suggest_moves(batches, all_weeks, plan.greenhouse)
+  weeks = all_weeks.map(week => BenchWeek {
     week,
     heated: total_area(batches, week, :heated),
     unheated: total_area(batches, week, :unheated),
+    outside: moves.sum(move => move.area_freed(week)),
   })
 
-  Sheet { plan, batches, weeks }
+  Sheet { plan, batches, weeks, moves }
 }
 
 fn batch_for(crop: Crop, monday: Date, pots: Pots) -> Batch {
@@ -79,4 +86,9 @@ pub fn Sheet.heated_excess(self, row: BenchWeek) -> Area {
 
 pub fn Sheet.unheated_excess(self, row: BenchWeek) -> Area {
   max(row.unheated - @plan.greenhouse.unheated_area, 0)
+}
+
+// The space that both kinds of bench would still lack after the suggested moves.
+pub fn Sheet.shortfall(self, row: BenchWeek) -> Area {
+  @heated_excess(row) + max(@unheated_excess(row) - row.outside, 0)
 }

@@ -1,0 +1,68 @@
+import ./plan { BenchArea, Crop, Plan }
+import ./samples { PlanDraw, date, ordered, pansy, spring, stage, tomato }
+import ./sheet { Sheet }
+
+fn moves_for(crops: List<Crop>, unheated_area: BenchArea, frost_date: Date?) -> List<Text> {
+  greenhouse = Greenhouse { unheated_area, frost_date }
+  Sheet.new(Plan { greenhouse, crops }).moves
+    .map(move => { "{move.batch.crop} {calendar.monday(move.week)}" })
+}
+
+test "nothing is moved while it all fits" {
+  expect moves_for(spring().crops, 33, date("2027-04-01")) == []
+}
+
+test "a hardy crop goes first, even if a tender one is larger and the frost is over" {
+  expect moves_for(spring().crops, 32.99, date("2027-04-01")) == ["Pansy 2027-04-12"]
+}
+
+test "the largest batch goes first" {
+  viola = ordered(Crop { ..pansy(), name: "Viola" }, [("2027-05-03", 200)])
+  expect moves_for(spring().crops + [viola], 40, none) == ["Viola 2027-04-12"]
+}
+
+test "a tender crop waits for the first Monday that isn't before the frost date" {
+  tomatoes = [ordered(tomato(), [("2027-05-10", 200)])]
+  expect moves_for(tomatoes, 0, date("2027-04-26")) == ["Tomato 2027-04-26"]
+  expect moves_for(tomatoes, 0, date("2027-04-27")) == ["Tomato 2027-05-03"]
+  expect moves_for(tomatoes, 0, date("2027-05-04")) == []
+}
+
+test "a tender crop stays in if the frost date is missing, last year's or far ahead" {
+  tomatoes = [ordered(tomato(), [("2027-05-10", 200)])]
+  expect moves_for(tomatoes, 0, none) == []
+  expect moves_for(tomatoes, 0, date(each("2026-05-01", "2027-01-09", "9999-12-31"))) == []
+  expect moves_for(tomatoes, 0, date("2027-01-10")) == ["Tomato 2027-04-12"]
+}
+
+test "a hardy crop stays in while a later stage needs heat" {
+  stages = [stage("Chill", 4, 10, 0, :unheated), stage("Force", 2, 10, 0, :heated)]
+  tulips = ordered(Crop { name: "Tulip", hardiness: :hardy, stages }, [("2027-04-05", 50)])
+  expect moves_for([tulips], 0, none) == []
+}
+
+test "a move frees space until the batch is ready" {
+  sheet = Sheet.new(spring())
+  expect sheet.weeks.map(row => row.outside) == [0, 0, 0, 15, 15, 15, 0, 0]
+  expect sheet.weeks.map(row => sheet.shortfall(row)) == [0, 0.5, 0.5, 0, 0, 0, 0, 0]
+}
+
+test "batches go out once, only from full benches, and none is overlooked" (draw: PlanDraw) {
+  sheet = Sheet.new(draw.to_plan())
+  greenhouse = sheet.plan.greenhouse
+  expect sheet.moves.all(move => sheet.moves.count(other => other.batch == move.batch) == 1)
+
+  for row in sheet.weeks {
+    left = row.unheated - row.outside
+    if sheet.moves.last_where(move => move.week == row.week) is some(last) {
+      expect left + last.area_freed(row.week) > greenhouse.unheated_area
+    }
+
+    if left <= greenhouse.unheated_area { continue }
+    for each in sheet.batches {
+      is_out = sheet.moves.any(move => move.batch == each and move.week <= row.week)
+      expect is_out == may_go_outside(each, row.week, greenhouse.frost_date)
+        or each.ready <= row.week
+    }
+  }
+}
