@@ -1,4 +1,5 @@
 // What the grower enters. Everything else is worked out from this.
+import json { Json }
 import time { Date }
 import ./calendar
 
@@ -46,6 +47,8 @@ pub data Crop { name: Name, hardiness: Hardiness, stages: Stages, orders: Orders
 pub data Greenhouse { heated_area: BenchArea = 0, unheated_area: BenchArea = 0, frost_date: Date? }
 
 pub data Plan { greenhouse: Greenhouse = Greenhouse { frost_date: none }, crops: List<Crop> = [] }
+
+pub Plan is Json { is_saved = true }
 
 expect is_name("Basil 'Genovese'") and is_name("Œillet")
 expect not is_name(each("", "  ", "a\nb", "a\tb", "\x1b[2J"))
