@@ -4,10 +4,13 @@
 import cli
 import io
 import screen_io { ScreenIo }
+import system
 import terminal
+import zone { Zone }
 import extra/term_ui as ui
 import ./app { App }
 import ./jobs
+import ./sheet { Sheet }
 import ./storage
 import ./view
 
@@ -23,9 +26,10 @@ Options is cli.Cli { file as "FILE" }
 const time_to_stop = 5s
 
 // Takes over the terminal, runs the view until it ends, and then puts the terminal back.
-fn run_on_screen(edit app: App) -> ui.Ending {
+fn run_on_screen(edit app: App, local: Zone) -> ui.Ending {
   (ending, received) = terminal.full_screen(time_to_stop, screen => with ScreenIo = screen.io() {
     ui.run(edit app, (edit draft, edit provider) => with ui.View = edit provider {
+      draft.today = local.to_local(Clock.now()).date  // It may be left open for days.
       view.show(edit draft)
     })
   })
@@ -45,12 +49,12 @@ fn main() -> u8 {
     return 0
   }
 
-  var app = App.new()
-  ending = run_on_screen(edit app) catch e {
+  local = zone.local(system.time_zone()) catch e { return io.report(1, "benchplan: {e}") }
+  var app = App.new(path, saved else Sheet.empty(), local.to_local(Clock.now()).date)
+  ending = run_on_screen(edit app, local) catch e {
     return io.report(1, "benchplan: can't use the terminal: {e}")
   }
 
-  // Save the user's work however it ended, but act on what they chose only after a quit.
   match ending {
     :quit => 0
     :interrupted => 130  // as a shell reports Ctrl-C

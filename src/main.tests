@@ -5,7 +5,6 @@ import server/scenarios {
   CommandResult, HostProcess, becomes_true, run_command, start_command, read_file, write_file,
 }
 import ./samples { spring }
-import ./sheet
 
 fn with_spring_plan(scene: fn()) {
   scenarios.run(main, autostart: false, files: [("greenhouse.json", json.encode(spring()))], scene)
@@ -56,8 +55,7 @@ test "it says so if there's no terminal" with scenarios {
 
 test "--jobs prints every week" with scenarios {
   with_spring_plan(() => {
-    expect run_command("--jobs")
-      == CommandResult { stdout: jobs.all_pages(sheet.Sheet.new(spring())) }
+    expect run_command("--jobs") == CommandResult { stdout: jobs.all_pages(Sheet.new(spring())) }
     expect run_command("other.json --jobs")
       == CommandResult { exit_code: 1, stderr: "benchplan: there's no plan in other.json\n" }
   })

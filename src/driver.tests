@@ -1,0 +1,35 @@
+// Runs the view with no terminal, for the tests of each screen.
+import extra/term_ui as ui
+import ./app { App }
+import ./plan { Plan }
+import ./samples { date }
+import ./sheet { Sheet }
+import ./view
+
+pub const up = "\x1b[A"
+pub const down = "\x1b[B"
+pub const right = "\x1b[C"
+pub const left = "\x1b[D"
+
+pub data Driver { app: App, session: ui.Session, screen: Text = "", selection: Text = "" }
+
+pub fn Driver.new(plan: Plan, today: Str = "2027-01-07") -> Driver {
+  app = App.new("plan.json", Sheet.new(plan), date(today))
+  var driver = Driver { app, session: ui.Session.new((80, 24)) }
+  driver.press("")
+  driver
+}
+
+pub fn Driver.press(edit self, keys: Str) {
+  @session.send_keys(keys)
+  frame = @session.render((edit provider) => with ui.View = edit provider { view.show(edit @app) })
+  @screen = squeezed(frame.text())
+  @selection = squeezed(ui.highlighted_text(frame))
+}
+
+pub fn Driver.shows(self, text: Str) -> Bool { @screen.contains(text) }
+
+// Tests shouldn't depend on the widths of columns.
+fn squeezed(text: Str) -> Text {
+  text.lines().map(line => line.words().list().join(" ")).join("\n")
+}
