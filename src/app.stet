@@ -4,6 +4,7 @@ import ./calendar { Week }
 import ./sheet { Sheet }
 
 pub table Screen | title: Str | key: Char {
+  sowing         | "Sowing"   | 's'
   benches        | "Benches"  | 'b'
 }
 
@@ -12,7 +13,8 @@ pub data App {
   sheet: Frozen<Sheet>,
   today: Date,
   screen: Screen = :benches,
-  // The selected row of the sheet's weeks.
+  // The selected rows of the sheet's batches and weeks.
+  batch_row: Size = 0,
   week_row: Size = 0,
 }
 
@@ -22,3 +24,5 @@ pub fn App.new(path: Path, take sheet: Sheet, today: Date) -> App {
 }
 
 pub fn App.is_this_week(self, week: Week) -> Bool { calendar.week_of(@today) == week }
+
+pub fn App.is_past(self, week: Week) -> Bool { calendar.monday(week) < @today.monday() }

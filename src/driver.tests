@@ -24,7 +24,9 @@ pub fn Driver.press(edit self, keys: Str) {
   @session.send_keys(keys)
   frame = @session.render((edit provider) => with ui.View = edit provider { view.show(edit @app) })
   @screen = squeezed(frame.text())
-  @selection = squeezed(ui.highlighted_text(frame))
+
+  // The first highlight is the screen's tab.
+  @selection = squeezed(ui.highlighted_text(frame).cut('\n').1 else "")
 }
 
 pub fn Driver.shows(self, text: Str) -> Bool { @screen.contains(text) }

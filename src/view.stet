@@ -5,6 +5,7 @@ import ./app { App, Screen }
 import ./calendar
 import ./jobs { count_text }
 import ./screens/benches
+import ./screens/sowing
 import ./sheet { Sheet }
 import ./styles
 
@@ -14,6 +15,7 @@ pub fn show(edit app: App) {
   verdict(app.sheet)
   ui.separator()
   ui.column(height: :fill, () => match app.screen {
+    :sowing => sowing.show(edit app)
     :benches => benches.show(edit app)
   })
 

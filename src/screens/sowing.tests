@@ -1,0 +1,21 @@
+import /src/driver { Driver, down }
+import /src/samples { spring }
+
+test "each batch has a row, and the selected one shows its stages" {
+  var driver = Driver.new(spring())
+  driver.press("s")
+  expect driver.selection == "22 Mar 2027 Tomato 4 288 12 Apr 10 May 200"
+  expect driver.shows("Tomato: 200 pots ready on 10 May 2027\n")
+  expect driver.shows("22 Mar Plug 288 in 4 trays of 72 6 sq ft heated 20% lost")
+  expect driver.shows("12 Apr Pot 211 in 12 trays of 18 18 sq ft unheated 5% lost")
+
+  driver.press(down)
+  expect driver.shows("Pansy: 100 pots ready on 3 May 2027")
+}
+
+test "it says when a sowing week is over" {
+  (today, is_over) = each(("2027-03-28", false), ("2027-03-29", true))
+  var driver = Driver.new(spring(), today)
+  driver.press("s")
+  expect driver.shows("its sowing week has passed") == is_over
+}
