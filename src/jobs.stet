@@ -16,6 +16,8 @@ pub table Kind | title: Str {
 
 pub data Job { kind: Kind, details: Text }
 
+pub fn Job.line(self) -> Text { "{@kind.title.pad_end(7)} {@details}" }
+
 pub fn area_text(area: Area) -> Text { area.text().without_trailing_zeros().with_commas() }
 
 pub fn count_text(count: Int, noun: Str) -> Text {
@@ -26,10 +28,10 @@ pub fn trays_text(step: Step) -> Text {
   "{count_text(step.trays, "tray")} of {step.stage.cells_per_tray}"
 }
 
-fn batch_name(batch: Batch) -> Text { "{batch.crop} for {calendar.short_name(batch.ready)}" }
+pub fn batch_name(batch: Batch) -> Text { "{batch.crop} for {calendar.short_name(batch.ready)}" }
 
 // A stage that keeps the same kind of tray, as for hardening off, needs no repotting.
-pub fn kind_of_step(batch: Batch, index: Size) -> Kind {
+fn kind_of_step(batch: Batch, index: Size) -> Kind {
   require index < batch.steps.size
 
   if index == 0 { return :sow }
@@ -103,9 +105,7 @@ pub fn page(sheet: Sheet, row: BenchWeek) -> Text {
 
   jobs = due(sheet, row.week)
   if jobs.is_empty() { text.add("  No jobs.\n") }
-  for job in jobs {
-    text.add("  [ ] {job.kind.title.pad_end(7)} {job.details}\n")
-  }
+  for job in jobs { text.add("  [ ] {job.line()}\n") }
 
   text
 }

@@ -6,21 +6,32 @@ import ./calendar
 import ./jobs { count_text }
 import ./screens/benches
 import ./screens/sowing
+import ./screens/week
 import ./sheet { Sheet }
 import ./styles
 
 // This runs again after every key, so the plan is only changed inside a handler.
 pub fn show(edit app: App) {
+  ui.intercept_keys(_ => {
+    app.notice = none
+    false
+  })
+
   ui.row(gap: 1, () => for screen in Screen.all { tab(edit app, screen) })
   verdict(app.sheet)
   ui.separator()
   ui.column(height: :fill, () => match app.screen {
     :sowing => sowing.show(edit app)
     :benches => benches.show(edit app)
+    :jobs => week.show(edit app)
   })
 
   if ui.is_pressed(:char('q'), help: "quit") { ui.quit() }
-  ui.key_help()
+  match app.notice {
+    none => ui.key_help()
+    some(:done(text)) => ui.text(text, style: styles.good)
+    some(:refused(text)) => ui.text(text, style: styles.bad)
+  }
 }
 
 fn tab(edit app: App, screen: Screen) {

@@ -52,6 +52,7 @@ pub fn show(edit app: App) {
     },
   )
 
+  if ui.is_pressed(:enter, help: "the week's jobs") { app.screen = :jobs }
   ui.separator()
   ui.column(height: :fixed(2), () => explanation(sheet, sheet.weeks[app.week_row]))
 }

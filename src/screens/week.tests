@@ -1,0 +1,47 @@
+import system { FakeDisk }
+import /src/driver { Driver, down, left, right }
+import /src/samples { spring }
+
+with Fs, Disk, FileInfo, FileControl = FakeDisk.new()
+
+test "Enter on a bench week opens its jobs, and what's growing" {
+  var driver = Driver.new(spring())
+  driver.press(down.repeat(3) + "\r")
+  expect driver.shows("Week of Monday 12 Apr 2027\nUnheated benches are 13 sq ft short.")
+  expect driver.shows("Outside Pansy for 3 May: suggested, to free 15 sq ft")
+  expect driver.shows("Tomato for 10 May: Pot, 12 trays of 18, 18 sq ft unheated\n")
+  expect driver.shows("Pansy for 3 May: Pack, 10 trays of 10, 15 sq ft unheated or outside\n")
+}
+
+test "the arrows go from week to week, and stop at the ends of the season" {
+  var driver = Driver.new(spring(), "2027-03-24")
+  driver.press("j" + left)
+  expect driver.shows("Week of Monday 22 Mar 2027 (this week)")
+  driver.press(right.repeat(20))
+  expect driver.shows("Week of Monday 10 May 2027\n") and driver.shows("Ready Tomato: 200 pots")
+}
+
+test "p prints the week to a file, and P the season" {
+  var driver = Driver.new(spring())
+  sheet = Sheet.new(spring())
+  driver.press("j" + right + "p")
+  expect driver.shows("Printed to jobs-2027-03-29.txt.")
+  expect Fs.files["jobs-2027-03-29.txt"] == jobs.page(sheet, sheet.weeks[1]).bytes
+  driver.press("P")
+  expect Fs.files["jobs-all.txt"] == jobs.all_pages(sheet).bytes
+}
+
+test "it says so if the jobs can't be printed" {
+  Fs.free_bytes = 0
+  var driver = Driver.new(spring())
+  driver.press("jp")
+  expect driver.shows("Not printed: ")
+}
+
+test "printing never replaces the plan" {
+  Fs.files["jobs-all.txt"] = copy "the plan".bytes
+  var driver = Driver.new(spring())
+  driver.app.path = "jobs-all.txt"
+  driver.press("jP")
+  expect driver.shows("Not printed: ") and Fs.files["jobs-all.txt"] == "the plan"
+}
