@@ -34,3 +34,5 @@
   the week that the batch is sown. Hardy batches go before tender ones, and larger before smaller.
   A batch goes whole, and stays out until it's ready. There's always room outside.
 - Until a frost date is entered, no tender plant is suggested for outdoors.
+- A change that can't be saved isn't made. If something else has changed the file, the change is
+  refused, the file's plan is shown in its place, and there's nothing left to undo.

@@ -2,8 +2,11 @@
 import io
 import time { Date }
 import ./calendar { Week }
+import ./forms { Form, Refusal }
 import ./jobs
+import ./plan { Plan }
 import ./sheet { BenchWeek, Sheet }
+import ./storage
 
 pub table Screen | title: Str | key: Char {
   sowing         | "Sowing"   | 's'
@@ -23,16 +26,95 @@ pub data App {
   batch_row: Size = 0,
   week_row: Size = 0,
   notice: Notice? = none,
+  form: Form? = none,
+  // The plans that undo goes back to, with the latest last.
+  history: List<Frozen<Plan>> = [],
 }
 
 pub fn App.new(path: Path, take sheet: Sheet, today: Date) -> App {
-  week_row = sheet.weeks.find_last_where(row => calendar.monday(row.week) <= today) else 0
-  App { path, sheet: Frozen.of(sheet), today, week_row }
+  App { path, week_row: row_near(sheet, today), sheet: Frozen.of(sheet), today }
+}
+
+fn row_near(sheet: Sheet, date: Date) -> Size {
+  sheet.weeks.find_last_where(row => calendar.monday(row.week) <= date) else 0
 }
 
 pub fn App.is_this_week(self, week: Week) -> Bool { calendar.week_of(@today) == week }
 
 pub fn App.is_past(self, week: Week) -> Bool { calendar.monday(week) < @today.monday() }
+
+// A form that's refused stays open, to be corrected.
+pub fn App.submit_form(edit self) {
+  form = @form else return
+  if @change(edit_plan: (edit plan) => form.apply(edit plan)) { @form = none }
+}
+
+// Returns false, and says why in the notice, if the change is refused.
+pub fn App.change(edit self, edit_plan: fn(edit Plan) fails Refusal) -> Bool {
+  before = Frozen.of(@sheet.plan)
+  var after = copy @sheet.plan
+  {
+    edit_plan(edit after)
+    if after == before.value { return true }
+    @replace_plan(after)
+  } catch refusal {
+    @notice = :refused(refusal.message)
+    return false
+  }
+
+  @history.push(before)
+  true
+}
+
+pub fn App.undo(edit self) {
+  earlier = @history.last() else {
+    @notice = :refused("There's nothing to undo.")
+    return
+  }
+
+  @replace_plan(copy earlier.value) catch refusal {
+    @notice = :refused(refusal.message)
+    return
+  }
+
+  _ = @history.pop()
+  @notice = :done("Undid the last change.")
+}
+
+// Every change comes through here, and is saved before it's shown.
+fn App.replace_plan(edit self, plan: Plan) {
+  sheet = Sheet.new(plan) catch e { fail Refusal { message: "{e}." } }
+  storage.save(@path, @sheet.plan, plan) catch e {
+    reloaded = if @reload() { " The plan now shown is the one in the file." } else { "" }
+    fail Refusal { message: "Not saved: {e}.{reloaded}" }
+  }
+
+  @show_sheet(sheet)
+}
+
+// Returns true if the file holds another plan, which is now shown. If it can't be read, the plan
+// stays as it is, and the caller already has a failure to report.
+fn App.reload(edit self) -> Bool {
+  saved = (storage.load(@path) catch _ { return false }) else return false
+  if saved.plan == @sheet.plan { return false }
+
+  // A form or an undo would be about a plan that's gone.
+  @form = none
+  @history.clear()
+  @show_sheet(saved)
+  true
+}
+
+fn App.show_sheet(edit self, take sheet: Sheet) {
+  selected = if @sheet.weeks.get(@week_row) is some(row) {
+    calendar.monday(row.week)
+  } else {
+    @today
+  }
+
+  @week_row = row_near(sheet, selected)
+  @sheet = Frozen.of(sheet)
+}
 
 pub fn App.print_week(edit self, row: BenchWeek) {
   @print("jobs-{calendar.monday(row.week)}.txt", jobs.page(@sheet, row))

@@ -10,6 +10,8 @@ pub const up = "\x1b[A"
 pub const down = "\x1b[B"
 pub const right = "\x1b[C"
 pub const left = "\x1b[D"
+pub const escape = "\x1b"
+pub const clear = "\x15"
 
 pub data Driver { app: App, session: ui.Session, screen: Text = "", selection: Text = "" }
 
@@ -28,6 +30,8 @@ pub fn Driver.press(edit self, keys: Str) {
   // The first highlight is the screen's tab.
   @selection = squeezed(ui.highlighted_text(frame).cut('\n').1 else "")
 }
+
+pub fn Driver.plan(self) -> Plan { @app.sheet.plan }
 
 pub fn Driver.shows(self, text: Str) -> Bool { @screen.contains(text) }
 

@@ -3,6 +3,8 @@ import extra/term_ui as ui
 import extra/tui { Style }
 import ./app { App, Screen }
 import ./calendar
+import ./dialogs
+import ./forms { GreenhouseForm }
 import ./jobs { count_text }
 import ./screens/benches
 import ./screens/sowing
@@ -17,7 +19,16 @@ pub fn show(edit app: App) {
     false
   })
 
-  ui.row(gap: 1, () => for screen in Screen.all { tab(edit app, screen) })
+  ui.row(() => {
+    for screen in Screen.all {
+      if tab(screen.key, screen.title, app.screen == screen) { app.screen = screen }
+    }
+
+    if tab('g', "Greenhouse", app.form is some(:greenhouse(_))) {
+      app.form = :greenhouse(GreenhouseForm.new(app.sheet.plan.greenhouse))
+    }
+  })
+
   verdict(app.sheet)
   ui.separator()
   ui.column(height: :fill, () => match app.screen {
@@ -26,20 +37,29 @@ pub fn show(edit app: App) {
     :jobs => week.show(edit app)
   })
 
+  if ui.is_pressed(:char('u'), help: "undo") { app.undo() }
   if ui.is_pressed(:char('q'), help: "quit") { ui.quit() }
+  if app.form is none { status_line(app) } else { ui.label("") }
+  dialogs.show(edit app)
+}
+
+// Returns true when the tab is chosen.
+fn tab(key: Char, title: Str, is_open: Bool) -> Bool {
+  var is_chosen = false
+  ui.row(width: :fit, () => {
+    ui.label(" {key} {title} ", style: Style { reverse: is_open, bold: is_open })
+    is_chosen = ui.is_pressed(:char(key)) or ui.is_clicked()
+  })
+
+  is_chosen
+}
+
+fn status_line(app: App) {
   match app.notice {
     none => ui.key_help()
     some(:done(text)) => ui.text(text, style: styles.good)
     some(:refused(text)) => ui.text(text, style: styles.bad)
   }
-}
-
-fn tab(edit app: App, screen: Screen) {
-  ui.row(width: :fit, () => {
-    style = Style { reverse: app.screen == screen, bold: app.screen == screen }
-    ui.label(" {screen.key} {screen.title} ", style: style)
-    if ui.is_pressed(:char(screen.key)) or ui.is_clicked() { app.screen = screen }
-  })
 }
 
 fn verdict(sheet: Sheet) {

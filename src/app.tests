@@ -1,0 +1,66 @@
+import json
+import system { FakeDisk }
+import ./driver { Driver, clear, down, escape }
+import ./plan { Greenhouse }
+import ./samples { date, spring, tomato }
+
+with Fs, Disk, FileInfo, FileControl = FakeDisk.new()
+
+fn saved_plan() -> Plan? { storage.load("plan.json")?.plan }
+
+test "the greenhouse's form changes the plan, the file and the verdict" {
+  var driver = Driver.new(spring())
+  driver.press("g.5\t{clear}40{down}{clear}2027-05-15\r")
+  expect driver.plan().greenhouse
+    == Greenhouse { heated_area: 7.5, unheated_area: 40, frost_date: date("2027-05-15") }
+  expect saved_plan() == driver.plan() and driver.shows("Everything fits on the benches.")
+
+  driver.press("g{clear}\t\t{clear}\r")
+  expect driver.plan().greenhouse == Greenhouse { unheated_area: 40, frost_date: none }
+}
+
+test "a value that's refused stays in its form, and Esc drops it" {
+  (keys, reason) = each(
+    ("x", "Heated space must be"),
+    (".125", "Heated space must be"),
+    ("\t{clear}-1", "Unheated space must be"),
+    ("\t{clear}10000001", "Unheated space must be"),
+    ("\t\t{clear}2027-02-30", "Write the frost date as"),
+  )
+  var driver = Driver.new(spring())
+  driver.press("g{keys}\r")
+  expect driver.shows(reason) and driver.shows("Last frost date")
+  driver.press(escape)
+  expect not driver.shows("Last frost date") and driver.plan() == spring()
+}
+
+test "u undoes one change at a time, and saves" {
+  var driver = Driver.new(spring())
+  driver.press("g0\rg\rg0\r")
+  expect driver.plan().greenhouse.heated_area == 700
+  driver.press("u")
+  expect driver.plan().greenhouse.heated_area == 70
+  driver.press("uu")
+  expect driver.shows("There's nothing to undo.") and saved_plan() == spring()
+}
+
+test "a change that can't be saved isn't made, and can be tried again" {
+  var driver = Driver.new(spring())
+  Fs.free_bytes = 0
+  driver.press("g0\r")
+  expect driver.shows("Not saved: ") and driver.plan() == spring()
+  Fs.free_bytes = 1 << 20
+  driver.press("\r")
+  expect driver.plan().greenhouse.heated_area == 70 and saved_plan() == driver.plan()
+}
+
+test "a plan that was changed elsewhere is shown, and not overwritten" {
+  var driver = Driver.new(spring())
+  driver.press("g0\rj\x1b[C")
+  other = Plan { crops: [tomato()] }
+  Fs.files["plan.json"] = json.encode(other).into_bytes()
+  driver.press(each("g0\r", "u"))
+  expect driver.shows("Not saved: the file was changed by something else.")
+  driver.press("u")
+  expect driver.plan() == other and saved_plan() == other
+}
