@@ -9,6 +9,7 @@ import ./sheet { BenchWeek, Sheet }
 import ./storage
 
 pub table Screen | title: Str | key: Char {
+  crops          | "Crops"    | 'c'
   sowing         | "Sowing"   | 's'
   benches        | "Benches"  | 'b'
   jobs           | "Jobs"     | 'j'
@@ -21,7 +22,10 @@ pub data App {
   path: Path,
   sheet: Frozen<Sheet>,
   today: Date,
-  screen: Screen = :benches,
+  screen: Screen,
+  // The selected crop, and the selected one of its stages.
+  crop: Size = 0,
+  stage: Size? = none,
   // The selected rows of the sheet's batches and weeks.
   batch_row: Size = 0,
   week_row: Size = 0,
@@ -32,7 +36,8 @@ pub data App {
 }
 
 pub fn App.new(path: Path, take sheet: Sheet, today: Date) -> App {
-  App { path, week_row: row_near(sheet, today), sheet: Frozen.of(sheet), today }
+  screen: Screen = if sheet.weeks.is_empty() { :crops } else { :benches }
+  App { path, screen, week_row: row_near(sheet, today), sheet: Frozen.of(sheet), today }
 }
 
 fn row_near(sheet: Sheet, date: Date) -> Size {
@@ -46,7 +51,14 @@ pub fn App.is_past(self, week: Week) -> Bool { calendar.monday(week) < @today.mo
 // A form that's refused stays open, to be corrected.
 pub fn App.submit_form(edit self) {
   form = @form else return
-  if @change(edit_plan: (edit plan) => form.apply(edit plan)) { @form = none }
+  if not @change((edit plan) => form.apply(edit plan)) { return }
+
+  @form = none
+  match form {
+    :crop(fields) => (@crop, @stage) = (fields.index else @sheet.plan.crops.size - 1, none)
+    :stage(fields) => @stage = fields.position
+    :greenhouse(_) => {}
+  }
 }
 
 // Returns false, and says why in the notice, if the change is refused.

@@ -1,16 +1,18 @@
 // What's typed into each dialog, and how it changes the plan. Ranges are checked here.
 import time { Date }
 import unicode
-import ./plan { Area, BenchArea, Greenhouse, Plan }
+import ./plan { Area, Bench, BenchArea, Crop, Greenhouse, Hardiness, Name, Plan, Stage }
 
 // Why a change wasn't made, in words for the grower.
 pub data Refusal { message: Text }
 
-pub type Form = greenhouse(GreenhouseForm)
+pub type Form = greenhouse(GreenhouseForm) | crop(CropForm) | stage(StageForm)
 
 pub fn Form.apply(self, edit plan: Plan) {
   match self {
     :greenhouse(form) => plan.greenhouse = form.read()
+    :crop(form) => form.apply(edit plan)
+    :stage(form) => form.apply(edit plan)
   }
 }
 
@@ -32,17 +34,103 @@ fn GreenhouseForm.read(self) -> Greenhouse {
   }
 }
 
+// The index is none for a new crop.
+pub data CropForm { index: Size? = none, name: Text = "", is_hardy: Bool = false }
+
+fn CropForm.apply(self, edit plan: Plan) {
+  name = read_name(@name)
+  for index, other in plan.crops {
+    if @index != index and unicode.name_key(other.name) == unicode.name_key(name) {
+      fail Refusal { message: "There's already a crop called {other.name}." }
+    }
+  }
+
+  hardiness: Hardiness = if @is_hardy { :hardy } else { :tender }
+  if @index is some(index) {
+    plan.crops[index].name = name
+    plan.crops[index].hardiness = hardiness
+  } else {
+    plan.crops.push(Crop { name, hardiness, stages: usual_stages(hardiness) })
+  }
+}
+
+// A new crop starts with these, for the grower to adjust.
+fn usual_stages(hardiness: Hardiness) -> List<Stage> {
+  plug = Stage {
+    name: "Plug",
+    weeks: 4,
+    cells_per_tray: 128,
+    tray_area: 1.6,
+    loss_percent: 15,
+    bench: :heated,
+  }
+
+  bench = if hardiness is :hardy { Bench.unheated } else { Bench.heated }
+  [plug, Stage { ..plug, name: "Pot", cells_per_tray: 18, loss_percent: 5, bench }]
+}
+
+pub data StageForm {
+  crop: Size,
+  position: Size,
+  is_new: Bool,
+  name: Text = "",
+  weeks: Text = "",
+  cells_per_tray: Text = "",
+  tray_area: Text = "",
+  loss_percent: Text = "",
+  needs_heat: Bool = false,
+}
+
+pub fn StageForm.changing(crop: Crop, index: Size, position: Size) -> StageForm {
+  stage = crop.stages[position]
+  StageForm {
+    crop: index,
+    position,
+    is_new: false,
+    name: stage.name,
+    weeks: "{stage.weeks}",
+    cells_per_tray: "{stage.cells_per_tray}",
+    tray_area: area_field(stage.tray_area),
+    loss_percent: "{stage.loss_percent}",
+    needs_heat: stage.bench is :heated,
+  }
+}
+
+fn StageForm.apply(self, edit plan: Plan) {
+  stage = Stage {
+    name: read_name(@name),
+    weeks: read_number(@weeks, "Weeks", 1, 104),
+    cells_per_tray: read_number(@cells_per_tray, "Plants per tray", 1, 10_000),
+    tray_area: read_area(@tray_area, "A tray's space", 0.01, 100),
+    loss_percent: read_number(@loss_percent, "The loss", 0, 99),
+    bench: if @needs_heat { :heated } else { :unheated },
+  }
+
+  edit stages = plan.crops[@crop].stages
+  if @is_new { stages.insert(@position, stage) } else { stages[@position] = stage }
+}
+
+fn read_name(text: Str) -> Name {
+  Name.of(unicode.trim(text)) else fail Refusal { message: "Enter a name, in plain text." }
+}
+
+fn read_number(text: Str, subject: Str, low: Int, high: Int) -> Int {
+  if unicode.trim(text).to_int() is some(number) and low <= number <= high { return number }
+  fail Refusal { message: "{subject} must be a whole number from {low} to {high}." }
+}
+
+fn read_area(text: Str, subject: Str, low: Area, high: Area) -> Area {
+  if Area.read(unicode.trim(text)) is some(area) and low <= area <= high { return area }
+  range = "{low.text().without_trailing_zeros()} to {high.text().without_trailing_zeros()}"
+  fail Refusal { message: "{subject} must be {range} sq ft, with at most 2 decimals." }
+}
+
 fn area_field(area: Area) -> Text {
   if area == 0 { "" } else { area.text().without_trailing_zeros() }
 }
 
 fn read_bench_area(text: Str, bench: Str) -> BenchArea {
-  if text.is_blank() { return 0 }
-  if Area.read(unicode.trim(text)) is some(area) and BenchArea.of(area) is some(valid) {
-    return valid
-  }
-
-  fail Refusal { message: "{bench} space must be 0 to 10000000, with at most 2 decimals." }
+  if text.is_blank() { 0 } else { read_area(text, "{bench} space", 0, 10_000_000) }
 }
 
 fn read_frost_date(text: Str) -> Date? {

@@ -7,6 +7,7 @@ import ./dialogs
 import ./forms { GreenhouseForm }
 import ./jobs { count_text }
 import ./screens/benches
+import ./screens/crops
 import ./screens/sowing
 import ./screens/week
 import ./sheet { Sheet }
@@ -32,6 +33,7 @@ pub fn show(edit app: App) {
   verdict(app.sheet)
   ui.separator()
   ui.column(height: :fill, () => match app.screen {
+    :crops => crops.show(edit app)
     :sowing => sowing.show(edit app)
     :benches => benches.show(edit app)
     :jobs => week.show(edit app)

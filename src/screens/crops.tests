@@ -1,0 +1,71 @@
+import system { FakeDisk }
+import /src/driver { Driver, clear, down }
+import /src/samples { spring, stage, tomato }
+
+with Fs, Disk, FileInfo, FileControl = FakeDisk.new()
+
+fn stage_names(driver: Driver) -> List<Text> {
+  driver.plan().crops[0].stages.map(each => each.name)
+}
+
+test "a new crop has the usual stages, and is selected" {
+  var driver = Driver.new(Plan {})
+  expect driver.shows("n to add your first crop")
+  driver.press("nBasil\rn Sweet pea \t \r")
+  expect driver.selection == "Sweet pea (hardy) 8"
+  expect driver.shows("Basil (tender) 8\nPlug 4 128 1.6 15% heated\nPot 4 18 1.6 5% heated\n")
+  expect driver.shows("(hardy) 8\nPlug 4 128 1.6 15% heated\nPot 4 18 1.6 5% unheated\n")
+}
+
+test "a crop's name can't be blank or another's" {
+  var driver = Driver.new(spring())
+  driver.press("cn \r")
+  expect driver.shows("Enter a name")
+  driver.press("TOMATO\r")
+  expect driver.shows("There's already a crop called Tomato.") and driver.plan() == spring()
+}
+
+test "making a crop tender withdraws its move outside, and keeps its orders" {
+  var driver = Driver.new(spring())
+  expect driver.app.sheet.moves.size == 1
+  driver.press("c\r\t \r")
+  expect driver.plan().crops[0] == Crop { ..spring().crops[0], hardiness: :tender }
+  expect driver.app.sheet.moves.is_empty()
+}
+
+test "a stage is added below the cursor, edited and deleted" {
+  var driver = Driver.new(Plan { crops: [tomato()] })
+  driver.press("{down}aCell\t2\t36\t1.5\t3\t \r")
+  expect driver.plan().crops[0].stages[1] == stage("Cell", 2, 36, 3, :heated)
+  driver.press("\r\t{clear}5\r")
+  expect driver.selection == "Cell 5 36 1.5 3% heated"
+  driver.press("d")
+  expect driver.shows("Deleted Cell.") and stage_names(driver) == ["Plug", "Pot"]
+  driver.press("dd")
+  expect driver.shows("A crop needs at least one stage.") and stage_names(driver) == ["Plug"]
+}
+
+test "a stage's numbers are checked" {
+  (field, value, reason) = each(
+    (1, "0", "Weeks must be"),
+    (1, "105", "Weeks must be"),
+    (2, "0", "Plants per tray must be"),
+    (2, "99999999999999999999", "Plants per tray must be"),
+    (3, "0", "A tray's space must be"),
+    (3, "1.005", "A tray's space must be"),
+    (4, "100", "The loss must be"),
+    (4, "-1", "The loss must be"),
+    (4, "", "The loss must be"),
+  )
+  var driver = Driver.new(spring())
+  driver.press("c{down}\r{"\t".repeat(field)}{clear}{value}\r")
+  expect driver.shows(reason) and driver.plan() == spring()
+}
+
+test "a deleted crop comes back with its orders" {
+  var driver = Driver.new(spring())
+  driver.press("cdd")
+  expect driver.shows("Deleted Tomato and its orders.") and driver.plan().crops.is_empty()
+  driver.press("uu")
+  expect driver.plan() == spring()
+}
