@@ -10,6 +10,7 @@ import ./storage
 
 pub table Screen | title: Str | key: Char {
   crops          | "Crops"    | 'c'
+  orders         | "Orders"   | 'o'
   sowing         | "Sowing"   | 's'
   benches        | "Benches"  | 'b'
   jobs           | "Jobs"     | 'j'
@@ -26,6 +27,9 @@ pub data App {
   // The selected crop, and the selected one of its stages.
   crop: Size = 0,
   stage: Size? = none,
+  // The selected week in the grid of orders, and the first one that's in view.
+  sale_week: Week,
+  first_sale_week: Week,
   // The selected rows of the sheet's batches and weeks.
   batch_row: Size = 0,
   week_row: Size = 0,
@@ -37,7 +41,23 @@ pub data App {
 
 pub fn App.new(path: Path, take sheet: Sheet, today: Date) -> App {
   screen: Screen = if sheet.weeks.is_empty() { :crops } else { :benches }
-  App { path, screen, week_row: row_near(sheet, today), sheet: Frozen.of(sheet), today }
+  sale_week = sheet.batches.map(batch => batch.ready).min() else likely_sale_week(today)
+  week_row = row_near(sheet, today)
+  App {
+    path,
+    sheet: Frozen.of(sheet),
+    today,
+    screen,
+    sale_week,
+    first_sale_week: sale_week,
+    week_row,
+  }
+}
+
+// With no orders yet, the cursor starts far enough ahead for most crops to be grown in time.
+fn likely_sale_week(today: Date) -> Week {
+  this_week = calendar.week_of(today) else return 0
+  Week.of(this_week + 12) else this_week
 }
 
 fn row_near(sheet: Sheet, date: Date) -> Size {
@@ -57,7 +77,7 @@ pub fn App.submit_form(edit self) {
   match form {
     :crop(fields) => (@crop, @stage) = (fields.index else @sheet.plan.crops.size - 1, none)
     :stage(fields) => @stage = fields.position
-    :greenhouse(_) => {}
+    :greenhouse(_) | :order(_) => {}
   }
 }
 

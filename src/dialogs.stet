@@ -1,6 +1,7 @@
 // Draws the form that's open.
 import extra/term_ui as ui
 import ./app { App }
+import ./calendar
 import ./forms { CropForm, Form, GreenhouseForm, StageForm }
 import ./plan { Plan }
 import ./styles
@@ -13,6 +14,7 @@ pub fn show(edit app: App) {
       :greenhouse(fields) => greenhouse_fields(edit fields)
       :crop(fields) => crop_fields(edit fields)
       :stage(fields) => stage_fields(edit fields)
+      :order(fields) => field("Pots", edit fields.pots)
     }
 
     if app.notice is some(:refused(reason)) {
@@ -32,6 +34,7 @@ fn title(form: Form, plan: Plan) -> Text {
     :greenhouse(_) => "Greenhouse"
     :crop(fields) => if fields.index is none { "New crop" } else { "Crop" }
     :stage(fields) => "Stage {fields.position + 1} of {plan.crops[fields.crop].name}"
+    :order(fields) => "{plan.crops[fields.crop].name}, ready on {calendar.full_name(fields.week)}"
   }
 }
 

@@ -1,18 +1,20 @@
 // What's typed into each dialog, and how it changes the plan. Ranges are checked here.
 import time { Date }
 import unicode
+import ./calendar { Week }
 import ./plan { Area, Bench, BenchArea, Crop, Greenhouse, Hardiness, Name, Plan, Stage }
 
 // Why a change wasn't made, in words for the grower.
 pub data Refusal { message: Text }
 
-pub type Form = greenhouse(GreenhouseForm) | crop(CropForm) | stage(StageForm)
+pub type Form = greenhouse(GreenhouseForm) | crop(CropForm) | stage(StageForm) | order(OrderForm)
 
 pub fn Form.apply(self, edit plan: Plan) {
   match self {
     :greenhouse(form) => plan.greenhouse = form.read()
     :crop(form) => form.apply(edit plan)
     :stage(form) => form.apply(edit plan)
+    :order(form) => form.apply(edit plan)
   }
 }
 
@@ -108,6 +110,16 @@ fn StageForm.apply(self, edit plan: Plan) {
 
   edit stages = plan.crops[@crop].stages
   if @is_new { stages.insert(@position, stage) } else { stages[@position] = stage }
+}
+
+pub data OrderForm { crop: Size, week: Week, pots: Text }
+
+// A blank or a 0 removes the order.
+pub fn OrderForm.apply(self, edit plan: Plan) {
+  pots = if @pots.is_blank() { 0 } else { read_number(@pots, "Pots", 0, 1_000_000) }
+  monday = calendar.monday(@week)
+  edit orders = plan.crops[@crop].orders
+  if pots == 0 { orders.retain((date, _) => date != monday) } else { orders[monday] = pots }
 }
 
 fn read_name(text: Str) -> Name {

@@ -8,6 +8,7 @@ import ./forms { GreenhouseForm }
 import ./jobs { count_text }
 import ./screens/benches
 import ./screens/crops
+import ./screens/orders
 import ./screens/sowing
 import ./screens/week
 import ./sheet { Sheet }
@@ -34,6 +35,7 @@ pub fn show(edit app: App) {
   ui.separator()
   ui.column(height: :fill, () => match app.screen {
     :crops => crops.show(edit app)
+    :orders => orders.show(edit app)
     :sowing => sowing.show(edit app)
     :benches => benches.show(edit app)
     :jobs => week.show(edit app)

@@ -10,7 +10,9 @@ import /src/styles
 
 pub fn show(edit app: App) {
   sheet = app.sheet
-  if sheet.weeks.is_empty() { return ui.text("Nothing is ordered yet.") }
+  if sheet.weeks.is_empty() {
+    return ui.text("Press o to enter the pots that you want each week.")
+  }
 
   greenhouse = sheet.plan.greenhouse
   columns = [

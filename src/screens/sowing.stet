@@ -18,7 +18,9 @@ const columns = [
 
 pub fn show(edit app: App) {
   batches = app.sheet.batches
-  if batches.is_empty() { return ui.text("Nothing is ordered yet.") }
+  if batches.is_empty() {
+    return ui.text("Press o to enter the pots that you want each week.")
+  }
 
   app.batch_row = ui.table_list("batches", columns, batches.size, app.batch_row, (row, column) => {
     style = if app.is_past(batches[row].sowing().start) { styles.muted } else { styles.plain }

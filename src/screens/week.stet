@@ -9,7 +9,9 @@ import /src/styles
 
 pub fn show(edit app: App) {
   sheet = app.sheet
-  if sheet.weeks.is_empty() { return ui.text("Nothing is ordered yet.") }
+  if sheet.weeks.is_empty() {
+    return ui.text("Press o to enter the pots that you want each week.")
+  }
 
   if ui.is_pressed(:left, help: "earlier") and app.week_row > 0 { app.week_row -= 1 }
   if ui.is_pressed(:right, help: "later") and app.week_row + 1 < sheet.weeks.size {

@@ -1,0 +1,54 @@
+import system { FakeDisk }
+import /src/driver { Driver, clear, down, left, right }
+import /src/plan { Plan }
+import /src/samples { ordered, spring, stage, tomato }
+
+with Fs, Disk, FileInfo, FileControl = FakeDisk.new()
+
+fn orders_of(driver: Driver, crop: Size) -> List<Text> {
+  driver.plan().crops[crop].orders.map((date, pots) => "{date} {pots}").sorted()
+}
+
+test "typing a number orders pots, and shows their sowing" {
+  var driver = Driver.new(Plan { crops: [tomato()] })
+  driver.press("o")
+  expect driver.shows("Tomato: type the pots wanted for 29 Mar 2027.")
+  driver.press(">{right}{right}200\r")
+  expect orders_of(driver, 0) == ["2027-05-10 200"]
+  expect driver.selection.ends_with("[ 200]") and driver.shows("22 Mar Plug 288 in 4 trays of 72")
+}
+
+test "an order is changed, repeated and deleted" {
+  var driver = Driver.new(spring())
+  driver.press("o{down}{right}\r5\rrr")
+  expect orders_of(driver, 1) == ["2027-05-10 2005", "2027-05-17 2005", "2027-05-24 2005"]
+  driver.press(left + each("d", "\x1b[3~", "0\r", "\r{clear}\r"))
+  expect orders_of(driver, 1) == ["2027-05-10 2005", "2027-05-24 2005"]
+  expect orders_of(driver, 0) == ["2027-05-03 100"]
+}
+
+test "repeating an empty week doesn't erase the next" {
+  var driver = Driver.new(spring())
+  driver.press("o{left}r")
+  expect driver.plan() == spring()
+}
+
+test "a number of pots that's out of range is refused" {
+  var driver = Driver.new(spring())
+  driver.press("o{each("1000001", "1.5", "1x")}\r")
+  expect driver.shows("Pots must be a whole number") and driver.plan() == spring()
+}
+
+test "an order that can't be planned is refused" {
+  stages = [stage("A", 1, 1, 99, :heated), stage("B", 1, 1, 99, :heated)]
+  var driver = Driver.new(Plan { crops: [Crop { ..tomato(), stages }] })
+  driver.press("o100001\r")
+  expect driver.shows("Tomato for 29 Mar 2027 would need more than a billion")
+  expect orders_of(driver, 0) == []
+}
+
+test "the cursor stops at the end of the calendar" {
+  var driver = Driver.new(Plan { crops: [ordered(tomato(), [("2099-12-28", 5)])] })
+  driver.press("o{right}>r")
+  expect driver.shows("5 pots ready on 28 Dec 2099") and orders_of(driver, 0).size == 1
+}
