@@ -44,9 +44,13 @@ fn is_monday(date: Date) -> Bool { date.weekday() == 1 and calendar.week_of(date
 
 pub data Crop { name: Name, hardiness: Hardiness, stages: Stages, orders: Orders = Map() }
 
+// Batches and jobs are told apart by their crop's name.
+pub type Crops = List<Crop>
+  where Set.of(it.map(crop => crop.name)).size == it.size, "must have different names"
+
 pub data Greenhouse { heated_area: BenchArea = 0, unheated_area: BenchArea = 0, frost_date: Date? }
 
-pub data Plan { greenhouse: Greenhouse = Greenhouse { frost_date: none }, crops: List<Crop> = [] }
+pub data Plan { greenhouse: Greenhouse = Greenhouse { frost_date: none }, crops: Crops = [] }
 
 pub Plan is Json { is_saved = true }
 

@@ -23,6 +23,7 @@ test "a file with a value that's out of range, or a field that's unknown, is ref
     (`"2027-05-10"`, `"2100-01-04"`),
     (`"2027-05-10":200`, `"2027-05-10":200,"2027-05-10":5`),
     (`"Tomato"`, `"To\u001bmato"`),
+    (`"Tomato"`, `"Pansy"`),
     (`"hardiness":"tender",`, ""),
     (`"frost_date"`, `"frost_day"`),
   )
