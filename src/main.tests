@@ -69,3 +69,38 @@ test "a file that isn't a plan is left alone" with scenarios {
     expect read_file("list") == "milk"
   })
 }
+
+test "a plan that's typed in is there for the next run" with scenarios {
+  scenarios.run(main, autostart: false, () => {
+    process = start()
+    press(process, "g50\t20\r", "Press g")
+    press(process, "nBasil\ro100\r", "Everything fits on the benches.")
+    process.signal(:kill)
+    expect run_command("--jobs").stdout.contains("[ ] Ready   Basil: 100 pots\n")
+  })
+}
+
+test "a second copy doesn't overwrite the first one's change" with scenarios {
+  with_spring_plan(() => {
+    (first, second) = (start(), start())
+    press(first, "cnKale\r", "Kale (tender)")
+    press(second, "cnLeek\r", "Not saved")
+    press(second, "nLeek\r", "Leek (tender)")
+    saved = read_file("greenhouse.json") else ""
+    expect saved.contains("Kale") and saved.contains("Leek")
+  })
+}
+
+test "whatever fails during a save, the file holds the old plan or the new one" with scenarios {
+  with_spring_plan(() => {
+    simulate(() => {
+      process = start_command("", has_terminal: true)
+      process.type_text("o500\r")
+      _ = becomes_true(10s, () => screen(process).contains("500 pots"))
+      process.signal(:kill)
+    })
+
+    printed = run_command("--jobs").stdout
+    expect printed.contains("Pansy: 100 pots") or printed.contains("Pansy: 500 pots")
+  })
+}

@@ -1,6 +1,10 @@
-import ./driver { Driver }
+import system { FakeDisk }
+import ./driver { Driver, down, escape, left, right, up }
 import ./plan { Plan }
 import ./samples { spring }
+import ./storage
+
+with Fs, Disk, FileInfo, FileControl = FakeDisk.new()
 
 test "the verdict says whether the plan fits" {
   var plan = spring()
@@ -10,4 +14,53 @@ test "the verdict says whether the plan fits" {
   plan.greenhouse.unheated_area = 33
   expect Driver.new(plan).shows("Everything fits on the benches.")
   expect Driver.new(Plan {}).shows("No pots are ordered yet.")
+}
+
+// Single keys, and whole entries so that forms are often accepted.
+const key_groups: List<Text> = [
+  "c",
+  "o",
+  "s",
+  "b",
+  "j",
+  "g",
+  "u",
+  "n",
+  "a",
+  "d",
+  "r",
+  "p",
+  "<",
+  ">",
+  "7",
+  " ",
+  "\r",
+  "\t",
+  up,
+  down,
+  left,
+  right,
+  escape,
+  "250\r",
+  "nKale\r",
+  "aCell\t2\t36\t1.5\t90\r",
+  "\x1b[F",
+  "\x1b[6~",
+]
+
+type Columns = Int where 1 <= it <= 120
+type Rows = Int where 1 <= it <= 40
+
+test "whatever is typed at any size, the plan that's shown is the one that's saved" (
+  choices: List<u8>,
+  columns: Columns,
+  rows: Rows,
+) {
+  storage.save("plan.json", Plan {}, spring())
+  var driver = Driver.new(spring())
+  driver.session.resize((columns, rows))
+  for choice in choices.first_items(60) {
+    driver.press(key_groups[choice % key_groups.size])
+    expect storage.load("plan.json")?.plan == driver.plan()
+  }
 }
