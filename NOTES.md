@@ -36,3 +36,4 @@
 - Until a frost date is entered, no tender plant is suggested for outdoors.
 - A change that can't be saved isn't made. If something else has changed the file, the change is
   refused, the file's plan is shown in its place, and there's nothing left to undo.
+- A week in which nothing is growing or ready has no row and no page.

@@ -39,6 +39,7 @@ fn GreenhouseForm.read(self) -> Greenhouse {
 // The index is none for a new crop.
 pub data CropForm { index: Size? = none, name: Text = "", is_hardy: Bool = false }
 
+// allow(slow-guard): it runs once for each change, and so does working out the whole sheet
 fn CropForm.apply(self, edit plan: Plan) {
   name = read_name(@name)
   for index, other in plan.crops {
@@ -98,6 +99,7 @@ pub fn StageForm.changing(crop: Crop, index: Size, position: Size) -> StageForm 
   }
 }
 
+// allow(slow-guard): it runs once for each change, and so does working out the whole sheet
 fn StageForm.apply(self, edit plan: Plan) {
   stage = Stage {
     name: read_name(@name),
@@ -115,6 +117,7 @@ fn StageForm.apply(self, edit plan: Plan) {
 pub data OrderForm { crop: Size, week: Week, pots: Text }
 
 // A blank or a 0 removes the order.
+// allow(slow-guard): it runs once for each change, and so does working out the whole sheet
 pub fn OrderForm.apply(self, edit plan: Plan) {
   pots = if @pots.is_blank() { 0 } else { read_number(@pots, "Pots", 0, 1_000_000) }
   monday = calendar.monday(@week)

@@ -12,7 +12,7 @@ pub type Sheet {
   pub readonly plan: Plan,
   // In the order that they're sown.
   pub readonly batches: List<Batch>,
-  // From the first sowing to the last sale.
+  // The weeks in which anything is growing or ready, in order.
   pub readonly weeks: List<BenchWeek>,
   pub readonly moves: List<Move>,
 }
@@ -72,11 +72,12 @@ fn total_area(batches: [Batch], week: Week, bench: Bench) -> Area {
 }
 
 fn season(batches: [Batch]) -> List<Week> {
-  first = batches.map(each => each.sowing().start).min() else return []
-  last = batches.map(each => each.ready).max() else return []
-  var weeks = List<Week>()
-  for week in first..=last { weeks.push(week) }
-  weeks
+  var weeks = Set<Week>()
+  for each in batches {
+    for week in each.sowing().start..=each.ready { weeks.add(week) }
+  }
+
+  weeks.keys().sorted()
 }
 
 // The space that the heated benches lack in that week, or 0.

@@ -14,6 +14,12 @@ test "a plan with no orders has no weeks" {
   expect Sheet.new(Plan { crops: [tomato()] }).weeks.is_empty()
 }
 
+test "the empty weeks between distant orders are left out" {
+  crop = ordered(tomato(), [("2099-12-28", 5), ("2027-05-10", 5)])
+  weeks = Sheet.new(Plan { crops: [crop] }).weeks.map(row => row.week)
+  expect weeks.size == 16 and weeks[7] == week("2027-05-10") and weeks[8] == week("2099-11-09")
+}
+
 test "an order that can't be planned is named" {
   _ = Sheet.new(Plan { crops: [ordered(tomato(), [("2000-01-10", 5)])] }) catch e {
     expect "{e}" == "Tomato for 10 Jan 2000 would have to be sown before the year 2000"

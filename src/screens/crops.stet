@@ -84,6 +84,7 @@ fn handle_keys(edit app: App, crop: Crop, row: Row) {
   }
 }
 
+// allow(slow-guard): it runs once for each change, and so does working out the whole sheet
 fn delete(edit plan: Plan, row: Row) {
   if row.stage is some(stage) {
     edit stages = plan.crops[row.crop].stages

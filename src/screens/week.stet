@@ -44,10 +44,17 @@ fn job_lines(sheet: Sheet, row: BenchWeek) -> List<Run> {
 }
 
 fn growing_lines(sheet: Sheet, week: Week) -> List<Run> {
+  moved = sheet.moves.filter_map(move => if move.week <= week {
+    (move.batch.crop, move.batch.ready)
+  } else {
+    none
+  })
+
+  outside = Set.of(moved)
   var lines = List<Run>()
   for batch in sheet.batches {
     step = batch.steps.first_where(each => each.covers(week)) else continue
-    is_outside = sheet.moves.any(move => move.week <= week and move.batch == batch)
+    is_outside = outside.has((batch.crop, batch.ready))
     place = "{step.stage.bench.name}{if is_outside { " or outside" } else { "" }}"
     space = "{jobs.trays_text(step)}, {area_text(step.area())} sq ft {place}"
     lines.push(Run { text: "{jobs.batch_name(batch)}: {step.stage.name}, {space}" })
