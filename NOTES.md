@@ -37,3 +37,11 @@
 - A change that can't be saved isn't made. If something else has changed the file, the change is
   refused, the file's plan is shown in its place, and there's nothing left to undo.
 - A week in which nothing is growing or ready has no row and no page.
+- An order whose sowing week has passed is still planned, and is marked as past.
+- No two crops have the same name. When one is typed, capitals don't make it different.
+- Undo goes back as far as the start of this run.
+- A printout replaces an earlier one of the same name, but never the plan.
+- Ranges: an order is up to 1,000,000 pots. A stage lasts 1 to 104 weeks and loses a whole 0 to 99%.
+  A tray holds 1 to 10,000 plants and takes 0.01 to 100 sq ft. Each kind of bench has up to
+  10,000,000 sq ft. A batch is refused if it would need over a billion plants, or fall outside the
+  years 2000 to 2099.

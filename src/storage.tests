@@ -51,3 +51,10 @@ test "of two saves at once, one wins and the other is told" {
     expect saved_plan() == plans[if results[0] { 0 } else { 1 }]
   })
 }
+
+const example: [u8] = embed "../examples/spring.json"
+
+test "the example in the README reads" {
+  Fs.files["plan.json"] = copy example
+  expect load("plan.json")?.batches.size == 22
+}
