@@ -66,8 +66,8 @@ fn pots_field(crop: Crop, week: Week) -> Text {
 fn handle_keys(edit app: App, crop: Crop) {
   if ui.is_pressed(:left) { move_by(edit app, -1) }
   if ui.is_pressed(:right) { move_by(edit app, 1) }
-  if ui.is_pressed(:char('<')) { move_by(edit app, -4) }
-  if ui.is_pressed(:char('>')) { move_by(edit app, 4) }
+  if ui.is_pressed(:char('>'), help: "4 weeks on") { move_by(edit app, 4) }
+  if ui.is_pressed(:char('<'), help: "back") { move_by(edit app, -4) }
 
   order = OrderForm { crop: app.crop, week: app.sale_week, pots: pots_field(crop, app.sale_week) }
   if ui.is_pressed(:enter, help: "edit") { app.form = :order(order) }
@@ -75,7 +75,7 @@ fn handle_keys(edit app: App, crop: Crop) {
     if ui.is_pressed(:char(digit)) { app.form = :order(OrderForm { ..order, pots: "{digit}" }) }
   }
 
-  if ui.is_pressed(:char('r'), help: "repeat next week") { repeat(edit app, order) }
+  if ui.is_pressed(:char('r'), help: "repeat") { repeat(edit app, order) }
   if ui.is_pressed(:char('d'), help: "delete") or ui.is_pressed(:delete) {
     _ = app.change((edit plan) => OrderForm { ..order, pots: "" }.apply(edit plan))
   }
