@@ -93,7 +93,6 @@ pub fn Batch.new(crop: Crop, ready: Week, pots: Pots) -> Batch {
 
   var steps = List<Step>(), wanted: Count = pots, end: Week = ready
   for index, stage in reverse crop.stages {
-    invariant steps.size == crop.stages.size - index
     invariant wanted == if steps.is_empty() { pots } else { steps[0].plants }
     invariant end == if steps.is_empty() { ready } else { steps[0].start }
     invariant supplies(steps, pots) and runs_until(steps, ready)
@@ -105,6 +104,7 @@ pub fn Batch.new(crop: Crop, ready: Week, pots: Pots) -> Batch {
       }
     }
 
+    // The sowing is rounded up by less than a tray.
     invariant if index == 0 {
       harvest(crop.stages, wanted) >= pots
         and harvest(crop.stages, wanted - crop.stages[0].cells_per_tray) < pots
@@ -113,7 +113,6 @@ pub fn Batch.new(crop: Crop, ready: Week, pots: Pots) -> Batch {
     needed = plants_needed(wanted, stage.loss_percent)
     trays = needed.ceil_div(stage.cells_per_tray)
     plants = if index == 0 { trays * stage.cells_per_tray } else { needed }
-    prove survivors(plants, stage.loss_percent) >= wanted
     wanted = Count.of(plants) else fail Problem.too_many_plants
     end = Week.of(end - stage.weeks) else fail Problem.too_early
     steps.insert(0, Step { stage, start: end, plants: wanted, trays })

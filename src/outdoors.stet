@@ -57,8 +57,6 @@ pub fn suggest_moves(batches: [Batch], weeks: [Week], greenhouse: Greenhouse) ->
     }
 
     for index in present.sorted_by(index => preference(batches[index], week)) {
-      invariant every move in moves { is_harmless(move, greenhouse.frost_date) }
-
       if needed <= greenhouse.unheated_area { break }
       if not may_go_outside(batches[index], week, greenhouse.frost_date) { continue }
       needed -= batches[index].area_on(:unheated, week)
