@@ -1,4 +1,4 @@
-import ./plan { Crop, Greenhouse, Plan }
+import ./plan { Crop, Greenhouse, Plan, Stage }
 import ./samples { PlanDraw, ordered, pansy, spring, stage, week }
 
 expect area_text(1200) == "1,200" and area_text(10.5) == "10.5" and area_text(0) == "0"
@@ -37,6 +37,13 @@ test "a stage in the same trays is a move, and not a repotting" {
   stages = [stage("Pack", 2, 10, 0, :heated), stage("Harden", 1, 10, 0, :unheated)]
   sheet = Sheet.new(Plan { crops: [ordered(Crop { ..pansy(), stages }, [("2027-05-03", 10)])] })
   expect due(sheet, week("2027-04-26")).map(job => job.kind) == [:outside, :move]
+}
+
+test "trays that hold as many plants in more space take a repotting" {
+  pack = stage("Pack", 2, 10, 0, :heated)
+  stages = [pack, Stage { ..pack, name: "Pot", weeks: 1, tray_area: 3 }]
+  sheet = Sheet.new(Plan { crops: [ordered(Crop { ..pansy(), stages }, [("2027-05-03", 10)])] })
+  expect due(sheet, week("2027-04-26")).map(job => job.kind) == [:repot]
 }
 
 test "every stage, sale and move is listed once" (draw: PlanDraw) {

@@ -1,4 +1,4 @@
-import ./plan { BenchArea, Crop, Plan }
+import ./plan { BenchArea, Crop, Plan, Stage }
 import ./samples { PlanDraw, date, ordered, pansy, spring, stage, tomato }
 import ./sheet { Sheet }
 
@@ -45,6 +45,13 @@ test "a move frees space until the batch is ready" {
   sheet = Sheet.new(spring())
   expect sheet.weeks.map(row => row.outside) == [0, 0, 0, 15, 15, 15, 0, 0]
   expect sheet.weeks.map(row => sheet.shortfall(row)) == [0, 0.5, 0.5, 0, 0, 0, 0, 0]
+}
+
+test "a batch that's outside frees the space of whichever trays it's in that week" {
+  var crop = ordered(pansy(), [("2027-05-03", 100)])
+  crop.stages.push(Stage { ..stage("Pot", 1, 10, 0, :unheated), tray_area: 2.75 })
+  expect Sheet.new(Plan { crops: [crop] }).weeks.map(row => row.outside)
+    == [0, 0, 15, 15, 15, 27.5, 0]
 }
 
 test "batches go out once, only from full benches, and none is overlooked" (draw: PlanDraw) {

@@ -2,7 +2,7 @@
 import time { Date }
 import ./calendar { Week }
 import ./plan {
-  Bench, Cells, Crop, Greenhouse, Hardiness, LossPercent, Plan, Pots, Stage, StageWeeks,
+  Bench, Cells, Crop, Greenhouse, Hardiness, LossPercent, Plan, Pots, Stage, StageWeeks, TrayArea,
 }
 
 pub fn date(text: Str) -> Date { Date.parse(text) else panic("{text} isn't a date") }
@@ -42,7 +42,13 @@ pub fn spring() -> Plan {
 // The parts of a generated plan. The ranges are small so that batches overlap and benches fill.
 type Few = Int where 0 <= it <= 7
 type Some = Int where 0 <= it <= 99
-pub data StageDraw { weeks: Few, cells: Some, loss: Few, bench: Bench }
+pub data StageDraw { weeks: Few, cells: Some, tray: Few, loss: Few, bench: Bench }
+
+const tray_areas: List<TrayArea> = [1.5, 2, 0.33, 1.6, 0.01, 2.75, 1, 100]
+
+fn StageDraw.to_stage(self, name: Str) -> Stage {
+  Stage { ..stage(name, @weeks + 1, @cells + 1, @loss * 7, @bench), tray_area: tray_areas[@tray] }
+}
 
 pub data CropDraw {
   hardiness: Hardiness,
@@ -56,9 +62,10 @@ pub data PlanDraw { heated: Some, unheated: Some, frost_day: Some?, crops: List<
 pub fn PlanDraw.to_plan(self) -> Plan {
   var crops = List<Crop>()
   for index, crop in @crops {
-    stages = ([crop.first] + crop.later.first_items(4)).map(draw => {
-      stage("Stage", draw.weeks + 1, draw.cells + 1, draw.loss * 7, draw.bench)
-    })
+    var stages = List<Stage>()
+    for draw in [crop.first] + crop.later.first_items(4) {
+      stages.push(draw.to_stage("Stage {stages.size + 1}"))
+    }
 
     orders = Map.of(crop.orders, order => {
       (

@@ -10,6 +10,15 @@ test "space is totaled for each week from the first sowing to the last sale" {
   expect sheet.weeks.map(row => sheet.unheated_excess(row)) == [0, 0, 0, 13, 13, 13, 0, 0]
 }
 
+test "each stage takes the space of its own trays" {
+  var crop = ordered(tomato(), [("2027-05-10", 200)])
+  crop.stages[0].tray_area = 0.33
+  crop.stages[1].tray_area = 2.75
+  sheet = Sheet.new(Plan { crops: [crop] })
+  expect sheet.weeks.map(row => row.heated) == [1.32, 1.32, 1.32, 0, 0, 0, 0, 0]
+  expect sheet.weeks.map(row => row.unheated) == [0, 0, 0, 33, 33, 33, 33, 0]
+}
+
 test "a plan with no orders has no weeks" {
   expect Sheet.new(Plan { crops: [tomato()] }).weeks.is_empty()
 }
