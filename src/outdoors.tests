@@ -1,4 +1,5 @@
-import ./plan { BenchArea, Crop, Plan, Stage }
+import ./model
+import ./plan { Bench, BenchArea, Crop, Hardiness, Plan, Stage }
 import ./samples { PlanDraw, date, ordered, pansy, spring, stage, tomato }
 import ./sheet { Sheet }
 
@@ -19,6 +20,14 @@ test "a hardy crop goes first, even if a tender one is larger and the frost is o
 test "the largest batch goes first" {
   viola = ordered(Crop { ..pansy(), name: "Viola" }, [("2027-05-03", 200)])
   expect moves_for(spring().crops + [viola], 40, none) == ["Viola 2027-04-12"]
+}
+
+test "of equal batches, the earlier sale goes first, and then the first by name" {
+  pansies = ordered(pansy(), [("2027-05-10", 100)])
+  viola = Crop { ..pansies, name: "Viola" }
+  expect moves_for([viola, pansies], 15, none) == ["Pansy 2027-04-19"]
+  expect moves_for([pansies, ordered(viola, [("2027-05-03", 100)])], 15, none)
+    == ["Viola 2027-04-19"]
 }
 
 test "a tender crop waits for the first Monday that isn't before the frost date" {
@@ -57,6 +66,7 @@ test "a batch that's outside frees the space of whichever trays it's in that wee
 test "batches go out once, only from full benches, and none is overlooked" (draw: PlanDraw) {
   sheet = Sheet.new(draw.to_plan())
   greenhouse = sheet.plan.greenhouse
+  modeled = model.batches(sheet.plan)
   expect sheet.moves.all(move => sheet.moves.count(other => other.batch == move.batch) == 1)
 
   for row in sheet.weeks {
@@ -66,10 +76,44 @@ test "batches go out once, only from full benches, and none is overlooked" (draw
     }
 
     if left <= greenhouse.unheated_area { continue }
-    for each in sheet.batches {
-      is_out = sheet.moves.any(move => move.batch == each and move.week <= row.week)
-      expect is_out == may_go_outside(each, row.week, greenhouse.frost_date)
-        or each.ready <= row.week
+    monday = calendar.monday(row.week)
+    for each in modeled {
+      is_out = sheet.moves.any(move => {
+        (move.batch.crop, calendar.monday(move.batch.ready)) == (each.crop, each.sale)
+          and move.week <= row.week
+      })
+
+      expect is_out == each.can_go_out(monday, greenhouse.frost_date) or each.sale <= monday
     }
+  }
+}
+
+fn expect_moves_of_model(plan: Plan) {
+  sheet = Sheet.new(plan)
+  modeled = model.weeks(plan)
+  expect sheet.moves.map(move => {
+    (calendar.monday(move.week), move.batch.crop, calendar.monday(move.batch.ready))
+  }) == modeled.flat_map(row => row.moved.map(each => (row.monday, each.crop, each.sale)))
+
+  expect sheet.weeks.map(row => (row.outside, sheet.shortfall(row)))
+    == modeled.map(row => (row.outside, row.short))
+}
+
+test "the moves, Outside and Short match a plain model" (draw: PlanDraw) {
+  expect_moves_of_model(draw.to_plan())
+}
+
+// Drawn plans seldom land on the frost date, and never 120 days past it.
+test "the moves match the model for every frost date around a sale" {
+  stages = [
+    stage("Plug", 2, 72, 0, each(Bench.all)),
+    stage("Pack", 1, 18, 0, each(Bench.all)),
+    stage("Pot", 2, 18, 0, each(Bench.all)),
+  ]
+  crop = Crop { name: "Basil", hardiness: each(Hardiness.all), stages }
+  crops = [ordered(crop, [("2027-05-10", 200)])]
+  for days in -130..10 {
+    greenhouse = Greenhouse { frost_date: date("2027-05-10").plus_days(days) }
+    expect_moves_of_model(Plan { greenhouse, crops })
   }
 }

@@ -1,3 +1,4 @@
+import ./model
 import ./samples { PlanDraw, ordered, spring, tomato, week }
 
 test "space is totaled for each week from the first sowing to the last sale" {
@@ -38,35 +39,8 @@ test "an order that can't be planned is named" {
   panic("it was planned")
 }
 
-// This model counts up to each quantity, and walks back through the calendar a week at a time.
-fn model_space(plan: Plan) -> Map<(Date, Bench), Area> {
-  var space = Map<(Date, Bench), Area>()
-  for crop in plan.crops {
-    for sale, pots in crop.orders {
-      var day = sale, plants: Int = pots
-      for stage in reverse crop.stages {
-        wanted = plants
-        while plants - (plants * stage.loss_percent).ceil_div(100) < wanted { plants += 1 }
-        var trays = 0
-        while trays * stage.cells_per_tray < plants { trays += 1 }
-        for _ in 0..stage.weeks {
-          day = day.plus_days(-7) else panic("it's near")
-          space.get_or_insert((day, stage.bench), 0) += stage.tray_area * trays
-        }
-      }
-    }
-  }
-
-  space
-}
-
-test "the totals match a plain model" (draw: PlanDraw) {
+test "the weeks and their totals match a plain model" (draw: PlanDraw) {
   sheet = Sheet.new(draw.to_plan())
-  var space = Map<(Date, Bench), Area>()
-  for row in sheet.weeks {
-    if row.heated > 0 { space[(calendar.monday(row.week), :heated)] = row.heated }
-    if row.unheated > 0 { space[(calendar.monday(row.week), :unheated)] = row.unheated }
-  }
-
-  expect space == model_space(sheet.plan)
+  expect sheet.weeks.map(row => (calendar.monday(row.week), row.heated, row.unheated))
+    == model.weeks(draw.to_plan()).map(row => (row.monday, row.heated, row.unheated))
 }

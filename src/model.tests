@@ -1,0 +1,88 @@
+// A slow, plain planner for the tests to compare with. It's written from NOTES.md, and works in
+// dates. It mustn't call the program's own rules, or a mistake in one would be in both.
+import time { Date }
+import ./plan { Area, Bench, Hardiness, Name, Plan, Stage }
+
+// What a batch has on the benches in the week of that Monday.
+pub data Stay { monday: Date, stage: Stage, plants: Int, trays: Int }
+
+// The stays are in order, one for each week.
+pub data ModelBatch { crop: Name, hardiness: Hardiness, sale: Date, pots: Int, stays: List<Stay> }
+
+// Counts up to each quantity, and walks back through the calendar a week at a time.
+pub fn batches(plan: Plan) -> List<ModelBatch> {
+  var all = List<ModelBatch>()
+  for crop in plan.crops {
+    for sale, pots in crop.orders {
+      var monday = sale, plants: Int = pots, stays = List<Stay>()
+      for stage in reverse crop.stages {
+        wanted = plants
+        while plants - (plants * stage.loss_percent).ceil_div(100) < wanted { plants += 1 }
+        var trays = 0
+        while trays * stage.cells_per_tray < plants { trays += 1 }
+        for _ in 0..stage.weeks {
+          monday = monday.plus_days(-7) else panic("it's near")
+          stays.insert(0, Stay { monday, stage, plants, trays })
+        }
+      }
+
+      all.push(ModelBatch { crop: crop.name, hardiness: crop.hardiness, sale, pots, stays })
+    }
+  }
+
+  all
+}
+
+pub fn ModelBatch.space(self, monday: Date, bench: Bench) -> Area {
+  stay = @stays.first_where(each => each.monday == monday) else return 0
+  if stay.stage.bench == bench { stay.stage.tray_area * stay.trays } else { 0 }
+}
+
+pub fn ModelBatch.can_go_out(self, monday: Date, frost_date: Date?) -> Bool {
+  if not @stays[1..].any(stay => stay.monday == monday) { return false }
+  if @stays.any(stay => stay.monday >= monday and stay.stage.bench is :heated) { return false }
+  if @hardiness is :hardy { return true }
+  frost = frost_date else return false
+  monday >= frost and @sale.day_number() - frost.day_number() <= 120
+}
+
+// `moved` has the batches that go outside on this Monday, in the order that they're chosen.
+pub data ModelWeek {
+  monday: Date,
+  heated: Area,
+  unheated: Area,
+  outside: Area,
+  short: Area,
+  moved: List<ModelBatch>,
+}
+
+pub fn weeks(plan: Plan) -> List<ModelWeek> {
+  greenhouse = plan.greenhouse
+  all = batches(plan)
+  mondays = all.flat_map(batch => batch.stays.map(stay => stay.monday) + [batch.sale])
+  var inside = copy all, rows = List<ModelWeek>()
+  for monday in Set.of(mondays).keys().sorted() {
+    var moved = List<ModelBatch>()
+    while space(inside, monday, :unheated) > greenhouse.unheated_area {
+      choices = inside.filter(batch => batch.can_go_out(monday, greenhouse.frost_date))
+      best = choices.min_by(batch => {
+        (batch.hardiness is :tender, -batch.space(monday, :unheated).units, batch.sale, batch.crop)
+      }) else break
+
+      inside.retain(batch => batch != best)
+      moved.push(best)
+    }
+
+    heated = space(all, monday, :heated)
+    unheated = space(all, monday, :unheated)
+    left = space(inside, monday, :unheated)
+    short = max(heated - greenhouse.heated_area, 0) + max(left - greenhouse.unheated_area, 0)
+    rows.push(ModelWeek { monday, heated, unheated, outside: unheated - left, short, moved })
+  }
+
+  rows
+}
+
+fn space(present: [ModelBatch], monday: Date, bench: Bench) -> Area {
+  present.sum(batch => batch.space(monday, bench))
+}
