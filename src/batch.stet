@@ -30,6 +30,11 @@ pub type Batch {
   claim @steps[0].plants == @steps[0].trays * @steps[0].stage.cells_per_tray
   // Each stage leaves enough plants for the next, and the last leaves enough to sell.
   claim supplies(@steps, @pots)
+  // The sowing meets the target, and one tray fewer wouldn't.
+  claim harvest(stages_of(@steps), @steps[0].plants) >= @pots
+  claim harvest(stages_of(@steps), @steps[0].plants - @steps[0].stage.cells_per_tray) < @pots
+  // A later stage takes just the plants that it needs.
+  claim every i in 1..@steps.size { has_no_spare_plant(@steps, i, @pots) }
   // The plants fit in their trays, and no tray is empty.
   claim every step in @steps { has_right_trays(step) }
 
@@ -49,6 +54,15 @@ spec fn supplies(steps: [Step], pots: Int) -> Bool {
   }
 }
 
+spec fn has_no_spare_plant(steps: [Step], i: Int, pots: Int) -> Bool {
+  require 0 <= i < steps.size
+
+  survivors(steps[i].plants - 1, steps[i].stage.loss_percent)
+    < if i + 1 < steps.size { steps[i + 1].plants } else { pots }
+}
+
+pub spec fn stages_of(steps: [Step]) -> [Stage] { steps.map(step => step.stage) }
+
 spec fn has_right_trays(step: Step) -> Bool {
   (step.trays - 1) * step.stage.cells_per_tray
     < step.plants
@@ -59,6 +73,17 @@ spec fn has_right_trays(step: Step) -> Bool {
 spec fn harvest(stages: [Stage], plants: Int) -> Int {
   if stages.size == 0 { return plants }
   harvest(stages[1..], survivors(plants, stages[0].loss_percent))
+}
+
+// The sowing falls within the calendar, and a billion seeds at most are enough.
+pub spec fn is_within_limits(crop: Crop, ready: Int, pots: Int) -> Bool {
+  crop.stages.sum(stage => stage.weeks) <= ready
+    and harvest(crop.stages, largest_sowing(crop)) >= pots
+}
+
+spec fn largest_sowing(crop: Crop) -> Int {
+  cells = crop.stages[0].cells_per_tray
+  1_000_000_000 / cells * cells
 }
 
 pub table Problem | message: Str {
@@ -81,21 +106,19 @@ pub fn Batch.new(crop: Crop, ready: Week, pots: Pots) -> Batch {
       and result.hardiness == crop.hardiness
       and result.ready == ready
       and result.pots == pots
-      and result.steps.size == crop.stages.size
-      and every i, step in result.steps { step.stage == crop.stages[i] }
+      and stages_of(result.steps) == crop.stages
   }
 
-  // The sowing meets the target, and one tray fewer wouldn't.
-  claim if succeeds { harvest(crop.stages, result.steps[0].plants) >= pots }
-  claim if succeeds {
-    harvest(crop.stages, result.steps[0].plants - crop.stages[0].cells_per_tray) < pots
-  }
+  claim succeeds == is_within_limits(crop, ready, pots)
 
   var steps = List<Step>(), wanted: Count = pots, end: Week = ready
   for index, stage in reverse crop.stages {
     invariant wanted == if steps.is_empty() { pots } else { steps[0].plants }
     invariant end == if steps.is_empty() { ready } else { steps[0].start }
     invariant supplies(steps, pots) and runs_until(steps, ready)
+    invariant stages_of(steps) == crop.stages[index..]
+    invariant end == ready - crop.stages[index..].sum(each => each.weeks)
+    invariant every i in 0..steps.size { index + i == 0 or has_no_spare_plant(steps, i, pots) }
 
     // `wanted` is the fewest plants that get through the stages so far, until it's rounded up.
     invariant if index > 0 {
@@ -113,12 +136,31 @@ pub fn Batch.new(crop: Crop, ready: Week, pots: Pots) -> Batch {
     needed = plants_needed(wanted, stage.loss_percent)
     trays = needed.ceil_div(stage.cells_per_tray)
     plants = if index == 0 { trays * stage.cells_per_tray } else { needed }
+    proof losses_only_shrink(crop.stages, index, largest_sowing(crop))
     wanted = Count.of(plants) else fail Problem.too_many_plants
     end = Week.of(end - stage.weeks) else fail Problem.too_early
     steps.insert(0, Step { stage, start: end, plants: wanted, trays })
   }
 
+  proof more_plants_leave_more(crop.stages, wanted, largest_sowing(crop))
   Batch { crop: crop.name, hardiness: crop.hardiness, ready, pots, steps }
+}
+
+// Plants that start at a later stage leave at least as many as those that go through them all.
+proof fn losses_only_shrink(stages: [Stage], from: Int, plants: Int) {
+  require 0 <= from <= stages.size and plants >= 0
+  claim harvest(stages, plants) <= harvest(stages[from..], plants)
+
+  if from > 0 {
+    left = survivors(plants, stages[0].loss_percent)
+    losses_only_shrink(stages[1..], from - 1, left)
+    more_plants_leave_more(stages[from..], left, plants)
+  }
+}
+
+proof fn more_plants_leave_more(stages: [Stage], fewer: Int, more: Int) {
+  require fewer <= more
+  claim harvest(stages, fewer) <= harvest(stages, more)
 }
 
 pub fn Batch.sowing(self) -> read Step { @steps[0] }
