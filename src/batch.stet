@@ -1,4 +1,5 @@
 // Works backward from a sale week to the sowing, for one crop.
+import time { Date }
 import ./calendar { Week }
 import ./plan { Area, Bench, Crop, Hardiness, LossPercent, Name, Pots, Stage }
 
@@ -100,13 +101,23 @@ fn plants_needed(wanted: Count, loss_percent: LossPercent) -> Int {
   (wanted * 100).ceil_div(100 - loss_percent)
 }
 
+// The batch is this crop's, with its hardiness and its stages, and has these pots on this day.
+pub spec fn fills_order(batch: Batch, crop: Crop, monday: Date, pots: Int) -> Bool {
+  batch.crop == crop.name
+    and batch.hardiness == crop.hardiness
+    and stages_of(batch.steps) == crop.stages
+    and calendar.monday(batch.ready) == monday
+    and batch.pots == pots
+}
+
+// No two batches have the same name, which is their crop's and their sale week.
+pub spec fn are_distinct(batches: [Batch]) -> Bool {
+  batches.all_distinct(each => (each.crop, each.ready))
+}
+
 pub fn Batch.new(crop: Crop, ready: Week, pots: Pots) -> Batch {
   claim if succeeds {
-    result.crop == crop.name
-      and result.hardiness == crop.hardiness
-      and result.ready == ready
-      and result.pots == pots
-      and stages_of(result.steps) == crop.stages
+    result.ready == ready and fills_order(result, crop, calendar.monday(ready), pots)
   }
 
   claim succeeds == is_within_limits(crop, ready, pots)

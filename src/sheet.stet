@@ -3,7 +3,7 @@ import time { Date }
 import ./batch { Batch }
 import ./calendar { Week }
 import ./outdoors { Move }
-import ./plan { Area, Bench, Crop, Name, Plan, Pots }
+import ./plan { Area, Bench, Crop, Crops, Name, Plan, Pots }
 
 // `outside` is the part of `unheated` that the suggested moves would take off the benches.
 pub data BenchWeek { week: Week, heated: Area, unheated: Area, outside: Area }
@@ -16,11 +16,35 @@ pub type Sheet {
   pub readonly weeks: List<BenchWeek>,
   pub readonly moves: List<Move>,
 }
+  // Each order has a batch, each batch is for an order, and no order has two.
+  claim has_every_order(@batches, @plan.crops)
+  claim has_only_orders(@batches, @plan.crops)
+  claim batch.are_distinct(@batches)
   claim every move in @moves { outdoors.is_harmless(move, @plan.greenhouse.frost_date) }
   claim every row in @weeks {
     row.heated == tray_space(@batches, row.week, :heated)
       and row.unheated == tray_space(@batches, row.week, :unheated)
   }
+
+spec fn has_every_order(batches: [Batch], crops: [Crop]) -> Bool {
+  every crop in crops { has_orders_of(batches, crop) }
+}
+
+spec fn has_orders_of(batches: [Batch], crop: Crop) -> Bool {
+  every monday, pots in crop.orders {
+    any each in batches { batch.fills_order(each, crop, monday, pots) }
+  }
+}
+
+spec fn has_only_orders(batches: [Batch], crops: [Crop]) -> Bool {
+  every each in batches {
+    any crop in crops { is_ordered(each, crop) }
+  }
+}
+
+spec fn is_ordered(each: Batch, crop: Crop) -> Bool {
+  any monday, pots in crop.orders { batch.fills_order(each, crop, monday, pots) }
+}
 
 // The space that's taken by all the trays on one kind of bench.
 spec fn tray_space(batches: [Batch], week: Int, bench: Bench) -> Area {
@@ -35,17 +59,19 @@ pub Unplannable is Shown {
   }
 }
 
+spec fn can_be_planned(crop: Crop) -> Bool {
+  every monday, pots in crop.orders {
+    calendar.week_of(monday) is some(ready) and batch.is_within_limits(crop, ready, pots)
+  }
+}
+
 pub fn Sheet.empty() -> Sheet { Sheet { plan: Plan {}, batches: [], weeks: [], moves: [] } }
 
 pub fn Sheet.new(take plan: Plan) -> Sheet {
   claim if succeeds { identical(result.plan, old plan) }
+  claim succeeds == every crop in (old plan).crops { can_be_planned(crop) }
 
-  var batches = List<Batch>()
-  for crop in plan.crops {
-    for monday, pots in crop.orders { batches.push(batch_for(crop, monday, pots)) }
-  }
-
-  batches.sort_by(each => (each.sowing().start, each.ready))
+  batches = batches_of(plan.crops)
   all_weeks = season(batches)
   moves = outdoors.suggest_moves(batches, all_weeks, plan.greenhouse)
   weeks = all_weeks.map(week => BenchWeek {
@@ -58,7 +84,41 @@ pub fn Sheet.new(take plan: Plan) -> Sheet {
   Sheet { plan, batches, weeks, moves }
 }
 
+fn batches_of(crops: Crops) -> List<Batch> {
+  claim if succeeds {
+    has_every_order(result, crops) and has_only_orders(result, crops)
+  }
+
+  claim if succeeds { batch.are_distinct(result) }
+  claim succeeds == every crop in crops { can_be_planned(crop) }
+
+  var batches = List<Batch>()
+  for index, crop in crops {
+    invariant has_every_order(batches, crops[..index]) and has_only_orders(batches, crops[..index])
+    invariant batch.are_distinct(batches)
+    invariant every done in crops[..index] { can_be_planned(done) }
+
+    batches.append(batches_of_crop(crop))
+  }
+
+  batches.sort_by(each => (each.sowing().start, each.ready))
+  batches
+}
+
+fn batches_of_crop(crop: Crop) -> List<Batch> {
+  claim if succeeds { has_orders_of(result, crop) and batch.are_distinct(result) }
+  claim if succeeds {
+    every each in result { is_ordered(each, crop) }
+  }
+
+  claim succeeds == can_be_planned(crop)
+
+  crop.orders.map((monday, pots) => batch_for(crop, monday, pots))
+}
+
 fn batch_for(crop: Crop, monday: Date, pots: Pots) -> Batch {
+  claim if succeeds and monday.weekday() == 1 { batch.fills_order(result, crop, monday, pots) }
+
   ready = calendar.week_of(monday) else panic("orders are within the calendar")
   Batch.new(crop, ready, pots) catch problem {
     fail Unplannable { crop: crop.name, ready, problem }
