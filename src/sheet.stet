@@ -12,7 +12,6 @@ pub type Sheet {
   pub readonly plan: Plan,
   // In the order that they're sown.
   pub readonly batches: List<Batch>,
-  // The weeks in which anything is growing or ready, in order.
   pub readonly weeks: List<BenchWeek>,
   pub readonly moves: List<Move>,
 }
@@ -21,6 +20,11 @@ pub type Sheet {
   claim has_only_orders(@batches, @plan.crops)
   claim batch.are_distinct(@batches)
   claim every move in @moves { outdoors.is_harmless(move, @plan.greenhouse.frost_date) }
+  // The rows are the weeks in which anything is growing or ready, once each and in order.
+  claim every week: Week {
+    @weeks.any(row => row.week == week) == is_in_season(@batches, week)
+  }
+  claim @weeks.strictly_sorted((a, b) => a.week < b.week)
   claim every row in @weeks {
     row.heated == tray_space(@batches, row.week, :heated)
       and row.unheated == tray_space(@batches, row.week, :unheated)
@@ -46,8 +50,12 @@ spec fn is_ordered(each: Batch, crop: Crop) -> Bool {
   any monday, pots in crop.orders { batch.fills_order(each, crop, monday, pots) }
 }
 
+spec fn is_in_season(batches: [Batch], week: Int) -> Bool {
+  any each in batches { each.steps[0].start <= week <= each.ready }
+}
+
 // The space that's taken by all the trays on one kind of bench.
-spec fn tray_space(batches: [Batch], week: Int, bench: Bench) -> Area {
+pub spec fn tray_space(batches: [Batch], week: Int, bench: Bench) -> Area {
   batches.sum(each => batch.tray_space(each, week, bench))
 }
 
@@ -132,9 +140,21 @@ fn total_area(batches: [Batch], week: Week, bench: Bench) -> Area {
 }
 
 fn season(batches: [Batch]) -> List<Week> {
+  claim every week: Week { result.has(week) == is_in_season(batches, week) }
+  claim result.strictly_sorted((a, b) => a < b)
+
   var weeks = Set<Week>()
-  for each in batches {
-    for week in each.sowing().start..=each.ready { weeks.add(week) }
+  for index, each in batches {
+    invariant every week: Week { weeks.has(week) == is_in_season(batches[..index], week) }
+
+    for week in each.sowing().start..each.ready + 1 {
+      invariant every other: Week {
+        weeks.has(other)
+          == (is_in_season(batches[..index], other) or each.steps[0].start <= other < week)
+      }
+
+      weeks.add(week)
+    }
   }
 
   weeks.keys().sorted()
@@ -152,4 +172,15 @@ pub fn Sheet.unheated_excess(self, row: BenchWeek) -> Area {
 // The space that both kinds of bench would still lack after the suggested moves.
 pub fn Sheet.shortfall(self, row: BenchWeek) -> Area {
   @heated_excess(row) + max(@unheated_excess(row) - row.outside, 0)
+}
+
+// A week that has no row has no trays on either kind of bench, so no crowded week is left out.
+pub proof fn has_every_crowded_week(sheet: Sheet, week: Week, bench: Bench) {
+  claim sheet.weeks.any(row => row.week == week) or tray_space(sheet.batches, week, bench) == 0
+
+  prove every each in sheet.batches {
+    each.steps[0].start <= week < each.ready or batch.tray_space(each, week, bench) == 0
+  } by {
+    batch.has_one_stage_a_week(each, week)
+  }
 }
