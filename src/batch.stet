@@ -184,6 +184,8 @@ pub fn Batch.area_on(self, bench: Bench, week: Week) -> Area {
 }
 
 pub spec fn tray_space(batch: Batch, week: Int, bench: Bench) -> Area {
+  claim result >= 0
+
   batch.steps.sum(step => {
     is_there = step.stage.bench == bench and step.start <= week < step.start + step.stage.weeks
     if is_there { step.stage.tray_area * step.trays } else { 0 }

@@ -20,6 +20,7 @@ pub type Sheet {
   claim has_only_orders(@batches, @plan.crops)
   claim batch.are_distinct(@batches)
   claim every move in @moves { outdoors.is_harmless(move, @plan.greenhouse.frost_date) }
+  claim outdoors.go_out_once(@batches, @moves)
   // The rows are the weeks in which anything is growing or ready, once each and in order.
   claim every week: Week {
     @weeks.any(row => row.week == week) == is_in_season(@batches, week)
@@ -29,6 +30,11 @@ pub type Sheet {
     row.heated == tray_space(@batches, row.week, :heated)
       and row.unheated == tray_space(@batches, row.week, :unheated)
   }
+  // Outside is the space of the unheated trays that have been moved, so it's part of their total.
+  claim every row in @weeks {
+    row.outside == outdoors.space_outside(@batches, @moves, row.week)
+  }
+  claim every row in @weeks { 0 <= row.outside <= row.unheated }
 
 spec fn has_every_order(batches: [Batch], crops: [Crop]) -> Bool {
   every crop in crops { has_orders_of(batches, crop) }
@@ -82,13 +88,7 @@ pub fn Sheet.new(take plan: Plan) -> Sheet {
   batches = batches_of(plan.crops)
   all_weeks = season(batches)
   moves = outdoors.suggest_moves(batches, all_weeks, plan.greenhouse)
-  weeks = all_weeks.map(week => BenchWeek {
-    week,
-    heated: total_area(batches, week, :heated),
-    unheated: total_area(batches, week, :unheated),
-    outside: moves.sum(move => move.area_freed(week)),
-  })
-
+  weeks = all_weeks.map(week => row_for(batches, moves, week))
   Sheet { plan, batches, weeks, moves }
 }
 
@@ -130,6 +130,23 @@ fn batch_for(crop: Crop, monday: Date, pots: Pots) -> Batch {
   ready = calendar.week_of(monday) else panic("orders are within the calendar")
   Batch.new(crop, ready, pots) catch problem {
     fail Unplannable { crop: crop.name, ready, problem }
+  }
+}
+
+fn row_for(batches: [Batch], moves: [Move], week: Week) -> BenchWeek {
+  proved require batch.are_distinct(batches) and outdoors.go_out_once(batches, moves)
+  claim result.week == week
+  claim result.heated == tray_space(batches, week, :heated)
+  claim result.unheated == tray_space(batches, week, :unheated)
+  claim result.outside == outdoors.space_outside(batches, moves, week)
+  claim 0 <= result.outside <= result.unheated
+
+  proof outdoors.frees_each_tray_once(batches, moves, week)
+  BenchWeek {
+    week,
+    heated: total_area(batches, week, :heated),
+    unheated: total_area(batches, week, :unheated),
+    outside: moves.sum(move => move.area_freed(week)),
   }
 }
 
