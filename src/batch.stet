@@ -192,6 +192,11 @@ pub spec fn tray_space(batch: Batch, week: Int, bench: Bench) -> Area {
   })
 }
 
+// The space that's taken by all the trays on one kind of bench.
+pub spec fn total_space(batches: [Batch], week: Int, bench: Bench) -> Area {
+  batches.sum(each => tray_space(each, week, bench))
+}
+
 // From its sowing until it's ready, a batch is in exactly one stage. At other times it's in none.
 pub proof fn has_one_stage_a_week(batch: Batch, week: Int) {
   claim batch.steps.count(step => step.covers(week))

@@ -1,6 +1,6 @@
 // Works out every batch of a plan, and the bench space that they take each week.
 import time { Date }
-import ./batch { Batch }
+import ./batch { Batch, total_space }
 import ./calendar { Week }
 import ./outdoors { Move }
 import ./plan { Area, Bench, Crop, Crops, Name, Plan, Pots }
@@ -21,14 +21,19 @@ pub type Sheet {
   claim batch.are_distinct(@batches)
   claim every move in @moves { outdoors.is_harmless(move, @plan.greenhouse.frost_date) }
   claim outdoors.go_out_once(@batches, @moves)
+  // Each move keeps the rules and is needed, and no move that would help is overlooked.
+  claim outdoors.are_called_for(@batches, @moves, @plan.greenhouse)
+  claim every row in @weeks {
+    outdoors.overlooks_none(@batches, @moves, row.week, @plan.greenhouse)
+  }
   // The rows are the weeks in which anything is growing or ready, once each and in order.
   claim every week: Week {
     @weeks.any(row => row.week == week) == is_in_season(@batches, week)
   }
   claim @weeks.strictly_sorted((a, b) => a.week < b.week)
   claim every row in @weeks {
-    row.heated == tray_space(@batches, row.week, :heated)
-      and row.unheated == tray_space(@batches, row.week, :unheated)
+    row.heated == total_space(@batches, row.week, :heated)
+      and row.unheated == total_space(@batches, row.week, :unheated)
   }
   // Outside is the space of the unheated trays that have been moved, so it's part of their total.
   claim every row in @weeks {
@@ -58,11 +63,6 @@ spec fn is_ordered(each: Batch, crop: Crop) -> Bool {
 
 spec fn is_in_season(batches: [Batch], week: Int) -> Bool {
   any each in batches { each.steps[0].start <= week <= each.ready }
-}
-
-// The space that's taken by all the trays on one kind of bench.
-pub spec fn tray_space(batches: [Batch], week: Int, bench: Bench) -> Area {
-  batches.sum(each => batch.tray_space(each, week, bench))
 }
 
 pub data Unplannable { crop: Name, ready: Week, problem: batch.Problem }
@@ -136,8 +136,8 @@ fn batch_for(crop: Crop, monday: Date, pots: Pots) -> Batch {
 fn row_for(batches: [Batch], moves: [Move], week: Week) -> BenchWeek {
   proved require batch.are_distinct(batches) and outdoors.go_out_once(batches, moves)
   claim result.week == week
-  claim result.heated == tray_space(batches, week, :heated)
-  claim result.unheated == tray_space(batches, week, :unheated)
+  claim result.heated == total_space(batches, week, :heated)
+  claim result.unheated == total_space(batches, week, :unheated)
   claim result.outside == outdoors.space_outside(batches, moves, week)
   claim 0 <= result.outside <= result.unheated
 
@@ -151,7 +151,7 @@ fn row_for(batches: [Batch], moves: [Move], week: Week) -> BenchWeek {
 }
 
 fn total_area(batches: [Batch], week: Week, bench: Bench) -> Area {
-  claim result == tray_space(batches, week, bench)
+  claim result == total_space(batches, week, bench)
 
   batches.sum(each => each.area_on(bench, week))
 }
@@ -193,7 +193,7 @@ pub fn Sheet.shortfall(self, row: BenchWeek) -> Area {
 
 // A week that has no row has no trays on either kind of bench, so no crowded week is left out.
 pub proof fn has_every_crowded_week(sheet: Sheet, week: Week, bench: Bench) {
-  claim sheet.weeks.any(row => row.week == week) or tray_space(sheet.batches, week, bench) == 0
+  claim sheet.weeks.any(row => row.week == week) or total_space(sheet.batches, week, bench) == 0
 
   prove every each in sheet.batches {
     each.steps[0].start <= week < each.ready or batch.tray_space(each, week, bench) == 0
