@@ -3,7 +3,7 @@ import ./batch { Batch, Step }
 import ./calendar { Week }
 import ./outdoors { Move }
 import ./plan { Area }
-import ./sheet { BenchWeek, Sheet }
+import ./sheet { BenchWeek, Sheet, is_crowded }
 
 // Jobs that free space come before those that take it.
 pub table Kind | title: Str {
@@ -73,6 +73,8 @@ pub fn due(sheet: Sheet, week: Week) -> List<Job> {
 }
 
 pub fn warnings(sheet: Sheet, row: BenchWeek) -> List<Text> {
+  claim if sheet.weeks.has(row) { result.is_empty() == not is_crowded(sheet, row.week) }
+
   var lines = List<Text>()
   heated = sheet.heated_excess(row)
   if heated > 0 {

@@ -86,3 +86,9 @@ pub fn weeks(plan: Plan) -> List<ModelWeek> {
 fn space(present: [ModelBatch], monday: Date, bench: Bench) -> Area {
   present.sum(batch => batch.space(monday, bench))
 }
+
+const months = ["Jan", "Feb", "Mar", "Apr", "May", "Jun", "Jul", "Aug", "Sep", "Oct", "Nov", "Dec"]
+
+pub fn day_text(date: Date) -> Text { "{date.day} {months[date.month - 1]}" }
+
+pub fn date_text(date: Date) -> Text { "{day_text(date)} {date.year}" }

@@ -177,6 +177,20 @@ fn season(batches: [Batch]) -> List<Week> {
   weeks.keys().sorted()
 }
 
+// With nothing moved outside, one kind of bench or the other is too full in that week.
+pub spec fn is_crowded(sheet: Sheet, week: Int) -> Bool {
+  total_space(sheet.batches, week, :heated) > sheet.plan.greenhouse.heated_area
+    or total_space(sheet.batches, week, :unheated) > sheet.plan.greenhouse.unheated_area
+}
+
+// How far the trays that stay indoors overrun each kind of bench, added together.
+pub spec fn space_lacking(sheet: Sheet, week: Int) -> Area {
+  heated = total_space(sheet.batches, week, :heated)
+  unheated = outdoors.space_inside(sheet.batches, sheet.moves, week)
+  max(heated - sheet.plan.greenhouse.heated_area, 0)
+    + max(unheated - sheet.plan.greenhouse.unheated_area, 0)
+}
+
 // The space that the heated benches lack in that week, or 0.
 pub fn Sheet.heated_excess(self, row: BenchWeek) -> Area {
   max(row.heated - @plan.greenhouse.heated_area, 0)
@@ -188,6 +202,8 @@ pub fn Sheet.unheated_excess(self, row: BenchWeek) -> Area {
 
 // The space that both kinds of bench would still lack after the suggested moves.
 pub fn Sheet.shortfall(self, row: BenchWeek) -> Area {
+  claim if @weeks.has(row) { result == space_lacking(self, row.week) }
+
   @heated_excess(row) + max(@unheated_excess(row) - row.outside, 0)
 }
 

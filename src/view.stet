@@ -2,17 +2,15 @@
 import extra/term_ui as ui
 import extra/tui { Style }
 import ./app { App, Screen }
-import ./calendar
 import ./dialogs
 import ./forms { GreenhouseForm }
-import ./jobs { count_text }
 import ./screens/benches
 import ./screens/crops
 import ./screens/orders
 import ./screens/sowing
 import ./screens/week
-import ./sheet { Sheet }
 import ./styles
+import ./verdict { Verdict }
 
 // This runs again after every key, so the plan is only changed inside a handler.
 pub fn show(edit app: App) {
@@ -31,7 +29,7 @@ pub fn show(edit app: App) {
     }
   })
 
-  verdict(app.sheet)
+  verdict_line(Verdict.of(app.sheet))
   ui.separator()
   ui.column(height: :fill, () => match app.screen {
     :crops => crops.show(edit app)
@@ -66,19 +64,13 @@ fn status_line(app: App) {
   }
 }
 
-fn verdict(sheet: Sheet) {
-  if sheet.weeks.is_empty() {
-    return ui.label("No pots are ordered yet.", style: styles.muted)
+fn verdict_line(verdict: Verdict) {
+  style = match verdict {
+    :no_orders => styles.muted
+    :fits => styles.good
+    :fits_with_moves(_) => styles.caution
+    :short(_, _) => styles.bad
   }
 
-  short = sheet.weeks.filter(row => sheet.shortfall(row) > 0)
-  if short.first() is some(first) {
-    when = "{count_text(short.size, "week")}, first on {calendar.full_name(first.week)}"
-    ui.label("Short of bench space in {when}.", style: styles.bad)
-  } else if sheet.moves.first() is some(first) {
-    when = calendar.full_name(first.week)
-    ui.label("It fits only if plants move outside, first on {when}.", style: styles.caution)
-  } else {
-    ui.label("Everything fits on the benches.", style: styles.good)
-  }
+  ui.label(verdict.sentence(), style: style)
 }

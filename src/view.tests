@@ -1,7 +1,8 @@
 import system { FakeDisk }
 import ./driver { Driver, down, escape, left, right, up }
+import ./model
 import ./plan { Plan }
-import ./samples { spring }
+import ./samples { PlanDraw, spring }
 import ./storage
 
 with Fs, Disk, FileInfo, FileControl = FakeDisk.new()
@@ -14,6 +15,26 @@ test "the verdict says whether the plan fits" {
   plan.greenhouse.unheated_area = 33
   expect Driver.new(plan).shows("Everything fits on the benches.")
   expect Driver.new(Plan {}).shows("No pots are ordered yet.")
+}
+
+fn model_verdict(plan: Plan) -> Text {
+  rows = model.weeks(plan)
+  short = rows.filter(row => row.short > 0)
+  if short.first() is some(first) {
+    return "in {short.size.with_noun("week", "weeks")}, first on {model.date_text(first.monday)}."
+  }
+
+  if rows.first_where(row => row.outside > 0) is some(first) {
+    return "only if plants move outside, first on {model.date_text(first.monday)}."
+  }
+
+  if rows.is_empty() { "No pots are ordered yet." } else { "Everything fits on the benches." }
+}
+
+test "the verdict on the screen matches a plain model" (draw: PlanDraw, is_heat_ample: Bool) {
+  var plan = draw.to_plan()
+  if is_heat_ample { plan.greenhouse.heated_area = 10_000_000 }
+  expect Driver.new(plan).shows(model_verdict(plan))
 }
 
 // Single keys, and whole entries so that forms are often accepted.

@@ -1,0 +1,85 @@
+// The answer that the grower acts on: whether the whole plan fits on her benches.
+import ./batch
+import ./calendar { Week }
+import ./jobs { count_text }
+import ./outdoors
+import ./plan { Plan }
+import ./sheet { Sheet, has_every_crowded_week, is_crowded, space_lacking }
+
+pub type Verdict = no_orders | fits | fits_with_moves(first: Week) | short(weeks: Size, first: Week)
+
+spec fn has_orders(plan: Plan) -> Bool {
+  any crop in plan.crops { crop.orders.size > 0 }
+}
+
+// These claims are about every week of the calendar, and not only those that have a row.
+pub fn Verdict.of(sheet: Sheet) -> Verdict {
+  claim (result is :no_orders) == not has_orders(sheet.plan)
+  claim (result is :no_orders | :fits) == every week: Week { not is_crowded(sheet, week) }
+  claim (result is :short(_, _)) == any week: Week { space_lacking(sheet, week) > 0 }
+  claim if result is :fits { sheet.moves.is_empty() }
+  claim if result is :fits_with_moves(first) {
+    is_crowded(sheet, first)
+      and sheet.moves.any(move => move.week == first)
+      and every week in 0..first { not is_crowded(sheet, week) }
+  }
+
+  claim if result is :short(weeks, first) {
+    weeks == sheet.weeks.count(row => space_lacking(sheet, row.week) > 0)
+      and space_lacking(sheet, first) > 0
+      and every week in 0..first { space_lacking(sheet, week) == 0 }
+  }
+
+  prove every week: Week {
+    sheet.weeks.any(row => row.week == week)
+      or (not is_crowded(sheet, week) and space_lacking(sheet, week) == 0)
+  } by {
+    empty_week_fits(sheet, week)
+  }
+
+  proof first_move_is_in_first_full_week(sheet)
+  proof has_rows_if_ordered(sheet)
+  if sheet.weeks.is_empty() { return :no_orders }
+  short = sheet.weeks.filter(row => sheet.shortfall(row) > 0)
+  if short.first() is some(row) { return :short(short.size, row.week) }
+  if sheet.moves.first() is some(move) { :fits_with_moves(move.week) } else { :fits }
+}
+
+pub fn Verdict.sentence(self) -> Text {
+  match self {
+    :no_orders => "No pots are ordered yet."
+    :fits => "Everything fits on the benches."
+    :fits_with_moves(first) => {
+      "It fits only if plants move outside, first on {calendar.full_name(first)}."
+    }
+    :short(weeks, first) => {
+      "Short of bench space in {count_text(weeks, "week")}, first on {calendar.full_name(first)}."
+    }
+  }
+}
+
+proof fn has_rows_if_ordered(sheet: Sheet) {
+  claim (sheet.weeks.size > 0) == has_orders(sheet.plan)
+
+  if sheet.batches.first() is some(each) {
+    batch.has_one_stage_a_week(each, each.ready)
+    prove sheet.weeks.any(row => row.week == each.ready)
+  }
+}
+
+proof fn empty_week_fits(sheet: Sheet, week: Week) {
+  claim sheet.weeks.any(row => row.week == week)
+    or (not is_crowded(sheet, week) and space_lacking(sheet, week) == 0)
+
+  has_every_crowded_week(sheet, week, :heated)
+  has_every_crowded_week(sheet, week, :unheated)
+}
+
+proof fn first_move_is_in_first_full_week(sheet: Sheet) {
+  claim if sheet.moves.first() is some(move) { is_crowded(sheet, move.week) }
+  claim every week: Week {
+    if sheet.moves.size == 0 or week < sheet.moves[0].week {
+      outdoors.space_outside(sheet.batches, sheet.moves, week) == 0
+    }
+  }
+}
