@@ -205,6 +205,21 @@ pub proof fn has_one_stage_a_week(batch: Batch, week: Int) {
   steps_tile(batch.steps, batch.ready, week)
 }
 
+pub proof fn steps_start_in_order(batch: Batch) {
+  claim batch.steps.strictly_sorted((a, b) => a.start < b.start)
+  claim every step in batch.steps { step.start < batch.ready }
+
+  starts_rise(batch.steps, batch.ready)
+}
+
+proof fn starts_rise(steps: [Step], ready: Int) {
+  require runs_until(steps, ready)
+  claim steps.strictly_sorted((a, b) => a.start < b.start)
+  claim every step in steps { step.start < ready }
+
+  if steps.last() is some(last) { starts_rise(steps[..steps.size - 1], last.start) }
+}
+
 proof fn steps_tile(steps: [Step], ready: Int, week: Int) {
   require steps.size > 0 and runs_until(steps, ready)
   claim steps[0].start < ready

@@ -2,7 +2,7 @@
 import ./batch { Batch, Step }
 import ./calendar { Week }
 import ./outdoors { Move }
-import ./plan { Area }
+import ./plan { Area, Name, Pots }
 import ./sheet { BenchWeek, Sheet, is_crowded }
 
 // Jobs that free space come before those that take it.
@@ -14,9 +14,38 @@ pub table Kind | title: Str {
   sow          | "Sow"
 }
 
-pub data Job { kind: Kind, details: Text }
+// An `outside` has the space that it frees. The last three have the step that begins.
+pub type Task = ready(Pots) | outside(Area) | move(Step) | repot(Step) | sow(Step)
 
-pub fn Job.line(self) -> Text { "{@kind.title.pad_end(7)} {@details}" }
+// Something to do to the batch of this crop that's ready in this week.
+pub data Job { crop: Name, ready: Week, task: Task }
+
+pub fn Job.kind(self) -> Kind {
+  match @task {
+    :ready(_) => :ready
+    :outside(_) => :outside
+    :move(_) => :move
+    :repot(_) => :repot
+    :sow(_) => :sow
+  }
+}
+
+pub fn Job.line(self) -> Text {
+  name = batch_name(@crop, @ready)
+  details = match @task {
+    :ready(pots) => "{@crop}: {count_text(pots, "pot")}"
+    :outside(freed) => "{name}: suggested, to free {area_text(freed)} sq ft"
+    :move(step) | :repot(step) => "{name}: {step_text(step, "plant")}"
+    :sow(step) => "{name}: {step_text(step, "seed")}"
+  }
+
+  "{@kind().title.pad_end(7)} {details}"
+}
+
+fn step_text(step: Step, noun: Str) -> Text {
+  place = "{step.stage.name}, {step.stage.bench.name}"
+  "{count_text(step.plants, noun)} in {trays_text(step)} ({place})"
+}
 
 pub fn area_text(area: Area) -> Text { area.text().without_trailing_zeros().with_commas() }
 
@@ -28,48 +57,106 @@ pub fn trays_text(step: Step) -> Text {
   "{count_text(step.trays, "tray")} of {step.stage.cells_per_tray}"
 }
 
-pub fn batch_name(batch: Batch) -> Text { "{batch.crop} for {calendar.short_name(batch.ready)}" }
+pub fn batch_name(crop: Str, ready: Week) -> Text { "{crop} for {calendar.short_name(ready)}" }
 
-// A stage that keeps the same kind of tray, as for hardening off, needs no repotting.
-fn kind_of_step(batch: Batch, index: Size) -> Kind {
-  require index < batch.steps.size
-
-  if index == 0 { return :sow }
-  before = batch.steps[index - 1].stage
-  after = batch.steps[index].stage
-  is_same_tray =
-    before.cells_per_tray == after.cells_per_tray and before.tray_area == after.tray_area
-  if is_same_tray { :move } else { :repot }
+// The job belongs on that week's list, and its numbers are those of the batch that it names.
+pub spec fn is_due(job: Job, sheet: Sheet, week: Int) -> Bool {
+  sheet.moves.any(move => is_for_move(job, move, week))
+    or sheet.batches.any(each => is_for_batch(job, each, week))
 }
 
-fn step_job(batch: Batch, index: Size) -> Job {
-  step = batch.steps[index]
-  kind = kind_of_step(batch, index)
-  plants = count_text(step.plants, if kind is :sow { "seed" } else { "plant" })
-  place = "{step.stage.name}, {step.stage.bench.name}"
-  Job { kind, details: "{batch_name(batch)}: {plants} in {trays_text(step)} ({place})" }
+spec fn is_for_move(job: Job, move: Move, week: Int) -> Bool {
+  names(job, move.batch)
+    and move.week == week
+    and job.task is :outside(freed)
+    and freed == batch.tray_space(move.batch, week, :unheated)
 }
 
-fn outside_job(move: Move) -> Job {
-  freed = area_text(move.area_freed(move.week))
-  Job { kind: :outside, details: "{batch_name(move.batch)}: suggested, to free {freed} sq ft" }
+spec fn is_for_batch(job: Job, each: Batch, week: Int) -> Bool {
+  names(job, each) and match job.task {
+    :ready(pots) => each.ready == week and pots == each.pots
+    :outside(_) => false
+    :move(step) => step.start == week and follows(each.steps, step, in_same_trays: true)
+    :repot(step) => step.start == week and follows(each.steps, step, in_same_trays: false)
+    :sow(step) => step.start == week and step == each.steps[0]
+  }
+}
+
+spec fn names(job: Job, each: Batch) -> Bool { job.crop == each.crop and job.ready == each.ready }
+
+// The step comes after another, whose trays are or aren't the same as its own.
+spec fn follows(steps: [Step], step: Step, in_same_trays: Bool) -> Bool {
+  any i in 1..steps.size {
+    before = steps[i - 1].stage
+    steps[i] == step
+      and in_same_trays
+        == (before.cells_per_tray == step.stage.cells_per_tray
+          and before.tray_area == step.stage.tray_area)
+  }
 }
 
 pub fn due(sheet: Sheet, week: Week) -> List<Job> {
-  var jobs =
-    sheet.moves.filter_map(move => if move.week == week { outside_job(move) } else { none })
-  for each in sheet.batches {
-    if each.steps.find_where(step => step.start == week) is some(index) {
-      jobs.push(step_job(each, index))
+  // Every job that's due is listed once, and nothing else is.
+  claim every job: Job { result.has(job) == is_due(job, sheet, week) }
+  claim result.all_distinct(job => job)
+
+  var jobs = List<Job>()
+  for index, move in sheet.moves {
+    invariant every job: Job {
+      jobs.has(job) == sheet.moves[..index].any(done => is_for_move(job, done, week))
     }
 
-    if each.ready == week {
-      jobs.push(Job { kind: :ready, details: "{each.crop}: {count_text(each.pots, "pot")}" })
+    invariant jobs.all_distinct(job => job)
+
+    if move.week == week {
+      jobs.push(job_for(move.batch, :outside(move.area_freed(week))))
     }
   }
 
-  jobs.sort_by(job => Int(job.kind))
+  spec outside = jobs
+  for index, each in sheet.batches {
+    invariant every job: Job {
+      jobs.has(job)
+        == (outside.has(job) or sheet.batches[..index].any(done => is_for_batch(job, done, week)))
+    }
+
+    invariant jobs.all_distinct(job => job)
+
+    if batch_job(each, week) is some(job) { jobs.push(job) }
+  }
+
+  jobs.sort_by(job => Int(job.kind()))
   jobs
+}
+
+fn job_for(each: Batch, task: Task) -> Job { Job { crop: each.crop, ready: each.ready, task } }
+
+// Apart from going outside, a batch has one job in a week at most.
+fn batch_job(each: Batch, week: Week) -> Job? {
+  claim every job: Job { (result == job) == is_for_batch(job, each, week) }
+
+  proof batch.steps_start_in_order(each)
+  if each.ready == week { return job_for(each, :ready(each.pots)) }
+  index = try each.steps.find_where(step => step.start == week)
+  step = each.steps[index]
+  if index == 0 { return job_for(each, :sow(step)) }
+
+  // A stage that keeps the same kind of tray, as for hardening off, needs no repotting.
+  before = each.steps[index - 1].stage
+  is_same_tray =
+    before.cells_per_tray == step.stage.cells_per_tray and before.tray_area == step.stage.tray_area
+  job_for(each, if is_same_tray { :move(step) } else { :repot(step) })
+}
+
+// Each row is printed as a page, so no job falls in a week that isn't printed.
+pub proof fn every_job_has_a_page(job: Job, sheet: Sheet, week: Week) {
+  claim if is_due(job, sheet, week) { sheet.weeks.any(row => row.week == week) }
+
+  prove every each in sheet.batches {
+    if is_for_batch(job, each, week) { each.steps[0].start <= week <= each.ready }
+  } by {
+    batch.steps_start_in_order(each)
+  }
 }
 
 pub fn warnings(sheet: Sheet, row: BenchWeek) -> List<Text> {

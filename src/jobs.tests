@@ -36,23 +36,23 @@ test "a warning says when moving plants outside isn't enough" {
 test "a stage in the same trays is a move, and not a repotting" {
   stages = [stage("Pack", 2, 10, 0, :heated), stage("Harden", 1, 10, 0, :unheated)]
   sheet = Sheet.new(Plan { crops: [ordered(Crop { ..pansy(), stages }, [("2027-05-03", 10)])] })
-  expect due(sheet, week("2027-04-26")).map(job => job.kind) == [:outside, :move]
+  expect due(sheet, week("2027-04-26")).map(job => job.kind()) == [:outside, :move]
 }
 
 test "trays that hold as many plants in more space take a repotting" {
   pack = stage("Pack", 2, 10, 0, :heated)
   stages = [pack, Stage { ..pack, name: "Pot", weeks: 1, tray_area: 3 }]
   sheet = Sheet.new(Plan { crops: [ordered(Crop { ..pansy(), stages }, [("2027-05-03", 10)])] })
-  expect due(sheet, week("2027-04-26")).map(job => job.kind) == [:repot]
+  expect due(sheet, week("2027-04-26")).map(job => job.kind()) == [:repot]
 }
 
 test "every stage, sale and move is listed once" (draw: PlanDraw) {
   sheet = Sheet.new(draw.to_plan())
   jobs = sheet.weeks.flat_map(row => due(sheet, row.week))
   orders = sheet.plan.crops.sum(crop => crop.orders.size)
-  expect jobs.count(job => job.kind is :sow) == orders
-  expect jobs.count(job => job.kind is :ready) == orders
-  expect jobs.count(job => job.kind is :outside) == sheet.moves.size
-  expect jobs.count(job => job.kind is :repot | :move)
+  expect jobs.count(job => job.kind() is :sow) == orders
+  expect jobs.count(job => job.kind() is :ready) == orders
+  expect jobs.count(job => job.kind() is :outside) == sheet.moves.size
+  expect jobs.count(job => job.kind() is :repot | :move)
     == sheet.plan.crops.sum(crop => crop.orders.size * (crop.stages.size - 1))
 }

@@ -36,7 +36,7 @@ fn job_lines(sheet: Sheet, row: BenchWeek) -> List<Run> {
   due = jobs.due(sheet, row.week)
   if due.is_empty() { lines.push(Run { text: "No jobs." }) }
   for job in due {
-    style = if job.kind is :outside { styles.caution } else { styles.plain }
+    style = if job.kind() is :outside { styles.caution } else { styles.plain }
     lines.push(Run { text: job.line(), style })
   }
 
@@ -57,7 +57,9 @@ fn growing_lines(sheet: Sheet, week: Week) -> List<Run> {
     is_outside = outside.has((batch.crop, batch.ready))
     place = "{step.stage.bench.name}{if is_outside { " or outside" } else { "" }}"
     space = "{jobs.trays_text(step)}, {area_text(step.area())} sq ft {place}"
-    lines.push(Run { text: "{jobs.batch_name(batch)}: {step.stage.name}, {space}" })
+    lines.push(Run {
+      text: "{jobs.batch_name(batch.crop, batch.ready)}: {step.stage.name}, {space}",
+    })
   }
 
   if lines.is_empty() { return lines }
