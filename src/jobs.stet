@@ -6,13 +6,7 @@ import ./plan { Area, Name, Pots }
 import ./sheet { BenchWeek, Sheet, is_crowded }
 
 // Jobs that free space come before those that take it.
-pub table Kind | title: Str {
-  ready        | "Ready"
-  outside      | "Outside"
-  move         | "Move"
-  repot        | "Repot"
-  sow          | "Sow"
-}
+pub type Kind = ready | outside | move | repot | sow
 
 // An `outside` has the space that it frees. The last three have the step that begins.
 pub type Task = ready(Pots) | outside(Area) | move(Step) | repot(Step) | sow(Step)
@@ -31,18 +25,41 @@ pub fn Job.kind(self) -> Kind {
 }
 
 pub fn Job.line(self) -> Text {
-  name = batch_name(@crop, @ready)
-  details = match @task {
-    :ready(pots) => "{@crop}: {count_text(pots, "pot")}"
-    :outside(freed) => "{name}: suggested, to free {area_text(freed)} sq ft"
-    :move(step) | :repot(step) => "{name}: {step_text(step, "plant")}"
-    :sow(step) => "{name}: {step_text(step, "seed")}"
+  // Each number is printed beside the word for what it counts.
+  spec name = "{@crop} for {calendar.short_name(@ready)}: ".bytes
+  claim if @task is :ready(pots) { result == "Ready   {@crop}: ".bytes + counted(pots, "pot") }
+  claim if @task is :outside(freed) {
+    result == "Outside ".bytes + name + "suggested, to free {area_text(freed)} sq ft".bytes
   }
 
-  "{@kind().title.pad_end(7)} {details}"
+  claim if @task is :move(step) { result == "Move    ".bytes + name + in_trays(step, "plant") }
+  claim if @task is :repot(step) { result == "Repot   ".bytes + name + in_trays(step, "plant") }
+  claim if @task is :sow(step) { result == "Sow     ".bytes + name + in_trays(step, "seed") }
+
+  batch = batch_name(@crop, @ready)
+  match @task {
+    :ready(pots) => "Ready   {@crop}: {count_text(pots, "pot")}"
+    :outside(freed) => "Outside {batch}: suggested, to free {area_text(freed)} sq ft"
+    :move(step) => "Move    {batch}: {step_text(step, "plant")}"
+    :repot(step) => "Repot   {batch}: {step_text(step, "plant")}"
+    :sow(step) => "Sow     {batch}: {step_text(step, "seed")}"
+  }
+}
+
+pub spec fn counted(count: Int, noun: Str) -> [u8] {
+  decimal_with_commas(count) + if count == 1 { " {noun}".bytes } else { " {noun}s".bytes }
+}
+
+spec fn in_trays(step: Step, noun: Str) -> [u8] {
+  counted(step.plants, noun)
+    + " in ".bytes
+    + counted(step.trays, "tray")
+    + " of {step.stage.cells_per_tray} ({step.stage.name}, {step.stage.bench.name})".bytes
 }
 
 fn step_text(step: Step, noun: Str) -> Text {
+  claim result == in_trays(step, noun)
+
   place = "{step.stage.name}, {step.stage.bench.name}"
   "{count_text(step.plants, noun)} in {trays_text(step)} ({place})"
 }
@@ -50,6 +67,8 @@ fn step_text(step: Step, noun: Str) -> Text {
 pub fn area_text(area: Area) -> Text { area.text().without_trailing_zeros().with_commas() }
 
 pub fn count_text(count: Int, noun: Str) -> Text {
+  claim result == counted(count, noun)
+
   "{count.with_commas()} {noun}{if count == 1 { "" } else { "s" }}"
 }
 
@@ -186,16 +205,25 @@ pub fn warnings(sheet: Sheet, row: BenchWeek) -> List<Text> {
 
 // Returns one week's checklist.
 pub fn page(sheet: Sheet, row: BenchWeek) -> Text {
+  // It's headed with the row's week, and ends with that week's jobs.
+  claim result.starts_with("Week of Monday {calendar.full_name(row.week)}\n")
+  claim result.ends_with(checklist(due(sheet, row.week)))
+
   greenhouse = sheet.plan.greenhouse
   var text = "Week of Monday {calendar.full_name(row.week)}\n"
   text.add("  Heated {area_text(row.heated)} of {area_text(greenhouse.heated_area)} sq ft, ")
   text.add("unheated {area_text(row.unheated)} of {area_text(greenhouse.unheated_area)} sq ft\n")
   for warning in warnings(sheet, row) { text.add("  ! {warning}\n") }
 
-  jobs = due(sheet, row.week)
-  if jobs.is_empty() { text.add("  No jobs.\n") }
-  for job in jobs { text.add("  [ ] {job.line()}\n") }
+  text + checklist(due(sheet, row.week))
+}
 
+fn checklist(jobs: [Job]) -> Text {
+  claim jobs.is_empty() or result == jobs.flat_map(job => "  [ ] {job.line()}\n".bytes)
+
+  if jobs.is_empty() { return "  No jobs.\n" }
+  var text = ""
+  for job in jobs { text.add("  [ ] {job.line()}\n") }
   text
 }
 

@@ -1,3 +1,5 @@
+import time { Date }
+import ./model { ModelBatch, ModelWeek, Stay }
 import ./plan { Crop, Greenhouse, Plan, Stage }
 import ./samples { PlanDraw, ordered, pansy, spring, stage, week }
 
@@ -55,4 +57,90 @@ test "every stage, sale and move is listed once" (draw: PlanDraw) {
   expect jobs.count(job => job.kind() is :outside) == sheet.moves.size
   expect jobs.count(job => job.kind() is :repot | :move)
     == sheet.plan.crops.sum(crop => crop.orders.size * (crop.stages.size - 1))
+}
+
+// Returns the job that the model's batch has on that Monday, other than going outside.
+fn model_job(each: ModelBatch, monday: Date) -> Text? {
+  if monday == each.sale {
+    return "Ready   {each.crop}: {model.counted(each.pots, "pot")}"
+  }
+
+  index = try each.stays.find_where(stay => stay.monday == monday)
+  Stay { stage: now, plants, trays, .. } = each.stays[index]
+  name = "{each.crop} for {model.day_text(each.sale)}"
+  place = "in {model.counted(trays, "tray")} of {now.cells_per_tray} ({now.name}, {now.bench.name})"
+  if index == 0 {
+    return "Sow     {name}: {model.counted(trays * now.cells_per_tray, "seed")} {place}"
+  }
+
+  // The stages of a drawn crop have different names.
+  before = each.stays[index - 1].stage
+  if before.name == now.name { return none }
+  is_same_tray = (before.cells_per_tray, before.tray_area) == (now.cells_per_tray, now.tray_area)
+  "{if is_same_tray { "Move   " } else { "Repot  " }} {name}: {model.counted(plants, "plant")} {place}"
+}
+
+fn model_jobs(batches: [ModelBatch], row: ModelWeek) -> List<Text> {
+  batches.filter_map(each => model_job(each, row.monday)) + row.moved.map(each => {
+    freed = model.area_text(each.space(row.monday, :unheated))
+    "Outside {each.crop} for {model.day_text(each.sale)}: suggested, to free {freed} sq ft"
+  })
+}
+
+fn model_heading(greenhouse: Greenhouse, row: ModelWeek) -> List<Text> {
+  heated = "{model.area_text(row.heated)} of {model.area_text(greenhouse.heated_area)}"
+  unheated = "{model.area_text(row.unheated)} of {model.area_text(greenhouse.unheated_area)}"
+  var lines: List<Text> = [
+    "Week of Monday {model.date_text(row.monday)}",
+    "  Heated {heated} sq ft, unheated {unheated} sq ft",
+  ]
+
+  if row.heated > greenhouse.heated_area {
+    over = model.area_text(row.heated - greenhouse.heated_area)
+    lines.push("  ! Heated benches are {over} sq ft short.")
+  }
+
+  if row.unheated > greenhouse.unheated_area {
+    left = row.unheated - row.outside
+    remedy = if left <= greenhouse.unheated_area {
+      "Moving plants outside makes room."
+    } else if left < row.unheated {
+      "Moving plants outside leaves them {model.area_text(left - greenhouse.unheated_area)} short."
+    } else {
+      "Nothing can go outside."
+    }
+
+    over = model.area_text(row.unheated - greenhouse.unheated_area)
+    lines.push("  ! Unheated benches are {over} sq ft short. {remedy}")
+  }
+
+  lines
+}
+
+test "every printed line matches a plain model" (draw: PlanDraw) {
+  plan = draw.to_plan()
+  printed = all_pages(Sheet.new(plan))
+  (batches, rows) = (model.batches(plan), model.weeks(plan))
+  if rows.is_empty() {
+    expect printed == "There are no orders, so there are no jobs.\n"
+    return
+  }
+
+  pages = printed.split_text("\n\n").list()
+  expect pages.size == rows.size
+  for index, row in rows {
+    lines = pages[index].lines().map(line => "{line}")
+    heading = model_heading(plan.greenhouse, row)
+    jobs = model_jobs(batches, row).map(job => "  [ ] {job}").sorted()
+    expect lines.first_items(heading.size) == heading
+    expect lines[heading.size..].sorted() == if jobs.is_empty() { ["  No jobs."] } else { jobs }
+  }
+}
+
+test "a warning says that there's room when the moves free exactly enough" {
+  var plan = spring()
+  plan.greenhouse.unheated_area = 18
+  sheet = Sheet.new(plan)
+  expect warnings(sheet, sheet.weeks[3])
+    == ["Unheated benches are 15 sq ft short. Moving plants outside makes room."]
 }

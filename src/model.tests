@@ -92,3 +92,17 @@ const months = ["Jan", "Feb", "Mar", "Apr", "May", "Jun", "Jul", "Aug", "Sep", "
 pub fn day_text(date: Date) -> Text { "{date.day} {months[date.month - 1]}" }
 
 pub fn date_text(date: Date) -> Text { "{day_text(date)} {date.year}" }
+
+pub fn counted(count: Int, noun: Str) -> Text {
+  if count == 1 { "1 {noun}" } else { "{count.with_commas()} {noun}s" }
+}
+
+pub fn area_text(area: Area) -> Text {
+  (whole, hundredths) = ((area.units / 100).with_commas(), area.units % 100)
+  if hundredths == 0 { return whole }
+  if hundredths % 10 == 0 {
+    "{whole}.{hundredths / 10}"
+  } else {
+    "{whole}.{hundredths.zero_pad(2)}"
+  }
+}

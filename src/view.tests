@@ -21,7 +21,7 @@ fn model_verdict(plan: Plan) -> Text {
   rows = model.weeks(plan)
   short = rows.filter(row => row.short > 0)
   if short.first() is some(first) {
-    return "in {short.size.with_noun("week", "weeks")}, first on {model.date_text(first.monday)}."
+    return "in {model.counted(short.size, "week")}, first on {model.date_text(first.monday)}."
   }
 
   if rows.first_where(row => row.outside > 0) is some(first) {
