@@ -19,25 +19,36 @@ pub table Screen | title: Str | key: Char {
 // The outcome of the last key, which is shown until the next.
 pub type Notice = done(Text) | refused(Text)
 
-pub data App {
-  path: Path,
-  sheet: Frozen<Sheet>,
-  today: Date,
-  screen: Screen,
+pub type App {
+  // Only this module can change these, so no screen can show a plan that it hasn't saved.
+  pub readonly path: Path,
+  pub readonly sheet: Frozen<Sheet>,
+  pub today: Date,
+  pub screen: Screen,
   // The selected crop, and the selected one of its stages.
-  crop: Size = 0,
-  stage: Size? = none,
+  pub crop: Size = 0,
+  pub stage: Size? = none,
   // The selected week in the grid of orders, and the first one that's in view.
-  sale_week: Week,
-  first_sale_week: Week,
+  pub sale_week: Week,
+  pub first_sale_week: Week,
   // The selected rows of the sheet's batches and weeks.
-  batch_row: Size = 0,
-  week_row: Size = 0,
-  notice: Notice? = none,
-  form: Form? = none,
+  pub batch_row: Size = 0,
+  pub week_row: Size = 0,
+  pub notice: Notice? = none,
+  pub form: Form? = none,
   // The plans that undo goes back to, with the latest last.
   history: List<Frozen<Plan>> = [],
 }
+  // The plan that's shown changes only to one that was just saved or read from the file.
+  claim every method except [show_sheet] {
+    identical(@sheet.plan, old @sheet.plan)
+      or (any storage.save(path, _, saved) returned _ {
+        path == @path and identical(@sheet.plan, saved)
+      })
+      or (any storage.load(path) returned some(loaded) {
+        path == @path and identical(@sheet.plan, loaded.plan)
+      })
+  }
 
 pub fn App.new(path: Path, take sheet: Sheet, today: Date) -> App {
   screen: Screen = if sheet.weeks.is_empty() { :crops } else { :benches }
@@ -115,6 +126,12 @@ pub fn App.undo(edit self) {
 
 // Every change comes through here, and is saved before it's shown.
 fn App.replace_plan(edit self, plan: Plan) {
+  claim before storage.save(path, shown, saved) {
+    path == old @path and identical(shown, old @sheet.plan) and identical(saved, plan)
+  }
+
+  claim if succeeds { storage.save returned _ and identical(@sheet.plan, plan) }
+
   sheet = Sheet.new(plan) catch e { fail Refusal { message: "{e}." } }
   storage.save(@path, @sheet.plan, plan) catch e {
     reloaded = if @reload() { " The plan now shown is the one in the file." } else { "" }
@@ -155,6 +172,8 @@ pub fn App.print_week(edit self, row: BenchWeek) {
 pub fn App.print_season(edit self) { @print("jobs-all.txt", jobs.all_pages(@sheet)) }
 
 fn App.print(edit self, name: Str, text: Str) {
+  claim before io.save(written, _, _) { last io.is_same_file(written, old @path) returned false }
+
   file: Path = "./{name}"
   @notice = {
     if io.is_same_file(file, @path) {

@@ -15,8 +15,8 @@ pub const clear = "\x15"
 
 pub data Driver { app: App, session: ui.Session, screen: Text = "", selection: Text = "" }
 
-pub fn Driver.new(plan: Plan, today: Str = "2027-01-07") -> Driver {
-  app = App.new("plan.json", Sheet.new(plan), date(today))
+pub fn Driver.new(plan: Plan, today: Str = "2027-01-07", path: Path = "plan.json") -> Driver {
+  app = App.new(path, Sheet.new(plan), date(today))
   var driver = Driver { app, session: ui.Session.new((80, 24)) }
   driver.press("")
   driver

@@ -14,6 +14,10 @@ import ./sheet { Sheet }
 import ./storage
 import ./view
 
+// Only plans and printouts are written, and a plan only as part of a change.
+claim never uses files except [files.read, storage.save, App.print]
+claim never uses storage.save except [App.replace_plan]
+
 // Plans sowings and bench space. The plan is kept in FILE, or else in greenhouse.json.
 data Options {
   file: cli.File?,

@@ -40,8 +40,7 @@ test "it says so if the jobs can't be printed" {
 
 test "printing never replaces the plan" {
   Fs.files["jobs-all.txt"] = copy "the plan".bytes
-  var driver = Driver.new(spring())
-  driver.app.path = "jobs-all.txt"
+  var driver = Driver.new(spring(), path: "jobs-all.txt")
   driver.press("jP")
   expect driver.shows("Not printed: ") and Fs.files["jobs-all.txt"] == "the plan"
 }
