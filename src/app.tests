@@ -1,3 +1,4 @@
+import io
 import json
 import system { FakeDisk }
 import ./driver { Driver, clear, down, escape }
@@ -63,4 +64,42 @@ test "a plan that was changed elsewhere is shown, and not overwritten" {
   expect driver.shows("Not saved: the file was changed by something else.")
   driver.press("u")
   expect driver.plan() == other and saved_plan() == other
+}
+
+test "a file that was damaged meanwhile is left alone, and the change isn't made" {
+  var driver = Driver.new(spring())
+  driver.press("g0\r")
+  shown = driver.plan()
+  damaged = each("", json.encode(spring()).first_bytes(100), `{"crops":[],"notes":"mine"}`)
+  Fs.files["plan.json"] = copy damaged.bytes
+  driver.press(each("g0\r", "u"))
+  expect driver.shows("Not saved: ") and driver.plan() == shown
+  expect Fs.files["plan.json"] == damaged.bytes
+}
+
+test "a file that was deleted meanwhile is written again by the next change" {
+  var driver = Driver.new(spring())
+  driver.press("g0\r")
+  io.remove("plan.json")
+  driver.press("g0\r")
+  expect driver.plan().greenhouse.heated_area == 700 and saved_plan() == driver.plan()
+}
+
+test "whichever step of a save fails, the screen shows what the file holds" {
+  storage.save("plan.json", Plan {}, spring())
+  var driver = Driver.new(spring())
+  driver.press("g0\r")
+  Fs.failing_changes = [each(0..12)]
+  driver.press(each("g0\r", "u"))
+  expect saved_plan() == driver.plan()
+  expect driver.shows("Not saved: ") or driver.plan().greenhouse.heated_area != 70
+}
+
+test "a save that's written but can't be synced is reported, and shown as it is in the file" {
+  storage.save("plan.json", Plan {}, spring())
+  var driver = Driver.new(spring())
+  Fs.syncs_before_failure = 1
+  driver.press("g0\r")
+  expect driver.shows("Not saved: ")
+  expect driver.plan().greenhouse.heated_area == 70 and saved_plan() == driver.plan()
 }

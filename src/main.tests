@@ -91,16 +91,22 @@ test "a second copy doesn't overwrite the first one's change" with scenarios {
   })
 }
 
-test "whatever fails during a save, the file holds the old plan or the new one" with scenarios {
+test "whatever fails during a save, the old plan or the new one is kept, as shown" with scenarios {
   with_spring_plan(() => {
+    var is_shown_as_saved = false
     simulate(() => {
       process = start_command("", has_terminal: true)
       process.type_text("o500\r")
-      _ = becomes_true(10s, () => screen(process).contains("500 pots"))
+      is_shown = becomes_true(10s, () => screen(process).contains("500 pots"))
+      is_shown_as_saved = is_shown and not screen(process).contains("Not saved")
       process.signal(:kill)
     })
 
-    printed = run_command("--jobs").stdout
-    expect printed.contains("Pansy: 100 pots") or printed.contains("Pansy: 500 pots")
+    for _ in 0..2 {
+      printed = run_command("--jobs").stdout
+      expect printed.contains("Pansy: 500 pots")
+        or (printed.contains("Pansy: 100 pots") and not is_shown_as_saved)
+      scenarios.power_loss()
+    }
   })
 }

@@ -1,5 +1,6 @@
 import system { FakeDisk }
 import tasks
+import ./plan { Crop, Greenhouse, Name, Stage }
 import ./samples { PlanDraw, pansy, spring, tomato }
 
 with Fs, Disk, FileInfo, FileControl = FakeDisk.new()
@@ -10,6 +11,16 @@ test "a plan reads back as it was saved" (draw: PlanDraw) {
   expect saved_plan() is none
   save("plan.json", Plan {}, draw.to_plan())
   expect saved_plan() == draw.to_plan()
+}
+
+test "any name, space and frost date reads back" (
+  name: Name,
+  stage: Stage,
+  greenhouse: Greenhouse,
+) {
+  plan = Plan { greenhouse, crops: [Crop { name, hardiness: :hardy, stages: [stage] }] }
+  save("plan.json", Plan {}, plan)
+  expect saved_plan() == plan
 }
 
 test "a file with a value that's out of range, or a field that's unknown, is refused" {

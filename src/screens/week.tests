@@ -1,3 +1,4 @@
+import file_details
 import system { FakeDisk }
 import /src/driver { Driver, down, left, right }
 import /src/samples { spring }
@@ -43,4 +44,12 @@ test "printing never replaces the plan" {
   var driver = Driver.new(spring(), path: "jobs-all.txt")
   driver.press("jP")
   expect driver.shows("Not printed: ") and Fs.files["jobs-all.txt"] == "the plan"
+}
+
+test "printing never replaces the plan through a link" {
+  Fs.files["jobs-all.txt"] = copy "the plan".bytes
+  file_details.make_symlink("jobs-all.txt", at: "plan.json")
+  var driver = Driver.new(spring())
+  driver.press("jP")
+  expect driver.shows("Not printed: the plan itself") and Fs.files["jobs-all.txt"] == "the plan"
 }
