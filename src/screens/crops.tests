@@ -33,6 +33,27 @@ test "making a crop tender withdraws its move outside, and keeps its orders" {
   expect driver.app.sheet.moves.is_empty()
 }
 
+test "making a stage need heat withdraws its move outside, and the reverse brings it back" {
+  var driver = Driver.new(spring())
+  driver.press("c{down}{down}\r\t\t\t\t\t \r")
+  expect driver.plan().crops[0].stages[1].bench is :heated and driver.app.sheet.moves.is_empty()
+  driver.press("\r\t\t\t\t\t \r")
+  expect driver.plan() == spring() and driver.app.sheet.moves.size == 1
+}
+
+test "renaming a crop keeps it as hardy or as tender as it was" {
+  (keys, index) = each(("", 0), (down.repeat(3), 1))
+  var driver = Driver.new(spring())
+  driver.press("c{keys}\r{clear}Kale\r")
+  expect driver.plan().crops[index] == Crop { ..spring().crops[index], name: "Kale" }
+}
+
+test "a stage that's added below the crop's heading is the one that's sown" {
+  var driver = Driver.new(Plan { crops: [tomato()] })
+  driver.press("aFlat\t1\t500\t1.5\t10\r")
+  expect stage_names(driver) == ["Flat", "Plug", "Pot"]
+}
+
 test "a stage is added below the cursor, edited and deleted" {
   var driver = Driver.new(Plan { crops: [tomato()] })
   driver.press("{down}aCell\t2\t36\t1.5\t3\t \r")

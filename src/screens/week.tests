@@ -1,7 +1,8 @@
 import file_details
 import system { FakeDisk }
 import /src/driver { Driver, down, left, right }
-import /src/samples { spring }
+import /src/plan { Greenhouse, Plan }
+import /src/samples { ordered, pansy, spring }
 
 with Fs, Disk, FileInfo, FileControl = FakeDisk.new()
 
@@ -12,6 +13,25 @@ test "Enter on a bench week opens its jobs, and what's growing" {
   expect driver.shows("Outside Pansy for 3 May: suggested, to free 15 sq ft")
   expect driver.shows("Tomato for 10 May: Pot, 12 trays of 18, 18 sq ft unheated\n")
   expect driver.shows("Pansy for 3 May: Pack, 10 trays of 10, 15 sq ft unheated or outside\n")
+}
+
+test "a tender batch is only marked for outside from the week of its move" {
+  var plan = spring()
+  plan.greenhouse.unheated_area = 0
+  var driver = Driver.new(plan, "2027-04-26")
+  driver.press("j")
+  expect driver.shows("Tomato for 10 May: Pot, 12 trays of 18, 18 sq ft unheated\n")
+  driver.press(right)
+  expect driver.shows("Tomato for 10 May: Pot, 12 trays of 18, 18 sq ft unheated or outside\n")
+}
+
+test "a batch isn't marked for outside because another of its crop is" {
+  crops = [ordered(pansy(), [("2027-05-03", 100), ("2027-05-10", 50)])]
+  greenhouse = Greenhouse { unheated_area: 15, frost_date: none }
+  var driver = Driver.new(Plan { greenhouse, crops }, "2027-04-19")
+  driver.press("j")
+  expect driver.shows("Pansy for 3 May: Pack, 10 trays of 10, 15 sq ft unheated or outside\n")
+  expect driver.shows("Pansy for 10 May: Pack, 5 trays of 10, 7.5 sq ft unheated\n")
 }
 
 test "the arrows go from week to week, and stop at the ends of the season" {
