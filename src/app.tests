@@ -66,6 +66,14 @@ test "a plan that was changed elsewhere is shown, and not overwritten" {
   expect driver.plan() == other and saved_plan() == other
 }
 
+test "an order that was typed for one crop isn't given to the crop that has taken its place" {
+  var driver = Driver.new(spring())
+  other = Plan { crops: [tomato()] }
+  Fs.files["plan.json"] = json.encode(other).into_bytes()
+  driver.press("o500\r")
+  expect driver.app.form is none and driver.plan() == other and saved_plan() == other
+}
+
 test "a file that was damaged meanwhile is left alone, and the change isn't made" {
   var driver = Driver.new(spring())
   driver.press("g0\r")

@@ -48,6 +48,14 @@ test "trays that hold as many plants in more space take a repotting" {
   expect due(sheet, week("2027-04-26")).map(job => job.kind()) == [:repot]
 }
 
+test "jobs that free space come before those that take it" (draw: PlanDraw) {
+  order = [Kind.ready, :outside, :move, :repot, :sow]
+  sheet = Sheet.new(draw.to_plan())
+  for row in sheet.weeks {
+    expect due(sheet, row.week).filter_map(job => order.find(job.kind())).is_sorted()
+  }
+}
+
 test "every stage, sale and move is listed once" (draw: PlanDraw) {
   sheet = Sheet.new(draw.to_plan())
   jobs = sheet.weeks.flat_map(row => due(sheet, row.week))

@@ -39,6 +39,12 @@ test "an order that can't be planned is named" {
   panic("it was planned")
 }
 
+test "batches are in the order that they're sown, and then sold" (draw: PlanDraw) {
+  expect Sheet.new(draw.to_plan()).batches
+    .map(each => (each.sowing().start, each.ready))
+    .is_sorted()
+}
+
 test "the weeks and their totals match a plain model" (draw: PlanDraw) {
   sheet = Sheet.new(draw.to_plan())
   expect sheet.weeks.map(row => (calendar.monday(row.week), row.heated, row.unheated))

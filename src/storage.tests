@@ -49,6 +49,18 @@ test "a save doesn't overwrite what something else wrote" {
   expect Fs.files["plan.json"] == other.bytes
 }
 
+test "a change to any one part of the file is a conflict" {
+  (from, to) = each(
+    (`"2027-05-01"`, `"2027-05-15"`),
+    (`"2027-05-10":200`, `"2027-05-10":201`),
+    (`"hardy"`, `"tender"`),
+  )
+  other = json.encode(spring()).replace(from, to)
+  Fs.files["plan.json"] = copy other.bytes
+  expect save("plan.json", spring(), Plan {}) fails Conflict {}
+  expect Fs.files["plan.json"] == other.bytes
+}
+
 fn try_to_save(plan: Plan) -> Bool {
   save("plan.json", Plan {}, plan) catch _ { return false }
   true

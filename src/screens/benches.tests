@@ -1,5 +1,6 @@
 import /src/driver { Driver, down }
-import /src/samples { spring }
+import /src/plan { Crop, Greenhouse }
+import /src/samples { ordered, spring, tomato }
 
 test "each week shows its space, and the selected one says what's short" {
   var driver = Driver.new(spring())
@@ -12,6 +13,14 @@ test "each week shows its space, and the selected one says what's short" {
 
   driver.press(down + down)
   expect driver.selection.contains("33.00 ■") and driver.selection.ends_with("▒ 15.00")
+}
+
+test "Short is what both kinds of bench lack after the moves" {
+  var plan = spring()
+  plan.crops.push(ordered(Crop { ..tomato(), name: "Pepper" }, [("2027-05-31", 200)]))
+  plan.greenhouse = Greenhouse { heated_area: 5, unheated_area: 10, frost_date: none }
+  selection = Driver.new(plan, "2027-04-12").selection
+  expect selection.contains("12 Apr 2027 6.00 ■") and selection.ends_with("▒ 15.00 9.00")
 }
 
 test "it opens at this week, which is marked" {

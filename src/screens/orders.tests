@@ -18,6 +18,16 @@ test "typing a number orders pots, and shows their sowing" {
   expect driver.selection.ends_with("[ 200]") and driver.shows("22 Mar Plug 288 in 4 trays of 72")
 }
 
+test "the sowing that's shown is for the selected crop and week" {
+  var driver = Driver.new(spring())
+  driver.press("o{down}")
+  expect driver.shows("Tomato: type the pots wanted for 3 May 2027.")
+  driver.press(right)
+  expect driver.shows("Tomato: 200 pots ready on 10 May 2027")
+  driver.press("<")
+  expect driver.shows("Tomato: type the pots wanted for 12 Apr 2027.")
+}
+
 test "an order is changed, repeated and deleted" {
   var driver = Driver.new(spring())
   driver.press("o{down}{right}\r5\rrr")
