@@ -126,8 +126,12 @@ pub fn Batch.new(crop: Crop, ready: Week, pots: Pots) -> Batch {
   for index, stage in reverse crop.stages {
     invariant wanted == if steps.is_empty() { pots } else { steps[0].plants }
     invariant end == if steps.is_empty() { ready } else { steps[0].start }
-    invariant supplies(steps, pots) and runs_until(steps, ready)
+
+    // The steps so far are the last stages, and lead up to the sale.
     invariant stages_of(steps) == crop.stages[index..]
+
+    // Each of them starts as the one before it ends, with enough plants.
+    invariant supplies(steps, pots) and runs_until(steps, ready)
     invariant end == ready - crop.stages[index..].sum(each => each.weeks)
     invariant every i in 0..steps.size { index + i == 0 or has_no_spare_plant(steps, i, pots) }
 
@@ -208,16 +212,6 @@ pub proof fn has_one_stage_a_week(batch: Batch, week: Int) {
 pub proof fn steps_start_in_order(batch: Batch) {
   claim batch.steps.strictly_sorted((a, b) => a.start < b.start)
   claim every step in batch.steps { step.start < batch.ready }
-
-  starts_rise(batch.steps, batch.ready)
-}
-
-proof fn starts_rise(steps: [Step], ready: Int) {
-  require runs_until(steps, ready)
-  claim steps.strictly_sorted((a, b) => a.start < b.start)
-  claim every step in steps { step.start < ready }
-
-  if steps.last() is some(last) { starts_rise(steps[..steps.size - 1], last.start) }
 }
 
 proof fn steps_tile(steps: [Step], ready: Int, week: Int) {

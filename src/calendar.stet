@@ -13,7 +13,6 @@ pub fn first_day(week: Week) -> time.DayNumber { first_monday + 7 * week }
 pub fn monday(week: Week) -> Date {
   claim result.day_number() == first_day(week) and result.weekday() == 1
 
-  proof time.date_round_trip_from_day(first_day(week))
   Date.from_day_number(first_day(week))
 }
 
@@ -23,7 +22,6 @@ pub fn week_of(date: Date) -> Week? {
   claim (result is none) == not (first_day(0) <= date.day_number() < first_day(5217) + 7)
   claim if result is some(week) and date.weekday() == 1 { monday(week) == date }
 
-  proof time.epoch_day_round_trip(date)
   Week.of((date.day_number() - first_monday).floor_div(7))
 }
 

@@ -139,8 +139,6 @@ pub fn due(sheet: Sheet, week: Week) -> List<Job> {
         == (outside.has(job) or sheet.batches[..index].any(done => is_for_batch(job, done, week)))
     }
 
-    invariant jobs.all_distinct(job => job)
-
     if batch_job(each, week) is some(job) { jobs.push(job) }
   }
 

@@ -116,13 +116,11 @@ pub fn suggest_moves(batches: [Batch], weeks: [Week], greenhouse: Greenhouse) ->
     invariant go_out_once(batches, moves) and are_called_for(batches, moves, greenhouse)
     invariant marks_moved(is_out, batches, moves)
     invariant every move in moves { index > 0 and move.week <= weeks[index - 1] }
+
+    // A later move changes nothing about the weeks that are done.
     invariant every done in weeks[..index] { overlooks_none(batches, moves, done, greenhouse) }
 
-    spec before = moves
     make_room(batches, week, greenhouse, edit moves, edit is_out)
-    prove every done in weeks[..index] { overlooks_none(batches, moves, done, greenhouse) } by {
-      ignores_later_moves(batches, before, moves, done)
-    }
   }
 
   moves
@@ -166,7 +164,6 @@ fn make_room(
   for position, index in present {
     invariant marks_moved(is_out, batches, moves)
     invariant go_out_once(batches, moves) and are_called_for(batches, moves, greenhouse)
-    invariant adds_moves_in(week, old moves, moves)
     invariant every move in moves { move.week <= week }
     invariant needed == space_inside(batches, moves, week)
     invariant every at in present[position..] { not is_out[at] }
@@ -205,7 +202,6 @@ pub proof fn frees_each_tray_once(batches: [Batch], moves: [Move], week: Int) {
     earlier = moves[..moves.size - 1]
     frees_each_tray_once(batches, earlier, week)
     one_more_move(batches, earlier, last, week)
-    prove earlier + [last] == moves
   }
 }
 
@@ -228,16 +224,6 @@ proof fn one_more_move(batches: [Batch], moves: [Move], move: Move, week: Int) {
 spec fn adds_moves_in(week: Week, before: [Move], after: [Move]) -> Bool {
   before.is_prefix_of(after)
     and every index in before.size..after.size { after[index].week == week }
-}
-
-proof fn ignores_later_moves(batches: [Batch], before: [Move], after: [Move], week: Int) {
-  require before.is_prefix_of(after)
-    and every index in before.size..after.size { after[index].week > week }
-  claim every each in batches {
-    is_outside(each, after, week) == is_outside(each, before, week)
-  }
-
-  claim space_outside(batches, after, week) == space_outside(batches, before, week)
 }
 
 pub proof fn allowed_move_frees_space(move: Move, frost_date: Date?) {

@@ -104,7 +104,6 @@ fn batches_of(crops: Crops) -> List<Batch> {
   for index, crop in crops {
     invariant has_every_order(batches, crops[..index]) and has_only_orders(batches, crops[..index])
     invariant batch.are_distinct(batches)
-    invariant every done in crops[..index] { can_be_planned(done) }
 
     batches.append(batches_of_crop(crop))
   }
@@ -210,10 +209,4 @@ pub fn Sheet.shortfall(self, row: BenchWeek) -> Area {
 // A week that has no row has no trays on either kind of bench, so no crowded week is left out.
 pub proof fn has_every_crowded_week(sheet: Sheet, week: Week, bench: Bench) {
   claim sheet.weeks.any(row => row.week == week) or total_space(sheet.batches, week, bench) == 0
-
-  prove every each in sheet.batches {
-    each.steps[0].start <= week < each.ready or batch.tray_space(each, week, bench) == 0
-  } by {
-    batch.has_one_stage_a_week(each, week)
-  }
 }

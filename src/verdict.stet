@@ -72,6 +72,8 @@ proof fn empty_week_fits(sheet: Sheet, week: Week) {
     or (not is_crowded(sheet, week) and space_lacking(sheet, week) == 0)
 
   has_every_crowded_week(sheet, week, :heated)
+
+  // The same goes for the other kind of bench.
   has_every_crowded_week(sheet, week, :unheated)
 }
 
