@@ -20,7 +20,7 @@ pub table Screen | title: Str | key: Char {
 pub type Notice = done(Text) | refused(Text)
 
 pub type App {
-  // Only this module can change these, so no screen can show a plan that it hasn't saved.
+  // Only this module can change these two, so a screen has to go through `change`.
   pub readonly path: Path,
   pub readonly sheet: Frozen<Sheet>,
   pub today: Date,

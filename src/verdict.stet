@@ -46,6 +46,8 @@ pub fn Verdict.of(sheet: Sheet) -> Verdict {
 }
 
 pub fn Verdict.sentence(self) -> Text {
+  claim (result == "Everything fits on the benches.") == (self is :fits)
+
   match self {
     :no_orders => "No pots are ordered yet."
     :fits => "Everything fits on the benches."
