@@ -41,22 +41,65 @@ quits.
 
 ## What's proved
 
-A *batch* is the pots of one crop for one sale week.
+A *batch* is the pots of one crop for one sale week. These hold for every plan, once it's been typed
+in or read from the file.
 
+**Sowing**
+- Each order has exactly one batch, with its pots, its sale week, and its crop's stages and
+  hardiness. There are no other batches.
 - A batch is sown in whole trays. That sowing covers the target after the stated loss at every stage,
-  and one tray fewer wouldn't. Each stage leaves enough plants for the next.
+  and one tray fewer wouldn't. Each later stage takes just the plants and trays that it needs.
 - From its sowing until it's ready, a batch is in exactly one stage each week, and at other times
   it's in none.
-- The heated and unheated totals for a week are the space of all the batches' trays on those benches.
-- A tender batch is never suggested for outdoors before the frost date, or when there's no frost
-  date. No batch is suggested while it still has a heated stage to finish.
+- A plan is refused as unplannable only if an order would need over a billion seeds, or sowing before
+  the year 2000.
+
+**Bench space**
+- Every week in which anything is growing or ready has one row, in order. A week with no row has no
+  trays on the benches.
+- A row's heated and unheated totals are the space of all the trays on those benches, once each.
+- Outside is the space of the unheated trays that have been moved out by then, and is never more than
+  the unheated total. Short is what the two kinds of bench lack for the trays that stay in.
+- The verdict is "Everything fits" exactly when there are orders and no week overfills either kind of
+  bench. It's "Short" exactly when some week is short after the moves, and otherwise it says that
+  plants must move outside. Its first week and its count of weeks are right.
+- A week has a warning exactly when one kind of bench is too full before any moves.
+
+**Moving outside**
+- A tender batch is never suggested for outdoors before the frost date, when there's no frost date,
+  or if it's sold more than 120 days after that date. No batch is suggested while it still has a
+  heated stage to finish, or in the week that it's sown.
+- A batch goes outside once at most, and only while the unheated benches are still too full after
+  the moves before it. If they stay too full, every batch that may go outside has gone.
+
+**Jobs**
+- A week's jobs are the sowings, repottings, moves, sales and suggested moves outside of that week,
+  once each, and nothing else. No job falls in a week that has no row.
+- A job's line has its batch's seeds or plants and trays, or its pots, or the space that it frees.
+- A printed page is headed with its row's week, and ends with a line for each of that week's jobs.
+
+**Saving**
+- A change or an undo only ever puts on the screen a plan that has just been saved, or read from the
+  file. Nothing writes a file but a save and a printout.
 
 ## What's only tested
 
-- That each order becomes one batch, that every week with plants has a row, and that a batch is
-  refused only when it's past the limits in NOTES.md.
-- Which batches are suggested for outdoors, the space that they free, the 120-day limit on tender
-  ones, and what's reported as short.
-- The wording of jobs, the screens, undo and saving, including failures and two copies at once.
+The proofs stop at the following. Generated plans are compared with a plain planner, src/model.tests,
+for the rows, the moves, the verdict's words and every printed line.
 
-The ranges of numbers are checked as they're typed or read from the file.
+- That what's typed into a form is what goes into the plan, and that the screens show the proved
+  numbers in the right places.
+- Which batch goes outside first, when there's a choice. The moves aren't always the fewest possible.
+- How dates and square feet are written, a page's line of totals, the words and numbers of warnings,
+  the order of a week's jobs, and that printing all weeks gives each row its page.
+- That a saved plan reads back the same, that undo goes to the right plan, and that a save never
+  overwrites another copy's change or leaves a damaged file. The tests include a full disk, a failure
+  at each step of a save, power cuts and two copies at once.
+
+## What's checked as it runs
+
+- The ranges of numbers, that orders are on Mondays and that crops' names differ, as they're typed
+  or read from the file. The proofs rely on these.
+- That the file still holds the plan on the screen, at each save.
+- That a printout's file isn't the plan. It's proved that none is written without that check.
+- That a total doesn't overflow. The proofs don't rule out a panic, but only a wrong answer.
