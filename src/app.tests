@@ -111,3 +111,33 @@ test "a save that's written but can't be synced is reported, and shown as it is 
   expect driver.shows("Not saved: ")
   expect driver.plan().greenhouse.heated_area == 70 and saved_plan() == driver.plan()
 }
+
+// Returns a copy that's open at the jobs for 3 May, when the tomatoes go outside. Another copy has
+// just put the frost date back to 30 May.
+fn copy_with_old_frost_date() -> Driver {
+  var plan = spring()
+  plan.greenhouse.unheated_area = 0
+  storage.save("plan.json", Plan {}, plan)
+  var driver = Driver.new(plan, "2027-05-03"), other = Driver.new(plan)
+  driver.press("j")
+  expect driver.shows("Outside Tomato")
+  other.press("g\t\t{clear}2027-05-30\r")
+  driver
+}
+
+test "a second copy doesn't print a move outside that's before the saved frost date" {
+  (key, file) = each(("p", "jobs-2027-05-03.txt"), ("P", "jobs-all.txt"))
+  var driver = copy_with_old_frost_date()
+  driver.press(key)
+  expect not Fs.files.has(file)
+  expect driver.shows("Not printed: the file was changed by something else.")
+  driver.press(key)
+  expect Fs.files[file].contains("Ready   Pansy") and not Fs.files[file].contains("Outside Tomato")
+}
+
+test "a second copy stops showing a move outside that's before the saved frost date" {
+  var driver = copy_with_old_frost_date()
+  driver.wait(1s)
+  expect driver.shows("Week of Monday 3 May 2027") and not driver.shows("Outside Tomato")
+  expect driver.shows("The file was changed by something else.")
+}

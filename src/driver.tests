@@ -31,6 +31,12 @@ pub fn Driver.press(edit self, keys: Str) {
   @selection = squeezed(ui.highlighted_text(frame).cut('\n').1 else "")
 }
 
+// Lets that time pass with no key pressed.
+pub fn Driver.wait(edit self, time: Duration) {
+  @session.advance(time)
+  @press("")
+}
+
 pub fn Driver.plan(self) -> Plan { @app.sheet.plan }
 
 pub fn Driver.shows(self, text: Str) -> Bool { @screen.contains(text) }
