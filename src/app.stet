@@ -174,6 +174,12 @@ pub fn App.print_season(edit self) { @print("jobs-all.txt", jobs.all_pages(@shee
 fn App.print(edit self, name: Str, text: Str) {
   claim before io.save(written, _, _) { last io.is_same_file(written, old @path) returned false }
 
+  // The plan that's shown was found in the file just now, unless there's no file.
+  claim before io.save(_, _, _) {
+    last storage.load(old @path) returned found
+      and (found is none or (found is some(saved) and saved.plan == old @sheet.plan))
+  }
+
   file: Path = "./{name}"
   @notice = {
     if io.is_same_file(file, @path) {

@@ -1,5 +1,6 @@
 import system { FakeDisk }
-import ./driver { Driver, down, escape, left, right, up }
+import ./driver { Driver, clear, down, escape, left, right, up }
+import ./jobs
 import ./model
 import ./plan { Plan }
 import ./samples { PlanDraw, spring }
@@ -83,5 +84,37 @@ test "whatever is typed at any size, the plan that's shown is the one that's sav
   for choice in choices.first_items(60) {
     driver.press(key_groups[choice % key_groups.size])
     expect storage.load("plan.json")?.plan == driver.plan()
+  }
+}
+
+// What's done in one of two copies that have the same plan open.
+table Act      | keys: Str {
+  change_space | "g{clear}12\r"
+  change_frost | "g\t\t{clear}2027-04-15\r"
+  change_order | "o250\r"
+  delete       | "cd"
+  undo         | "u"
+  print_week   | "jp"
+  print_all    | "jP"
+  wait         | ""
+}
+
+test "each of two copies prints only the saved plan, and soon shows it" (acts: List<(Bool, Act)>) {
+  storage.save("plan.json", Plan {}, spring())
+  var copies = [Driver.new(spring()), Driver.new(spring())]
+  for (is_second, act) in acts.first_items(30) {
+    edit driver = copies[if is_second { 1 } else { 0 }]
+    Fs.files.retain((name, _) => name == "plan.json")
+    driver.press(act.keys)
+    if driver.app.form is not none { driver.press(escape) }
+    if act is :wait { driver.wait(1s) }
+
+    saved = storage.load("plan.json") else panic("it was saved")
+    if act is :wait { expect driver.plan() == saved.plan }
+    for name, text in Fs.files {
+      expect name == "plan.json"
+        or text == jobs.all_pages(saved).bytes
+        or saved.weeks.any(row => text == jobs.page(saved, row).bytes)
+    }
   }
 }
