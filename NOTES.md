@@ -10,9 +10,6 @@
 - **May tender plants go outside after the frost date?** The spec only forbids it before. Assumed
   yes, but only if they're sold within 120 days of that date. Otherwise a frost date left over from
   last year would send this year's tomatoes out in March.
-- **Should the screen follow a file that something else changes?** Assumed not. It's noticed at the
-  next change, so until then a second copy of the program shows and prints the plan that it last
-  read. Rule 6 is read as being about this copy's own changes.
 - **The spec names no units.** Space is in square feet, to two places, and time is in whole weeks.
 
 ## Rules that must always hold
@@ -23,8 +20,8 @@
 4. A week's heated and unheated totals count every tray that's on those benches, once.
 5. I'm never told to put tender plants outside before my frost date, nor any plants that still need
    heat.
-6. What the screen shows is what's saved, and my plan is never overwritten by an older or a damaged
-   one.
+6. What the screen shows and what I print is what's saved, and my plan is never overwritten by an
+   older or a damaged one.
 
 ## Other rules
 
@@ -40,8 +37,10 @@
 - Until a frost date is entered, no tender plant is suggested for outdoors.
 - A change that can't be saved isn't made. If something else has changed the file, the change is
   refused, the file's plan is shown in its place, and there's nothing left to undo.
-- If the file has been damaged meanwhile, changes are refused and it's left alone. If it has been
-  deleted, the next change writes it again.
+- The file is read every second, unless a form is open, and before each printout. If something else
+  has changed it, its plan is shown, there's nothing left to undo, and that printout isn't made.
+- If the file has been damaged meanwhile, the screen says so, changes and printouts are refused, and
+  it's left alone. If it has been deleted, the next change writes it again.
 - If the disk fails after a change has reached the file, it's reported as not saved, and the file's
   plan is shown if it can be read.
 - A week's jobs that free space are listed before those that take it.

@@ -95,11 +95,13 @@ for the rows, the moves, the verdict's words and every printed line.
 - That a saved plan reads back the same, that undo goes to the right plan, and that a save never
   overwrites another copy's change or leaves a damaged file. The tests include a full disk, a failure
   at each step of a save, power cuts and two copies at once.
+- That the screen catches up within a second when something else changes the file.
 
 ## What's checked as it runs
 
 - The ranges of numbers, that orders are on Mondays and that crops' names differ, as they're typed
   or read from the file. The proofs rely on these.
 - That the file still holds the plan on the screen, at each save.
-- That a printout's file isn't the plan. It's proved that none is written without that check.
+- That a printout's file isn't the plan, and that the plan's file, if there is one, still holds the
+  plan on the screen. It's proved that no printout is written without those checks.
 - That a total doesn't overflow. The proofs don't rule out a panic, but only a wrong answer.

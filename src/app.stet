@@ -45,8 +45,8 @@ pub type App {
       or (any storage.save(path, _, saved) returned _ {
         path == @path and identical(@sheet.plan, saved)
       })
-      or (any storage.load(path) returned some(loaded) {
-        path == @path and identical(@sheet.plan, loaded.plan)
+      or (any storage.read_plan(path) returned some(loaded) {
+        path == @path and identical(@sheet.plan, loaded)
       })
   }
 
@@ -134,23 +134,38 @@ fn App.replace_plan(edit self, plan: Plan) {
 
   sheet = Sheet.new(plan) catch e { fail Refusal { message: "{e}." } }
   storage.save(@path, @sheet.plan, plan) catch e {
-    reloaded = if @reload() { " The plan now shown is the one in the file." } else { "" }
-    fail Refusal { message: "Not saved: {e}.{reloaded}" }
+    is_reloaded = @reload() catch _ { false }  // There's already a failure to report.
+    fail Refusal { message: "Not saved: {e}.{if is_reloaded { " {now_shown}" } else { "" }}" }
   }
 
   @show_sheet(sheet)
 }
 
-// Returns true if the file holds another plan, which is now shown. If it can't be read, the plan
-// stays as it is, and the caller already has a failure to report.
+const now_shown = "The plan now shown is the one in the file."
+
+// Shows what something else has saved. It waits while a form is open, so as not to lose what's been
+// typed.
+pub fn App.follow_file(edit self) {
+  if @form is not none { return }
+  is_reloaded = @reload() catch e {
+    if @notice is none { @notice = :refused("Can't read the plan's file: {e}") }
+    return
+  }
+
+  if is_reloaded {
+    @notice = :done("The file was changed by something else. {now_shown}")
+  }
+}
+
+// Returns true if the file holds another plan, which is now shown.
 fn App.reload(edit self) -> Bool {
-  saved = (storage.load(@path) catch _ { return false }) else return false
-  if saved.plan == @sheet.plan { return false }
+  saved = storage.read_plan(@path) else return false
+  if saved == @sheet.plan { return false }
+  @show_sheet(Sheet.new(saved))
 
   // A form or an undo would be about a plan that's gone.
   @form = none
   @history.clear()
-  @show_sheet(saved)
   true
 }
 
@@ -176,14 +191,15 @@ fn App.print(edit self, name: Str, text: Str) {
 
   // The plan that's shown was found in the file just now, unless there's no file.
   claim before io.save(_, _, _) {
-    last storage.load(old @path) returned found
-      and (found is none or (found is some(saved) and saved.plan == old @sheet.plan))
+    last storage.read_plan(old @path) returned found and (found is none or found == old @sheet.plan)
   }
 
   file: Path = "./{name}"
   @notice = {
     if io.is_same_file(file, @path) {
       Notice.refused("Not printed: the plan itself is in {name}.")
+    } else if @reload() {
+      Notice.refused("Not printed: {storage.Conflict {}}. {now_shown}")
     } else {
       io.save(file, text)
       Notice.done("Printed to {name}.")

@@ -141,3 +141,40 @@ test "a second copy stops showing a move outside that's before the saved frost d
   expect driver.shows("Week of Monday 3 May 2027") and not driver.shows("Outside Tomato")
   expect driver.shows("The file was changed by something else.")
 }
+
+test "what's being typed is kept while the file changes, and isn't saved over it" {
+  var driver = copy_with_old_frost_date()
+  saved = saved_plan()
+  driver.press("g{clear}123")
+  driver.wait(5s)
+  expect driver.shows("Heated benches, sq ft 123")
+  driver.press("\r")
+  expect driver.shows("Not saved: ") and driver.plan() == saved and saved_plan() == saved
+}
+
+test "a pause loses nothing to undo" {
+  var driver = Driver.new(spring())
+  driver.press("cd")
+  driver.wait(5s)
+  driver.press("u")
+  expect driver.plan() == spring()
+}
+
+test "a damaged file is reported, and nothing is printed until it's mended or deleted" {
+  var driver = Driver.new(spring())
+  Fs.files["plan.json"] =
+    copy each("", json.encode(spring()).replace("2027-05-10", "2000-01-03")).bytes
+  driver.wait(1s)
+  expect driver.shows("Can't read the plan's file: ") and driver.plan() == spring()
+  driver.press("jP")
+  expect driver.shows("Not printed: ") and not Fs.files.has("jobs-all.txt")
+
+  if each(true, false) {
+    io.remove("plan.json")
+  } else {
+    io.save("plan.json", json.encode(spring()))
+  }
+
+  driver.press("P")
+  expect Fs.files["jobs-all.txt"] == jobs.all_pages(Sheet.new(spring())).bytes
+}

@@ -83,11 +83,21 @@ test "a plan that's typed in is there for the next run" with scenarios {
 test "a second copy doesn't overwrite the first one's change" with scenarios {
   with_spring_plan(() => {
     (first, second) = (start(), start())
+    press(second, "cnLeek", "Leek")
     press(first, "cnKale\r", "Kale (tender)")
-    press(second, "cnLeek\r", "Not saved")
+    press(second, "\r", "Not saved")
     press(second, "nLeek\r", "Leek (tender)")
     saved = read_file("greenhouse.json") else ""
     expect saved.contains("Kale") and saved.contains("Leek")
+  })
+}
+
+test "a second copy shows the first one's change with no key pressed" with scenarios {
+  with_spring_plan(() => {
+    (first, second) = (start(), start())
+    press(second, "c", "Pansy (hardy)")
+    press(first, "cnKale\r", "Kale (tender)")
+    press(second, "", "Kale (tender)")
   })
 }
 

@@ -12,10 +12,12 @@ pub Conflict is Shown {
 }
 
 // Returns none if there's no such file.
-pub fn load(path: Path) -> Sheet? {
+pub fn read_plan(path: Path) -> Plan? {
   contents = io.read(path) catch io.Error { reason: :missing, .. } { return none }
-  Sheet.new(json.decode_saved<Plan>(contents))
+  json.decode_saved<Plan>(contents)
 }
+
+pub fn load(path: Path) -> Sheet? { Sheet.new(try read_plan(path)) }
 
 // Saves `after`, unless the file holds anything other than `before`.
 pub fn save(path: Path, before: Plan, after: Plan) {

@@ -19,6 +19,8 @@ pub fn show(edit app: App) {
     false
   })
 
+  if ui.every("follow the file", 1s) { app.follow_file() }
+
   ui.row(() => {
     for screen in Screen.all {
       if tab(screen.key, screen.title, app.screen == screen) { app.screen = screen }
