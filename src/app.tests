@@ -178,3 +178,10 @@ test "a damaged file is reported, and nothing is printed until it's mended or de
   driver.press("P")
   expect Fs.files["jobs-all.txt"] == jobs.all_pages(Sheet.new(spring())).bytes
 }
+
+test "a form isn't taken as saved when the file holds something else" {
+  var driver = copy_with_old_frost_date()
+  driver.press("g\t\t{clear}2027-05-01\r")
+  expect driver.shows("Not saved: the file was changed by something else.")
+  expect saved_plan() == driver.plan()
+}
