@@ -94,6 +94,11 @@ pub fn App.submit_form(edit self) {
 
 // Returns false, and says why in the notice, if the change is refused.
 pub fn App.change(edit self, edit_plan: fn(edit Plan) fails Refusal) -> Bool {
+  // Whatever is accepted has just been saved, and is shown.
+  claim if result {
+    any storage.save(path, _, saved) returned _ { path == @path and identical(@sheet.plan, saved) }
+  }
+
   before = Frozen.of(@sheet.plan)
   var after = copy @sheet.plan
   {
