@@ -47,7 +47,8 @@
 - A week in which nothing is growing or ready has no row and no page.
 - An order whose sowing week has passed is still planned, and is marked as past.
 - No two crops have the same name. When one is typed, capitals don't make it different.
-- Undo goes back as far as the start of this run.
+- Undo goes back as far as the start of this run. An entry that changes nothing is still saved, but
+  leaves nothing to undo.
 - A printout replaces an earlier one of the same name, but never the plan.
 - Ranges: an order is up to 1,000,000 pots. A stage lasts 1 to 104 weeks and loses a whole 0 to 99%.
   A tray holds 1 to 10,000 plants and takes 0.01 to 100 sq ft. Each kind of bench has up to

@@ -80,7 +80,8 @@ in or read from the file.
 
 **Saving**
 - A change or an undo only ever puts on the screen a plan that has just been saved, or read from the
-  file. Nothing writes a file but a save and a printout.
+  file. A change is accepted only once it's been saved. Nothing writes a file but a save and a
+  printout.
 
 ## What's only tested
 

@@ -103,14 +103,13 @@ pub fn App.change(edit self, edit_plan: fn(edit Plan) fails Refusal) -> Bool {
   var after = copy @sheet.plan
   {
     edit_plan(edit after)
-    if after == before.value { return true }
     @replace_plan(after)
   } catch refusal {
     @notice = :refused(refusal.message)
     return false
   }
 
-  @history.push(before)
+  if after != before.value { @history.push(before) }
   true
 }
 
