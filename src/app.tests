@@ -185,3 +185,14 @@ test "a form isn't taken as saved when the file holds something else" {
   expect driver.shows("Not saved: the file was changed by something else.")
   expect saved_plan() == driver.plan()
 }
+
+test "a crop that's deleted by a save that then fails comes back with undo" {
+  storage.save("plan.json", Plan {}, spring())
+  var driver = Driver.new(spring())
+  Fs.syncs_before_failure = 1
+  driver.press("cd")
+  expect driver.shows("Not saved: ") and driver.plan().crops.size == 1
+  Fs.syncs_before_failure = none
+  driver.press("u")
+  expect driver.plan() == spring() and saved_plan() == spring()
+}
