@@ -196,3 +196,38 @@ test "a crop that's deleted by a save that then fails comes back with undo" {
   driver.press("u")
   expect driver.plan() == spring() and saved_plan() == spring()
 }
+
+type Attempt = add_crop | delete_crop | save_as_it_is | undo
+type DiskStep = Int where 0 <= it <= 11
+
+// If an attempt has a number, the disk fails once, after that many steps of its save.
+test "undo retraces every plan that was shown, whichever saves failed" (
+  attempts: List<(Attempt, DiskStep?)>,
+) {
+  storage.save("plan.json", Plan {}, spring())
+  var driver = Driver.new(spring()), earlier = List<Plan>()
+  for index, (attempt, fails_after) in attempts.first_items(20) {
+    before = driver.plan()
+    Fs.failing_changes = if fails_after is some(steps) { [steps] } else { [] }
+    driver.press(match attempt {
+      :add_crop => "cnCrop {index}\r"
+      :delete_crop => "cd"
+      :save_as_it_is => "g\r"
+      :undo => "u"
+    })
+
+    if driver.app.form is not none { driver.press(escape) }
+    driver.wait(1s)
+    if driver.plan() == before { continue }
+    if attempt is :undo { expect earlier.pop() == driver.plan() } else { earlier.push(before) }
+  }
+
+  Fs.failing_changes = []
+  for plan in reverse earlier {
+    driver.press("u")
+    expect driver.plan() == plan and saved_plan() == plan
+  }
+
+  driver.press("u")
+  expect driver.shows("There's nothing to undo.")
+}
