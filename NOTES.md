@@ -42,7 +42,7 @@
 - If the file has been damaged meanwhile, the screen says so, changes and printouts are refused, and
   it's left alone. If it has been deleted, the next change writes it again.
 - If the disk fails after a change has reached the file, it's reported as not saved, and the file's
-  plan is shown if it can be read.
+  plan is shown if it can be read. The change can then be undone like any other.
 - A week's jobs that free space are listed before those that take it.
 - A week in which nothing is growing or ready has no row and no page.
 - An order whose sowing week has passed is still planned, and is marked as past.

@@ -101,16 +101,17 @@ pub fn App.change(edit self, edit_plan: fn(edit Plan) fails Refusal) -> Bool {
 
   before = Frozen.of(@sheet.plan)
   var after = copy @sheet.plan
-  {
+  is_saved = {
     edit_plan(edit after)
     @replace_plan(after)
+    true
   } catch refusal {
     @notice = :refused(refusal.message)
-    return false
+    false
   }
 
-  if after != before.value { @history.push(before) }
-  true
+  if @sheet.plan == after and after != before.value { @history.push(before) }
+  is_saved
 }
 
 pub fn App.undo(edit self) {
@@ -119,16 +120,18 @@ pub fn App.undo(edit self) {
     return
   }
 
-  @replace_plan(copy earlier.value) catch refusal {
-    @notice = :refused(refusal.message)
-    return
+  @notice = {
+    @replace_plan(copy earlier.value)
+    Notice.done("Undid the last change.")
+  } catch refusal {
+    :refused(refusal.message)
   }
 
-  _ = @history.pop()
-  @notice = :done("Undid the last change.")
+  if @sheet.plan == earlier.value { _ = @history.pop() }
 }
 
-// Every change comes through here, and is saved before it's shown.
+// Every change comes through here, and is saved before it's shown. A save can fail after it has
+// reached the file, so `plan` may be shown even if this fails.
 fn App.replace_plan(edit self, plan: Plan) {
   claim before storage.save(path, shown, saved) {
     path == old @path and identical(shown, old @sheet.plan) and identical(saved, plan)
@@ -138,7 +141,7 @@ fn App.replace_plan(edit self, plan: Plan) {
 
   sheet = Sheet.new(plan) catch e { fail Refusal { message: "{e}." } }
   storage.save(@path, @sheet.plan, plan) catch e {
-    is_reloaded = @reload() catch _ { false }  // There's already a failure to report.
+    is_reloaded = @reload(own_plan: plan) catch _ { false }  // There's already a failure to report.
     fail Refusal { message: "Not saved: {e}.{if is_reloaded { " {now_shown}" } else { "" }}" }
   }
 
@@ -161,15 +164,16 @@ pub fn App.follow_file(edit self) {
   }
 }
 
-// Returns true if the file holds another plan, which is now shown.
-fn App.reload(edit self) -> Bool {
+// Returns true if the file holds another plan, which is now shown. `own_plan` is one that this copy
+// has just tried to save.
+fn App.reload(edit self, own_plan: Plan? = none) -> Bool {
   saved = storage.read_plan(@path) else return false
   if saved == @sheet.plan { return false }
   @show_sheet(Sheet.new(saved))
 
   // A form or an undo would be about a plan that's gone.
   @form = none
-  @history.clear()
+  if saved != own_plan { @history.clear() }
   true
 }
 
