@@ -152,3 +152,14 @@ test "a warning says that there's room when the moves free exactly enough" {
   expect warnings(sheet, sheet.weeks[3])
     == ["Unheated benches are 15 sq ft short. Moving plants outside makes room."]
 }
+
+test "a batch that's outside isn't sent back to benches that have no room for it" {
+  var crop = ordered(pansy(), [("2027-05-03", 100)])
+  crop.stages.push(stage("Pot", 1, 5, 0, :unheated))
+  sheet =
+    Sheet.new(Plan { greenhouse: Greenhouse { heated_area: 9, frost_date: none }, crops: [crop] })
+  expect page(sheet, sheet.weeks[5]).lines()[2..] == [
+    "  ! Unheated benches are 30 sq ft short. Moving plants outside makes room.",
+    "  [ ] Repot   Pansy for 3 May: 100 plants in 20 trays of 5 (Pot, unheated or outside)",
+  ]
+}
