@@ -163,3 +163,26 @@ test "a batch that's outside isn't sent back to benches that have no room for it
     "  [ ] Repot   Pansy for 3 May: 100 plants in 20 trays of 5 (Pot, unheated or outside)",
   ]
 }
+
+// The grower does each job in the order that it's printed, and takes every suggestion.
+test "following the printed jobs fills the benches just as the sheet says" (draw: PlanDraw) {
+  sheet = Sheet.new(draw.to_plan())
+  batches = model.batches(sheet.plan)
+  var outside = Set<Text>()
+  for row in sheet.weeks {
+    for line in page(sheet, row).lines() {
+      job = line.strip_prefix("  [ ] ") else continue
+      name = job["Outside ".size..].cut(':').0
+      if job.starts_with("Outside") or job.ends_with("outside)") {
+        outside.add(name)
+      } else {
+        _ = outside.swap_remove(name)
+      }
+    }
+
+    inside = batches.filter(each => not outside.has("{each.crop} for {model.day_text(each.sale)}"))
+    monday = calendar.monday(row.week)
+    expect inside.sum(each => each.space(monday, :heated)) == row.heated
+    expect inside.sum(each => each.space(monday, :unheated)) == row.unheated - row.outside
+  }
+}
