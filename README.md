@@ -76,6 +76,8 @@ in or read from the file.
 - A week's jobs are the sowings, repottings, moves, sales and suggested moves outside of that week,
   once each, and nothing else. No job falls in a week that has no row.
 - A job's line has its batch's seeds or plants and trays, or its pots, or the space that it frees.
+  A repotting or a move says "or outside" exactly when the batch has been suggested for outdoors by
+  that week.
 - A printed page is headed with its row's week, and ends with a line for each of that week's jobs.
 
 **Saving**

@@ -2,8 +2,8 @@
 import ./batch { Batch, Step }
 import ./calendar { Week }
 import ./outdoors { Move }
-import ./plan { Area, Name, Pots }
-import ./sheet { BenchWeek, Sheet, is_crowded }
+import ./plan { Area, Bench, Name, Pots }
+import ./sheet { BenchWeek, Sheet, grows_outside, is_crowded }
 
 // Jobs that free space come before those that take it.
 pub type Kind = ready | outside | move | repot | sow
@@ -11,8 +11,9 @@ pub type Kind = ready | outside | move | repot | sow
 // An `outside` has the space that it frees. The last three have the step that begins.
 pub type Task = ready(Pots) | outside(Area) | move(Step) | repot(Step) | sow(Step)
 
-// Something to do to the batch of this crop that's ready in this week.
-pub data Job { crop: Name, ready: Week, task: Task }
+// Something to do to the batch of this crop that's ready in this week. `is_outside` says whether
+// the suggested moves have that batch growing outside in the week of the job.
+pub data Job { crop: Name, ready: Week, task: Task, is_outside: Bool }
 
 pub fn Job.kind(self) -> Kind {
   match @task {
@@ -32,17 +33,25 @@ pub fn Job.line(self) -> Text {
     result == "Outside ".bytes + name + "suggested, to free {area_text(freed)} sq ft".bytes
   }
 
-  claim if @task is :move(step) { result == "Move    ".bytes + name + in_trays(step, "plant") }
-  claim if @task is :repot(step) { result == "Repot   ".bytes + name + in_trays(step, "plant") }
-  claim if @task is :sow(step) { result == "Sow     ".bytes + name + in_trays(step, "seed") }
+  claim if @task is :move(step) {
+    result == "Move    ".bytes + name + in_trays(step, "plant", @is_outside)
+  }
+
+  claim if @task is :repot(step) {
+    result == "Repot   ".bytes + name + in_trays(step, "plant", @is_outside)
+  }
+
+  claim if @task is :sow(step) {
+    result == "Sow     ".bytes + name + in_trays(step, "seed", @is_outside)
+  }
 
   batch = batch_name(@crop, @ready)
   match @task {
     :ready(pots) => "Ready   {@crop}: {count_text(pots, "pot")}"
     :outside(freed) => "Outside {batch}: suggested, to free {area_text(freed)} sq ft"
-    :move(step) => "Move    {batch}: {step_text(step, "plant")}"
-    :repot(step) => "Repot   {batch}: {step_text(step, "plant")}"
-    :sow(step) => "Sow     {batch}: {step_text(step, "seed")}"
+    :move(step) => "Move    {batch}: {step_text(step, "plant", @is_outside)}"
+    :repot(step) => "Repot   {batch}: {step_text(step, "plant", @is_outside)}"
+    :sow(step) => "Sow     {batch}: {step_text(step, "seed", @is_outside)}"
   }
 }
 
@@ -50,18 +59,24 @@ pub spec fn counted(count: Int, noun: Str) -> [u8] {
   decimal_with_commas(count) + if count == 1 { " {noun}".bytes } else { " {noun}s".bytes }
 }
 
-spec fn in_trays(step: Step, noun: Str) -> [u8] {
+spec fn in_trays(step: Step, noun: Str, is_outside: Bool) -> [u8] {
   counted(step.plants, noun)
     + " in ".bytes
     + counted(step.trays, "tray")
-    + " of {step.stage.cells_per_tray} ({step.stage.name}, {step.stage.bench.name})".bytes
+    + " of {step.stage.cells_per_tray} ({step.stage.name}, {step.stage.bench.name}".bytes
+    + if is_outside { " or outside)".bytes } else { ")".bytes }
 }
 
-fn step_text(step: Step, noun: Str) -> Text {
-  claim result == in_trays(step, noun)
+fn step_text(step: Step, noun: Str, is_outside: Bool) -> Text {
+  claim result == in_trays(step, noun, is_outside)
 
-  place = "{step.stage.name}, {step.stage.bench.name}"
+  place = "{step.stage.name}, {place_text(step.stage.bench, is_outside)}"
   "{count_text(step.plants, noun)} in {trays_text(step)} ({place})"
+}
+
+// A move outside is only a suggestion, so the bench is named too.
+pub fn place_text(bench: Bench, is_outside: Bool) -> Text {
+  "{bench.name}{if is_outside { " or outside" } else { "" }}"
 }
 
 pub fn area_text(area: Area) -> Text { area.text().without_trailing_zeros().with_commas() }
@@ -81,18 +96,25 @@ pub fn batch_name(crop: Str, ready: Week) -> Text { "{crop} for {calendar.short_
 // The job belongs on that week's list, and its numbers are those of the batch that it names.
 pub spec fn is_due(job: Job, sheet: Sheet, week: Int) -> Bool {
   sheet.moves.any(move => is_for_move(job, move, week))
-    or sheet.batches.any(each => is_for_batch(job, each, week))
+    or sheet.batches.any(each => is_for_batch(job, each, sheet.moves, week))
 }
 
 spec fn is_for_move(job: Job, move: Move, week: Int) -> Bool {
   names(job, move.batch)
     and move.week == week
+    and job.is_outside
     and job.task is :outside(freed)
     and freed == batch.tray_space(move.batch, week, :unheated)
 }
 
-spec fn is_for_batch(job: Job, each: Batch, week: Int) -> Bool {
-  names(job, each) and match job.task {
+spec fn is_for_batch(job: Job, each: Batch, moves: [Move], week: Int) -> Bool {
+  names(job, each)
+    and job.is_outside == grows_outside(each, moves, week)
+    and is_task_of(each, job.task, week)
+}
+
+spec fn is_task_of(each: Batch, task: Task, week: Int) -> Bool {
+  match task {
     :ready(pots) => each.ready == week and pots == each.pots
     :outside(_) => false
     :move(step) => step.start == week and follows(each.steps, step, in_same_trays: true)
@@ -128,41 +150,47 @@ pub fn due(sheet: Sheet, week: Week) -> List<Job> {
     invariant jobs.all_distinct(job => job)
 
     if move.week == week {
-      jobs.push(job_for(move.batch, :outside(move.area_freed(week))))
+      jobs.push(job_for(move.batch, :outside(move.area_freed(week)), is_outside: true))
     }
   }
 
-  spec outside = jobs
+  spec move_jobs = jobs
+  outside = sheet.batches_outside(week)
   for index, each in sheet.batches {
     invariant every job: Job {
       jobs.has(job)
-        == (outside.has(job) or sheet.batches[..index].any(done => is_for_batch(job, done, week)))
+        == (move_jobs.has(job)
+          or sheet.batches[..index].any(done => is_for_batch(job, done, sheet.moves, week)))
     }
 
-    if batch_job(each, week) is some(job) { jobs.push(job) }
+    if batch_task(each, week) is some(task) {
+      jobs.push(job_for(each, task, outside.has((each.crop, each.ready))))
+    }
   }
 
   jobs.sort_by(job => Int(job.kind()))
   jobs
 }
 
-fn job_for(each: Batch, task: Task) -> Job { Job { crop: each.crop, ready: each.ready, task } }
+fn job_for(each: Batch, task: Task, is_outside: Bool) -> Job {
+  Job { crop: each.crop, ready: each.ready, task, is_outside }
+}
 
 // Apart from going outside, a batch has one job in a week at most.
-fn batch_job(each: Batch, week: Week) -> Job? {
-  claim every job: Job { (result == job) == is_for_batch(job, each, week) }
+fn batch_task(each: Batch, week: Week) -> Task? {
+  claim every task: Task { (result == task) == is_task_of(each, task, week) }
 
   proof batch.steps_start_in_order(each)
-  if each.ready == week { return job_for(each, :ready(each.pots)) }
+  if each.ready == week { return :ready(each.pots) }
   index = try each.steps.find_where(step => step.start == week)
   step = each.steps[index]
-  if index == 0 { return job_for(each, :sow(step)) }
+  if index == 0 { return :sow(step) }
 
   // A stage that keeps the same kind of tray, as for hardening off, needs no repotting.
   before = each.steps[index - 1].stage
   is_same_tray =
     before.cells_per_tray == step.stage.cells_per_tray and before.tray_area == step.stage.tray_area
-  job_for(each, if is_same_tray { :move(step) } else { :repot(step) })
+  if is_same_tray { :move(step) } else { :repot(step) }
 }
 
 // Each row is printed as a page, so no job falls in a week that isn't printed.
@@ -170,7 +198,7 @@ pub proof fn every_job_has_a_page(job: Job, sheet: Sheet, week: Week) {
   claim if is_due(job, sheet, week) { sheet.weeks.any(row => row.week == week) }
 
   prove every each in sheet.batches {
-    if is_for_batch(job, each, week) { each.steps[0].start <= week <= each.ready }
+    if is_task_of(each, job.task, week) { each.steps[0].start <= week <= each.ready }
   } by {
     batch.steps_start_in_order(each)
   }

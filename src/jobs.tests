@@ -19,7 +19,7 @@ test "a page has the week's space, warnings and jobs" {
     "  ! Unheated benches are 13 sq ft short. Moving plants outside makes room.",
     "  [ ] Outside Pansy for 3 May: suggested, to free 15 sq ft",
     "  [ ] Repot   Tomato for 10 May: 211 plants in 12 trays of 18 (Pot, unheated)",
-    "  [ ] Repot   Pansy for 3 May: 100 plants in 10 trays of 10 (Pack, unheated)",
+    "  [ ] Repot   Pansy for 3 May: 100 plants in 10 trays of 10 (Pack, unheated or outside)",
   ]
   expect page(sheet, sheet.weeks[4]).ends_with("  No jobs.\n")
   expect page(sheet, sheet.weeks[7]).ends_with("  [ ] Ready   Tomato: 200 pots\n")
@@ -68,7 +68,7 @@ test "every stage, sale and move is listed once" (draw: PlanDraw) {
 }
 
 // Returns the job that the model's batch has on that Monday, other than going outside.
-fn model_job(each: ModelBatch, monday: Date) -> Text? {
+fn model_job(each: ModelBatch, monday: Date, is_out: Bool) -> Text? {
   if monday == each.sale {
     return "Ready   {each.crop}: {model.counted(each.pots, "pot")}"
   }
@@ -76,7 +76,8 @@ fn model_job(each: ModelBatch, monday: Date) -> Text? {
   index = try each.stays.find_where(stay => stay.monday == monday)
   Stay { stage: now, plants, trays, .. } = each.stays[index]
   name = "{each.crop} for {model.day_text(each.sale)}"
-  place = "in {model.counted(trays, "tray")} of {now.cells_per_tray} ({now.name}, {now.bench.name})"
+  bench = if is_out { "unheated or outside" } else { now.bench.name }
+  place = "in {model.counted(trays, "tray")} of {now.cells_per_tray} ({now.name}, {bench})"
   if index == 0 {
     return "Sow     {name}: {model.counted(trays * now.cells_per_tray, "seed")} {place}"
   }
@@ -88,8 +89,9 @@ fn model_job(each: ModelBatch, monday: Date) -> Text? {
   "{if is_same_tray { "Move   " } else { "Repot  " }} {name}: {model.counted(plants, "plant")} {place}"
 }
 
-fn model_jobs(batches: [ModelBatch], row: ModelWeek) -> List<Text> {
-  batches.filter_map(each => model_job(each, row.monday)) + row.moved.map(each => {
+// `moved` has the batches that have gone outside, in this week or an earlier one.
+fn model_jobs(batches: [ModelBatch], moved: [ModelBatch], row: ModelWeek) -> List<Text> {
+  batches.filter_map(each => model_job(each, row.monday, moved.has(each))) + row.moved.map(each => {
     freed = model.area_text(each.space(row.monday, :unheated))
     "Outside {each.crop} for {model.day_text(each.sale)}: suggested, to free {freed} sq ft"
   })
@@ -139,7 +141,8 @@ test "every printed line matches a plain model" (draw: PlanDraw) {
   for index, row in rows {
     lines = pages[index].lines().map(line => "{line}")
     heading = model_heading(plan.greenhouse, row)
-    jobs = model_jobs(batches, row).map(job => "  [ ] {job}").sorted()
+    moved = rows[..index + 1].flat_map(each => each.moved)
+    jobs = model_jobs(batches, moved, row).map(job => "  [ ] {job}").sorted()
     expect lines.first_items(heading.size) == heading
     expect lines[heading.size..].sorted() == if jobs.is_empty() { ["  No jobs."] } else { jobs }
   }

@@ -190,6 +190,28 @@ pub spec fn space_lacking(sheet: Sheet, week: Int) -> Area {
     + max(unheated - sheet.plan.greenhouse.unheated_area, 0)
 }
 
+// Returns the crop and sale week of each batch that the moves have growing outside in that week.
+pub fn Sheet.batches_outside(self, week: Week) -> Set<(Name, Week)> {
+  claim every each in @batches {
+    result.has((each.crop, each.ready)) == grows_outside(each, @moves, week)
+  }
+
+  var names = Set<(Name, Week)>()
+  for index, move in @moves {
+    invariant every each in @batches {
+      names.has((each.crop, each.ready)) == grows_outside(each, @moves[..index], week)
+    }
+
+    if move.week <= week < move.batch.ready { names.add((move.batch.crop, move.batch.ready)) }
+  }
+
+  names
+}
+
+pub spec fn grows_outside(each: Batch, moves: [Move], week: Int) -> Bool {
+  outdoors.is_outside(each, moves, week) and week < each.ready
+}
+
 // The space that the heated benches lack in that week, or 0.
 pub fn Sheet.heated_excess(self, row: BenchWeek) -> Area {
   max(row.heated - @plan.greenhouse.heated_area, 0)

@@ -44,18 +44,11 @@ fn job_lines(sheet: Sheet, row: BenchWeek) -> List<Run> {
 }
 
 fn growing_lines(sheet: Sheet, week: Week) -> List<Run> {
-  moved = sheet.moves.filter_map(move => if move.week <= week {
-    (move.batch.crop, move.batch.ready)
-  } else {
-    none
-  })
-
-  outside = Set.of(moved)
+  outside = sheet.batches_outside(week)
   var lines = List<Run>()
   for batch in sheet.batches {
     step = batch.steps.first_where(each => each.covers(week)) else continue
-    is_outside = outside.has((batch.crop, batch.ready))
-    place = "{step.stage.bench.name}{if is_outside { " or outside" } else { "" }}"
+    place = jobs.place_text(step.stage.bench, outside.has((batch.crop, batch.ready)))
     space = "{jobs.trays_text(step)}, {area_text(step.area())} sq ft {place}"
     lines.push(Run {
       text: "{jobs.batch_name(batch.crop, batch.ready)}: {step.stage.name}, {space}",
