@@ -26,3 +26,11 @@ test "Short is what both kinds of bench lack after the moves" {
 test "it opens at this week, which is marked" {
   expect Driver.new(spring(), "2027-04-18").selection.contains("▸12 Apr 2027")
 }
+
+test "a warning's last number isn't cut off" {
+  var plan = spring()
+  plan.crops[1] = ordered(tomato(), [("2027-05-10", 20_000)])
+  plan.greenhouse.unheated_area = 20.25
+  driver = Driver.new(plan, "2027-04-12")
+  expect driver.says("1,749.75 sq ft short. Moving plants outside leaves them 1,734.75 short.")
+}

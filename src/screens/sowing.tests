@@ -1,5 +1,6 @@
 import /src/driver { Driver, down }
-import /src/samples { spring }
+import /src/plan { Crop, Plan }
+import /src/samples { ordered, spring, tomato }
 
 test "each batch has a row, and the selected one shows its stages" {
   var driver = Driver.new(spring())
@@ -18,4 +19,14 @@ test "it says when a sowing week is over" {
   var driver = Driver.new(spring(), today)
   driver.press("s")
   expect driver.shows("its sowing week has passed") == is_over
+}
+
+test "a variety's name and a large order don't cut off the date or the trays" {
+  crop = ordered(Crop { ..tomato(), name: "Tomato 'Brandywine Sudduth Strain'" }, [
+    ("2027-05-10", 20_000),
+  ])
+  var driver = Driver.new(Plan { crops: [crop] }, "2027-04-01")
+  driver.press(each("s", "o"))
+  expect driver.says("20,000 pots ready on 10 May 2027 (its sowing week has passed)")
+  expect driver.shows("12 Apr Pot 21,053 in 1,170 trays of 18 1,755 sq ft unheated 5% lost")
 }
