@@ -1,8 +1,9 @@
 import system { FakeDisk }
+import ./calendar
 import ./driver { Driver, clear, down, escape, left, right, up }
 import ./jobs
 import ./model
-import ./plan { Plan }
+import ./plan { Crop, Plan, Pots }
 import ./samples { PlanDraw, spring }
 import ./storage
 
@@ -36,6 +37,58 @@ test "the verdict on the screen matches a plain model" (draw: PlanDraw, is_heat_
   var plan = draw.to_plan()
   if is_heat_ample { plan.greenhouse.heated_area = 10_000_000 }
   expect Driver.new(plan).shows(model_verdict(plan))
+}
+
+type Scale = Int where 1 <= it <= 1000
+
+// The crops get long names, and their batches have up to nine million plants.
+fn nursery(draw: PlanDraw, scale: Scale) -> Plan {
+  var plan = draw.to_plan()
+  plan.crops = plan.crops.first_items(3).map(crop => {
+    orders =
+      crop.orders.map((monday, pots) => (monday, Pots.of(pots * scale) else panic("it's small")))
+    Crop {
+      ..crop,
+      name: "{crop.name} 'Matrix Blue Blotch Improved' F1",
+      orders: Map.of_pairs(orders),
+    }
+  })
+
+  plan
+}
+
+test "each week's numbers and warnings are whole at 80 columns" (draw: PlanDraw, scale: Scale) {
+  var driver = Driver.new(nursery(draw, scale), "2000-01-03")
+  sheet = copy driver.app.sheet
+  for row in sheet.weeks {
+    amounts = [row.heated, row.unheated, row.outside, sheet.shortfall(row)].filter(area => area > 0)
+    expect driver.selection.contains(model.date_text(calendar.monday(row.week)))
+    expect driver.selection.words()
+        .filter(word => word.contains("."))
+        .map(word => word.replace("┃", ""))
+      == amounts.map(area => area.text().with_commas())
+    for warning in jobs.warnings(sheet, row) { expect driver.says(warning) }
+    driver.press(down)
+  }
+}
+
+test "each batch's dates and quantities are whole at 80 columns" (draw: PlanDraw, scale: Scale) {
+  var driver = Driver.new(nursery(draw, scale), "2027-12-01")
+  driver.press("s")
+  for batch in copy driver.app.sheet.batches {
+    sale = model.date_text(calendar.monday(batch.ready))
+    target = "{batch.crop}: {model.counted(batch.pots, "pot")} ready on {sale}"
+    expect driver.says("{target} (its sowing week has passed)")
+    for step in batch.steps {
+      trays = "{model.counted(step.trays, "tray")} of {step.stage.cells_per_tray}"
+      space = "{model.area_text(step.area())} sq ft {step.stage.bench.name}"
+      rest = " {step.plants.with_commas()} in {trays} {space} {step.stage.loss_percent}% lost"
+      day = model.day_text(calendar.monday(step.start))
+      expect driver.screen.lines().any(line => line.starts_with(day) and line.ends_with(rest))
+    }
+
+    driver.press(down)
+  }
 }
 
 // Single keys, and whole entries so that forms are often accepted.
