@@ -56,7 +56,9 @@ pub fn show(edit app: App) {
 
   if ui.is_pressed(:enter, help: "the week's jobs") { app.screen = :jobs }
   ui.separator()
-  ui.column(height: :fixed(2), () => explanation(sheet, sheet.weeks[app.week_row]))
+
+  // There are two warnings at most, and the second may wrap.
+  ui.column(height: :fixed(3), () => explanation(sheet, sheet.weeks[app.week_row]))
 }
 
 fn amount(area: Area, style: Style) {
@@ -69,7 +71,7 @@ fn explanation(sheet: Sheet, row: BenchWeek) {
     ui.label("Everything fits in this week.", style: styles.muted)
   }
 
-  for warning in warnings { ui.label(warning, style: styles.caution) }
+  for warning in warnings { ui.text(warning, style: styles.caution) }
 }
 
 fn bar(needed: Area, available: Area, peak: Area) {

@@ -1,7 +1,8 @@
 // The table of batches, in the order that they're sown.
 import extra/term_ui as ui
+import extra/tui { Run }
 import /src/app { App }
-import /src/batch { Batch }
+import /src/batch { Batch, Step }
 import /src/calendar
 import /src/jobs { area_text, count_text }
 import /src/styles
@@ -43,29 +44,46 @@ fn cell_text(batch: Batch, column: Size) -> Text {
   }
 }
 
+const max_stage_rows = 8
+
 // It's the same for every batch, so that the table above doesn't change size as the cursor moves.
 pub fn details_height(app: App) -> Size {
   most_stages = app.sheet.plan.crops.map(crop => crop.stages.size).max() else 1
-  1 + min(most_stages, 8)
+  2 + min(most_stages, max_stage_rows)  // The heading may wrap.
 }
 
 // Shows how a batch gets from its sowing to its sale.
 pub fn details(app: App, batch: Batch) {
-  ui.row(gap: 1, () => {
-    target = "{count_text(batch.pots, "pot")} ready on {calendar.full_name(batch.ready)}"
-    ui.label("{batch.crop}: {target}", style: styles.heading)
-    if app.is_past(batch.sowing().start) {
-      ui.label("(its sowing week has passed)", style: styles.caution)
-    }
-  })
+  target = "{count_text(batch.pots, "pot")} ready on {calendar.full_name(batch.ready)}"
+  warning = if app.is_past(batch.sowing().start) { " (its sowing week has passed)" } else { "" }
+  ui.styled_text([
+    Run { text: "{batch.crop}: {target}", style: styles.heading },
+    Run { text: warning, style: styles.caution },
+  ])
 
-  for step in batch.steps {
+  is_cut = batch.steps.size > max_stage_rows
+  stage_rows(batch.steps.first_items(if is_cut { max_stage_rows - 1 } else { max_stage_rows }))
+  if is_cut {
+    ui.label("The later stages are in each week's jobs.", style: styles.muted)
+  }
+}
+
+// A stage's name gives way to its numbers.
+fn stage_rows(steps: [Step]) {
+  plants = steps.map(step => "{step.plants.with_commas()} in {jobs.trays_text(step)}")
+  spaces = steps.map(step => "{area_text(step.area())} sq ft {step.stage.bench.name}")
+  for index, step in steps {
     ui.row(gap: 1, () => {
       ui.label(calendar.short_name(step.start), align: :right, width: :fixed(6))
-      ui.label(step.stage.name, width: :weighted(2))
-      ui.label("{step.plants.with_commas()} in {jobs.trays_text(step)}", width: :weighted(4))
-      ui.label("{area_text(step.area())} sq ft {step.stage.bench.name}", width: :weighted(4))
+      ui.label(step.stage.name, width: :fill)
+      ui.label(plants[index], width: width_for(plants))
+      ui.label(spaces[index], width: width_for(spaces))
       ui.label("{step.stage.loss_percent}% lost", align: :right, width: :fixed(8))
     })
   }
+}
+
+// Most batches need less than the least width, so the columns stay put as the cursor moves.
+fn width_for(cells: [Text]) -> ui.Length {
+  :fixed(max(cells.map(cell => cell.size).max() else 0, 24))
 }

@@ -1,6 +1,6 @@
 import /src/driver { Driver, down }
 import /src/plan { Crop, Plan }
-import /src/samples { ordered, spring, tomato }
+import /src/samples { ordered, spring, stage, tomato }
 
 test "each batch has a row, and the selected one shows its stages" {
   var driver = Driver.new(spring())
@@ -29,4 +29,15 @@ test "a variety's name and a large order don't cut off the date or the trays" {
   driver.press(each("s", "o"))
   expect driver.says("20,000 pots ready on 10 May 2027 (its sowing week has passed)")
   expect driver.shows("12 Apr Pot 21,053 in 1,170 trays of 18 1,755 sq ft unheated 5% lost")
+}
+
+test "a batch with many stages keeps its heading, and says if some are left out" {
+  count = each(8, 9, 30)
+  stages = List.filled_by(count, index => stage("Step {index + 1}", 1, 10, 0, :heated))
+  crop = Crop { ..tomato(), name: "Tomato 'Brandywine Sudduth Strain'", stages }
+  var driver = Driver.new(Plan { crops: [ordered(crop, [("2027-05-10", 200)])] }, "2027-04-01")
+  driver.press("s")
+  expect driver.says("200 pots ready on 10 May 2027 (its sowing week has passed)")
+  expect driver.shows("Step 7 200 in") and driver.shows("Step 8 200 in") == (count == 8)
+  expect driver.shows("The later stages are in") == (count > 8)
 }
