@@ -195,6 +195,7 @@ pub fn App.print_week(edit self, row: BenchWeek) {
 pub fn App.print_season(edit self) { @print("jobs-all.txt", jobs.all_pages(@sheet)) }
 
 fn App.print(edit self, name: Str, text: Str) {
+  claim never uses files except [files.read, io.save]
   claim before io.save(written, _, _) { last io.is_same_file(written, old @path) returned false }
 
   // The plan that's shown was found in the file just now, unless there's no file.

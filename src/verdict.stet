@@ -47,6 +47,16 @@ pub fn Verdict.of(sheet: Sheet) -> Verdict {
 
 pub fn Verdict.sentence(self) -> Text {
   claim (result == "Everything fits on the benches.") == (self is :fits)
+  claim if self is :fits_with_moves(first) {
+    result == "It fits only if plants move outside, first on {calendar.full_name(first)}."
+  }
+
+  claim if self is :short(weeks, first) {
+    result
+      == "Short of bench space in ".bytes
+        + jobs.counted(weeks, "week")
+        + ", first on {calendar.full_name(first)}.".bytes
+  }
 
   match self {
     :no_orders => "No pots are ordered yet."
