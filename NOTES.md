@@ -10,6 +10,14 @@
 - **May tender plants go outside after the frost date?** The spec only forbids it before. Assumed
   yes, but only if they're sold within 120 days of that date. Otherwise a frost date left over from
   last year would send this year's tomatoes out in March.
+- **Are survivors packed together when a stage keeps the same trays?** Assumed so. After a 50% loss,
+  20 trays become 10, though the job only says "Move". If the trays are moved as they are, with
+  their gaps, that stage needs more space than the sheet shows.
+- **Should a move outside be dropped when a later one makes it needless?** Assumed not, since the
+  spec prefers hardy crops. So 2 sq ft of pansies may go out, and then 20 of tomatoes that would
+  have been enough alone.
+- **Should weeks that have passed still count?** Assumed yes. The verdict may name a shortage in
+  one, and a change in mid-season may put a move outside on a page that's already been done.
 - **The spec names no units.** Space is in square feet, to two places, and time is in whole weeks.
 
 ## Rules that must always hold
@@ -49,6 +57,8 @@
 - No two crops have the same name. When one is typed, capitals don't make it different.
 - Undo goes back as far as the start of this run. An entry that changes nothing is still saved, but
   leaves nothing to undo.
+- Repeating an order replaces any that's in the next week.
+- A plan in the current folder can't be a link that leads out of it. Name the file itself.
 - A printout replaces an earlier one of the same name, but never the plan.
 - At 80 columns, a week's warnings are shown whole, and so are the selected batch's dates and
   quantities, if it has under ten million plants. A name, a heading or a list of dates that doesn't

@@ -28,7 +28,7 @@ Build it with `stet build`, which writes tmp/main. Then, in a terminal of 80 col
     tmp/main tmp/spring.json --jobs   # writes every week's jobs to standard output
 
 For a new plan, go through `g`, `c` and `o`. Each change is saved at once. `u` undoes one, and `q`
-quits.
+quits. If the plan is open twice, each copy shows the other's changes.
 
 | Key | Screen | What you do there |
 |-|-|-|
@@ -91,10 +91,11 @@ The proofs stop at the following. Generated plans are compared with a plain plan
 for the rows, the moves, the verdict's words and every printed line.
 
 - That what's typed into a form is what goes into the plan, and that the screens show the proved
-  numbers in the right places.
+  numbers in the right places, and whole at 80 columns.
 - Which batch goes outside first, when there's a choice. The moves aren't always the fewest possible.
 - How dates and square feet are written, a page's line of totals, the words and numbers of warnings,
-  the order of a week's jobs, and that printing all weeks gives each row its page.
+  the order of a week's jobs, that a page has no other lines, and that printing all weeks gives each
+  row its page.
 - That a saved plan reads back the same, that undo goes to the right plan, and that a save never
   overwrites another copy's change or leaves a damaged file. The tests include a full disk, a failure
   at each step of a save, power cuts and two copies at once.
@@ -107,4 +108,5 @@ for the rows, the moves, the verdict's words and every printed line.
 - That the file still holds the plan on the screen, at each save.
 - That a printout's file isn't the plan, and that the plan's file, if there is one, still holds the
   plan on the screen. It's proved that no printout is written without those checks.
-- That a total doesn't overflow. The proofs don't rule out a panic, but only a wrong answer.
+- That a total doesn't overflow. The proofs don't rule out a panic, but only a wrong answer. It takes
+  about 900,000 of the largest batches in one week.
