@@ -155,7 +155,7 @@ const now_shown = "The plan now shown is the one in the file."
 pub fn App.follow_file(edit self) {
   if @form is not none { return }
   is_reloaded = @reload() catch e {
-    if @notice is none { @notice = :refused("Can't read the plan's file: {e}") }
+    if @notice is not some(:refused(_)) { @notice = :refused("Can't read the plan's file: {e}") }
     return
   }
 
@@ -207,11 +207,18 @@ fn App.print(edit self, name: Str, text: Str) {
   @notice = {
     if io.is_same_file(file, @path) {
       Notice.refused("Not printed: the plan itself is in {name}.")
-    } else if @reload() {
-      Notice.refused("Not printed: {storage.Conflict {}}. {now_shown}")
     } else {
-      io.save(file, text)
-      Notice.done("Printed to {name}.")
+      is_reloaded = @reload() catch e {
+        @notice = :refused("Not printed: can't read the plan's file: {e}")
+        return
+      }
+
+      if is_reloaded {
+        Notice.refused("Not printed: {storage.Conflict {}}. {now_shown}")
+      } else {
+        io.save(file, text)
+        Notice.done("Printed to {name}.")
+      }
     }
   } catch e {
     :refused("Not printed: {e}")

@@ -162,12 +162,14 @@ test "a pause loses nothing to undo" {
 
 test "a damaged file is reported, and nothing is printed until it's mended or deleted" {
   var driver = Driver.new(spring())
+  driver.press(each("", "jp"))
   Fs.files["plan.json"] =
     copy each("", json.encode(spring()).replace("2027-05-10", "2000-01-03")).bytes
   driver.wait(1s)
   expect driver.shows("Can't read the plan's file: ") and driver.plan() == spring()
   driver.press("jP")
-  expect driver.shows("Not printed: ") and not Fs.files.has("jobs-all.txt")
+  expect driver.shows("Not printed: can't read the plan's file: ")
+  expect not Fs.files.has("jobs-all.txt")
 
   if each(true, false) {
     io.remove("plan.json")
