@@ -1,7 +1,10 @@
 import time { Date }
 import ./model { ModelBatch, ModelWeek, Stay }
 import ./plan { Crop, Greenhouse, Plan, Stage }
-import ./samples { PlanDraw, ordered, pansy, spring, stage, week }
+import ./samples {
+  PlanDraw, five_stage_peppers, moved_peppers, ordered, pansy, sample_season, spring, stage, week,
+}
+import ./verdict { Verdict }
 
 expect area_text(1200) == "1,200" and area_text(10.5) == "10.5" and area_text(0) == "0"
 
@@ -188,4 +191,58 @@ test "following the printed jobs fills the benches just as the sheet says" (draw
     expect inside.sum(each => each.space(monday, :heated)) == row.heated
     expect inside.sum(each => each.space(monday, :unheated)) == row.unheated - row.outside
   }
+}
+
+fn page_lines(sheet: Sheet, monday: Str) -> List<Text> {
+  row = sheet.weeks.first_where(each => each.week == week(monday)) else panic("it has no row")
+  page(sheet, row).lines().map(line => "{line}")
+}
+
+test "a Move takes every tray along, whatever was lost" {
+  sheet = Sheet.new(moved_peppers(:tender))
+  expect page_lines(sheet, "2027-03-29")[2..]
+    == ["  [ ] Sow     Pepper for 26 Apr: 1,000 seeds in 20 trays of 50 (Germinate, heated)"]
+  expect page_lines(sheet, "2027-04-12")[1..] == [
+    "  Heated 0 of 100 sq ft, unheated 30 of 24 sq ft",
+    "  ! Unheated benches are 6 sq ft short. Nothing can go outside.",
+    "  [ ] Move    Pepper for 26 Apr: 750 plants in 20 trays of 50 (Grow on, unheated)",
+  ]
+  expect Verdict.of(sheet).sentence() == "Short of bench space in 2 weeks, first on 12 Apr 2027."
+}
+
+test "a Repot takes the fewest trays for its plants" {
+  var plan = moved_peppers(:tender)
+  plan.crops[0].stages[1].tray_area = 1.6
+  sheet = Sheet.new(plan)
+  expect page_lines(sheet, "2027-04-12")[1..] == [
+    "  Heated 0 of 100 sq ft, unheated 24 of 24 sq ft",
+    "  [ ] Repot   Pepper for 26 Apr: 750 plants in 15 trays of 50 (Grow on, unheated)",
+  ]
+  expect Verdict.of(sheet).sentence() == "Everything fits on the benches."
+}
+
+test "trays are kept through several Moves, and through a Move after a Repot" {
+  sheet = Sheet.new(five_stage_peppers())
+  expect sheet.weeks[0].week == week("2027-03-22")
+  expect sheet.weeks.map(row => due(sheet, row.week).map(job => job.line())) == [
+    ["Sow     Pepper for 26 Apr: 1,000 seeds in 20 trays of 50 (Germinate, heated)"],
+    ["Move    Pepper for 26 Apr: 750 plants in 20 trays of 50 (Sprout, heated)"],
+    [
+      "Outside Pepper for 26 Apr: suggested, to free 30 sq ft",
+      "Move    Pepper for 26 Apr: 600 plants in 20 trays of 50 (Cool, unheated or outside)",
+    ],
+    ["Repot   Pepper for 26 Apr: 600 plants in 34 trays of 18 (Pot, unheated or outside)"],
+    ["Move    Pepper for 26 Apr: 540 plants in 34 trays of 18 (Finish, unheated or outside)"],
+    ["Ready   Pepper: 540 pots"],
+  ]
+}
+
+test "the sample season's tomatoes are hardened in all their trays" {
+  lines = page_lines(Sheet.new(sample_season()), "2027-05-03")
+  expect lines[1].ends_with("unheated 164.8 of 140 sq ft")
+  expect lines[2]
+    == "  ! Unheated benches are 24.8 sq ft short. Moving plants outside leaves them 13.6 short."
+  expect lines.has(
+    "  [ ] Move    Tomato for 10 May: 607 plants in 36 trays of 18 (Hardening, unheated)"
+  )
 }

@@ -1,8 +1,10 @@
 // Crops and dates that the tests share.
+import json
 import time { Date }
 import ./calendar { Week }
 import ./plan {
-  Bench, Cells, Crop, Greenhouse, Hardiness, LossPercent, Plan, Pots, Stage, StageWeeks, TrayArea,
+  Bench, Cells, Crop, Greenhouse, Hardiness, LossPercent, Plan, Pots, Stage, StageWeeks, Stages,
+  TrayArea,
 }
 
 pub fn date(text: Str) -> Date { Date.parse(text) else panic("{text} isn't a date") }
@@ -38,6 +40,35 @@ pub fn spring() -> Plan {
     crops: [ordered(pansy(), [("2027-05-03", 100)]), ordered(tomato(), [("2027-05-10", 200)])],
   }
 }
+
+// One order of peppers for 26 April, with 100 heated square feet and 24 unheated.
+pub fn peppers(hardiness: Hardiness, pots: Pots, stages: Stages) -> Plan {
+  Plan {
+    greenhouse: Greenhouse { heated_area: 100, unheated_area: 24, frost_date: date("2027-05-08") },
+    crops: [ordered(Crop { name: "Pepper", hardiness, stages }, [("2027-04-26", pots)])],
+  }
+}
+
+// A quarter of the seeds fail, and the next stage keeps the same trays.
+pub fn moved_peppers(hardiness: Hardiness) -> Plan {
+  stages = [stage("Germinate", 2, 50, 25, :heated), stage("Grow on", 2, 50, 0, :unheated)]
+  peppers(hardiness, 750, stages)
+}
+
+// They're sown on 22 March, moved twice, repotted and moved again, a week apart.
+pub fn five_stage_peppers() -> Plan {
+  peppers(:hardy, 540, [
+    stage("Germinate", 1, 50, 25, :heated),
+    stage("Sprout", 1, 50, 20, :heated),
+    stage("Cool", 1, 50, 0, :unheated),
+    stage("Pot", 1, 18, 10, :unheated),
+    stage("Finish", 1, 18, 0, :unheated),
+  ])
+}
+
+const sample_file: [u8] = embed "../examples/spring.json"
+
+pub fn sample_season() -> Plan { json.decode<Plan>(sample_file) }
 
 // The parts of a generated plan. The ranges are small so that batches overlap and benches fill.
 type Few = Int where 0 <= it <= 7

@@ -1,5 +1,5 @@
 import ./model
-import ./samples { PlanDraw, ordered, spring, tomato, week }
+import ./samples { PlanDraw, ordered, sample_season, spring, tomato, week }
 
 test "space is totaled for each week from the first sowing to the last sale" {
   sheet = Sheet.new(spring())
@@ -49,4 +49,14 @@ test "the weeks and their totals match a plain model" (draw: PlanDraw) {
   sheet = Sheet.new(draw.to_plan())
   expect sheet.weeks.map(row => (calendar.monday(row.week), row.heated, row.unheated))
     == model.weeks(draw.to_plan()).map(row => (row.monday, row.heated, row.unheated))
+}
+
+test "the sample season's sowings and heated totals" {
+  sheet = Sheet.new(sample_season())
+  expect sheet.batches.map(each => each.sowing().trays)
+    == [3, 4, 4, 3, 2, 3, 3, 3, 2, 3, 3, 3, 6, 3, 3, 6, 2, 4, 4, 4, 2, 3]
+  expect sheet.weeks.map(row => row.heated) == [
+    4.8, 11.2, 17.6, 22.4, 25.6, 25.6, 24, 25.6, 30.4, 65.6, 123.2, 211.2, 270.4, 286.4, 254.4,
+    196.8, 134.4, 67.2, 19.2, 0,
+  ]
 }

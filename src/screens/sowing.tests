@@ -1,6 +1,6 @@
 import /src/driver { Driver, down }
 import /src/plan { Crop, Plan }
-import /src/samples { ordered, spring, stage, tomato }
+import /src/samples { moved_peppers, ordered, spring, stage, tomato }
 
 test "each batch has a row, and the selected one shows its stages" {
   var driver = Driver.new(spring())
@@ -40,4 +40,13 @@ test "a batch with many stages keeps its heading, and says if some are left out"
   expect driver.says("200 pots ready on 10 May 2027 (its sowing week has passed)")
   expect driver.shows("Step 7 200 in") and driver.shows("Step 8 200 in") == (count == 8)
   expect driver.shows("The later stages are in") == (count > 8)
+}
+
+test "a stage that's moved shows all of its trays, here and on the other screens" {
+  var driver = Driver.new(moved_peppers(:tender), "2027-04-12")
+  expect driver.selection.contains("30.00 ■") and driver.selection.ends_with("▒ 6.00")
+  driver.press(each("s", "o"))
+  expect driver.shows("12 Apr Grow on 750 in 20 trays of 50 30 sq ft unheated 0% lost")
+  driver.press("j")
+  expect driver.shows("Pepper for 26 Apr: Grow on, 20 trays of 50, 30 sq ft unheated\n")
 }
