@@ -204,6 +204,17 @@ pub proof fn every_job_has_a_page(job: Job, sheet: Sheet, week: Week) {
   }
 }
 
+// Whatever stage a batch was in the week before a Move, it had the trays that the Move names, and
+// they took the same space.
+pub proof fn move_keeps_every_tray(each: Batch, moved: Step, week: Int) {
+  require is_task_of(each, :move(moved), week)
+  claim every step in each.steps {
+    if step.covers(week - 1) { step.trays == moved.trays and step.area() == moved.area() }
+  }
+
+  batch.steps_start_in_order(each)
+}
+
 pub fn warnings(sheet: Sheet, row: BenchWeek) -> List<Text> {
   claim if sheet.weeks.has(row) { result.is_empty() == not is_crowded(sheet, row.week) }
 

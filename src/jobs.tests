@@ -170,26 +170,54 @@ test "a batch that's outside isn't sent back to benches that have no room for it
   ]
 }
 
-// The grower does each job in the order that it's printed, and takes every suggestion.
+// The trays that the grower has of one batch. `bench` is none while they're outside.
+data Holding { trays: Int, tray_area: Area, bench: Bench? }
+
+// Does what a job's line says to the batches, which are kept by name. The plan only tells her how
+// large a new tray is.
+fn do_job(edit held: Map<Text, Holding>, job: Str, plan: Plan, monday: Date) {
+  (name, some(details)) = job["Outside ".size..].cut(':') else panic("{job} names no batch")
+  if job.starts_with("Ready") {
+    expect held.swap_remove("{name} for {model.day_text(monday)}") is not none
+    return
+  }
+
+  if job.starts_with("Outside") {
+    held[name].bench = none
+    return
+  }
+
+  trays = details.words().get(3)?.replace(",", "").to_int() else panic("{job} has no trays")
+  bench = Bench.all.first_where(each => details.ends_with(" {each.name})"))
+  if job.starts_with("Move") {
+    expect trays == held[name].trays
+    held[name].bench = bench
+    return
+  }
+
+  crop = plan.crops.first_where(each => name.starts_with("{each.name} for")) else panic("no crop")
+  now = crop.stages.first_where(each => details.contains("({each.name},")) else panic("no stage")
+  held[name] = Holding { trays, tray_area: now.tray_area, bench }
+}
+
+fn space_held(held: Map<Text, Holding>, bench: Bench?) -> Area {
+  held.values().filter(each => each.bench == bench).sum(each => each.tray_area * each.trays)
+}
+
+// The grower does each job in the order that it's printed, takes every suggestion, and moves trays
+// as they are.
 test "following the printed jobs fills the benches just as the sheet says" (draw: PlanDraw) {
   sheet = Sheet.new(draw.to_plan())
-  batches = model.batches(sheet.plan)
-  var outside = Set<Text>()
+  var held = Map<Text, Holding>()
   for row in sheet.weeks {
     for line in page(sheet, row).lines() {
       job = line.strip_prefix("  [ ] ") else continue
-      name = job["Outside ".size..].cut(':').0
-      if job.starts_with("Outside") or job.ends_with("outside)") {
-        outside.add(name)
-      } else {
-        _ = outside.swap_remove(name)
-      }
+      do_job(edit held, job, sheet.plan, calendar.monday(row.week))
     }
 
-    inside = batches.filter(each => not outside.has("{each.crop} for {model.day_text(each.sale)}"))
-    monday = calendar.monday(row.week)
-    expect inside.sum(each => each.space(monday, :heated)) == row.heated
-    expect inside.sum(each => each.space(monday, :unheated)) == row.unheated - row.outside
+    expect space_held(held, :heated) == row.heated
+    expect space_held(held, :unheated) == row.unheated - row.outside
+    expect space_held(held, none) == row.outside
   }
 }
 

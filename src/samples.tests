@@ -73,12 +73,18 @@ pub fn sample_season() -> Plan { json.decode<Plan>(sample_file) }
 // The parts of a generated plan. The ranges are small so that batches overlap and benches fill.
 type Few = Int where 0 <= it <= 7
 type Some = Int where 0 <= it <= 99
-pub data StageDraw { weeks: Few, cells: Some, tray: Few, loss: Few, bench: Bench }
+pub data StageDraw { weeks: Few, cells: Some, tray: Few, loss: Few, bench: Bench, is_moved: Bool }
 
 const tray_areas: List<TrayArea> = [1.5, 2, 0.33, 1.6, 0.01, 2.75, 1, 100]
 
-fn StageDraw.to_stage(self, name: Str) -> Stage {
-  Stage { ..stage(name, @weeks + 1, @cells + 1, @loss * 7, @bench), tray_area: tray_areas[@tray] }
+// Two stages would seldom draw the same trays by chance.
+fn StageDraw.to_stage(self, name: Str, before: Stage?) -> Stage {
+  drawn = stage(name, @weeks + 1, @cells + 1, @loss * 7, @bench)
+  if @is_moved and before is some(kept) {
+    return Stage { ..drawn, cells_per_tray: kept.cells_per_tray, tray_area: kept.tray_area }
+  }
+
+  Stage { ..drawn, tray_area: tray_areas[@tray] }
 }
 
 pub data CropDraw {
@@ -95,7 +101,7 @@ pub fn PlanDraw.to_plan(self) -> Plan {
   for index, crop in @crops {
     var stages = List<Stage>()
     for draw in [crop.first] + crop.later.first_items(4) {
-      stages.push(draw.to_stage("Stage {stages.size + 1}"))
+      stages.push(draw.to_stage("Stage {stages.size + 1}", stages.last()))
     }
 
     orders = Map.of(crop.orders, order => {
