@@ -10,9 +10,6 @@
 - **May tender plants go outside after the frost date?** The spec only forbids it before. Assumed
   yes, but only if they're sold within 120 days of that date. Otherwise a frost date left over from
   last year would send this year's tomatoes out in March.
-- **Are survivors packed together when a stage keeps the same trays?** Assumed so. After a 50% loss,
-  20 trays become 10, though the job only says "Move". If the trays are moved as they are, with
-  their gaps, that stage needs more space than the sheet shows.
 - **Should a move outside be dropped when a later one makes it needless?** Assumed not, since the
   spec prefers hardy crops. So 2 sq ft of pansies may go out, and then 20 of tomatoes that would
   have been enough alone.
@@ -30,12 +27,14 @@
    heat.
 6. What the screen shows and what I print is what's saved, and my plan is never overwritten by an
    older or a damaged one.
+7. If I do just what the jobs say, and move trays as they are, the benches hold what the sheet says.
+   A Move never changes how many trays a batch has.
 
 ## Other rules
 
 - Survivors are rounded down at each stage.
-- Only the sowing is rounded up to whole trays. A later stage takes just the plants that it needs,
-  and its last tray takes a whole tray's space even if it's part full.
+- Only the sowing is rounded up to whole trays. A later stage names just the plants that it needs,
+  even on a Move, whose trays may hold more. A tray takes its whole space even if it's part full.
 - Batches don't share trays.
 - The two kinds of bench are totaled apart. Spare room on one isn't lent to the other.
 - A move outside is suggested only in a week when the unheated benches are too full, and never in

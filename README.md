@@ -18,6 +18,10 @@ Week of       Heated of 260 sq ft      Unheated of 140 sq ft      Outside Short
 
 Outside is the space that the suggested moves free, and Short is what's still lacking after them.
 
+The sheet never assumes that you pack seedlings together. If a stage's trays hold as many plants and
+take as much space as those of the stage before, its job is a *Move*, and every tray goes along, gaps
+and all. Otherwise it's a *Repot*, into the fewest trays for the plants that are needed.
+
 ## Running it
 
 Build it with `stet build`, which writes tmp/main. Then, in a terminal of 80 columns or more:
@@ -48,7 +52,9 @@ in or read from the file.
 - Each order has exactly one batch, with its pots, its sale week, and its crop's stages and
   hardiness. There are no other batches.
 - A batch is sown in whole trays. That sowing covers the target after the stated loss at every stage,
-  and one tray fewer wouldn't. Each later stage takes just the plants and trays that it needs.
+  and one tray fewer wouldn't. Each later stage names just the plants that it needs.
+- A Move has just the trays, and takes just the space, that its batch had the week before. A Repot
+  takes the fewest trays for its plants. Either way, the plants fit.
 - From its sowing until it's ready, a batch is in exactly one stage each week, and at other times
   it's in none.
 - A plan is refused as unplannable only if an order would need over a billion seeds, or sowing before

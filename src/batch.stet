@@ -6,7 +6,7 @@ import ./plan { Area, Bench, Crop, Hardiness, LossPercent, Name, Pots, Stage }
 // Heavy losses multiply, so this stops them before they overflow.
 pub type Count = Int where 1 <= it <= 1_000_000_000
 
-// The time that a batch spends in one stage. It starts with `plants`, in `trays`.
+// The time that a batch spends in one stage. It needs `plants` at the start, and has `trays`.
 pub data Step { stage: Stage, start: Week, plants: Count, trays: Count }
 
 // Returns the first week after the step.
@@ -34,10 +34,12 @@ pub type Batch {
   // The sowing meets the target, and one tray fewer wouldn't.
   claim harvest(stages_of(@steps), @steps[0].plants) >= @pots
   claim harvest(stages_of(@steps), @steps[0].plants - @steps[0].stage.cells_per_tray) < @pots
-  // A later stage takes just the plants that it needs.
+  // A later stage counts just the plants that it needs.
   claim every i in 1..@steps.size { has_no_spare_plant(@steps, i, @pots) }
-  // The plants fit in their trays, and no tray is empty.
-  claim every step in @steps { has_right_trays(step) }
+  // The plants fit in their trays.
+  claim every step in @steps { fits_in_trays(step) }
+  // A move takes every tray along. A sowing or a repotting takes the fewest that will do.
+  claim every i in 0..@steps.size { has_right_trays(@steps, i) }
 
 spec fn survivors(plants: Int, loss_percent: Int) -> Int { plants * (100 - loss_percent) / 100 }
 
@@ -64,10 +66,23 @@ spec fn has_no_spare_plant(steps: [Step], i: Int, pots: Int) -> Bool {
 
 pub spec fn stages_of(steps: [Step]) -> [Stage] { steps.map(step => step.stage) }
 
-spec fn has_right_trays(step: Step) -> Bool {
-  (step.trays - 1) * step.stage.cells_per_tray
-    < step.plants
-    <= step.trays * step.stage.cells_per_tray
+spec fn fits_in_trays(step: Step) -> Bool { step.plants <= step.trays * step.stage.cells_per_tray }
+
+spec fn has_fewest_trays(step: Step) -> Bool {
+  fits_in_trays(step) and (step.trays - 1) * step.stage.cells_per_tray < step.plants
+}
+
+// The step's trays hold as many plants and take as much space as those of the step before.
+pub spec fn is_moved(steps: [Step], i: Int) -> Bool {
+  0 < i < steps.size
+    and steps[i].stage.cells_per_tray == steps[i - 1].stage.cells_per_tray
+    and steps[i].stage.tray_area == steps[i - 1].stage.tray_area
+}
+
+spec fn has_right_trays(steps: [Step], i: Int) -> Bool {
+  require 0 <= i < steps.size
+
+  if is_moved(steps, i) { steps[i].trays == steps[i - 1].trays } else { has_fewest_trays(steps[i]) }
 }
 
 // Grows these plants forward through the stages, and returns how many are left to sell.
@@ -122,6 +137,25 @@ pub fn Batch.new(crop: Crop, ready: Week, pots: Pots) -> Batch {
 
   claim succeeds == is_within_limits(crop, ready, pots)
 
+  var steps = work_backward(crop, ready, pots)
+  keep_moved_trays(edit steps)
+  Batch { crop: crop.name, hardiness: crop.hardiness, ready, pots, steps }
+}
+
+// Returns each stage's start and plants, with the fewest trays that would hold them.
+fn work_backward(crop: Crop, ready: Week, pots: Pots) -> List<Step> {
+  claim succeeds == is_within_limits(crop, ready, pots)
+  claim if succeeds {
+    stages_of(result) == crop.stages
+      and runs_until(result, ready)
+      and supplies(result, pots)
+      and result[0].plants == result[0].trays * result[0].stage.cells_per_tray
+      and harvest(crop.stages, result[0].plants) >= pots
+      and harvest(crop.stages, result[0].plants - result[0].stage.cells_per_tray) < pots
+      and (every i in 1..result.size { has_no_spare_plant(result, i, pots) })
+      and (every step in result { has_fewest_trays(step) })
+  }
+
   var steps = List<Step>(), wanted: Count = pots, end: Week = ready
   for index, stage in reverse crop.stages {
     invariant wanted == if steps.is_empty() { pots } else { steps[0].plants }
@@ -158,7 +192,36 @@ pub fn Batch.new(crop: Crop, ready: Week, pots: Pots) -> Batch {
   }
 
   proof more_plants_leave_more(crop.stages, wanted, largest_sowing(crop))
-  Batch { crop: crop.name, hardiness: crop.hardiness, ready, pots, steps }
+  steps
+}
+
+// Nobody packs seedlings together as they're moved, so the trays go along with their gaps.
+fn keep_moved_trays(edit steps: List<Step>) {
+  proved require every step in steps { has_fewest_trays(step) }
+  proved require every i in 1..steps.size { steps[i].plants <= steps[i - 1].plants }
+  claim differ_in_moved_trays(steps, old steps)
+  claim every i, step in steps { fits_in_trays(step) and has_right_trays(steps, i) }
+
+  for index in 1..steps.size {
+    invariant differ_in_moved_trays(steps, old steps)
+    invariant every i, step in steps {
+      if i < index {
+        fits_in_trays(step) and has_right_trays(steps, i)
+      } else {
+        step == (old steps)[i]
+      }
+    }
+
+    if steps[index].stage.keeps_trays_of(steps[index - 1].stage) {
+      steps[index].trays = steps[index - 1].trays
+    }
+  }
+}
+
+spec fn differ_in_moved_trays(after: [Step], before: [Step]) -> Bool {
+  after.size == before.size and every i, step in after {
+    step == Step { ..before[i], trays: if i == 0 { before[i].trays } else { step.trays } }
+  }
 }
 
 // Plants that start at a later stage leave at least as many as those that go through them all.

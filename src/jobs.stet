@@ -128,11 +128,7 @@ spec fn names(job: Job, each: Batch) -> Bool { job.crop == each.crop and job.rea
 // The step comes after another, whose trays are or aren't the same as its own.
 spec fn follows(steps: [Step], step: Step, in_same_trays: Bool) -> Bool {
   any i in 1..steps.size {
-    before = steps[i - 1].stage
-    steps[i] == step
-      and in_same_trays
-        == (before.cells_per_tray == step.stage.cells_per_tray
-          and before.tray_area == step.stage.tray_area)
+    steps[i] == step and in_same_trays == batch.is_moved(steps, i)
   }
 }
 
@@ -185,12 +181,7 @@ fn batch_task(each: Batch, week: Week) -> Task? {
   index = try each.steps.find_where(step => step.start == week)
   step = each.steps[index]
   if index == 0 { return :sow(step) }
-
-  // A stage that keeps the same kind of tray, as for hardening off, needs no repotting.
-  before = each.steps[index - 1].stage
-  is_same_tray =
-    before.cells_per_tray == step.stage.cells_per_tray and before.tray_area == step.stage.tray_area
-  if is_same_tray { :move(step) } else { :repot(step) }
+  if step.stage.keeps_trays_of(each.steps[index - 1].stage) { :move(step) } else { :repot(step) }
 }
 
 // Each row is printed as a page, so no job falls in a week that isn't printed.

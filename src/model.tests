@@ -9,7 +9,8 @@ pub data Stay { monday: Date, stage: Stage, plants: Int, trays: Int }
 // The stays are in order, one for each week.
 pub data ModelBatch { crop: Name, hardiness: Hardiness, sale: Date, pots: Int, stays: List<Stay> }
 
-// Counts up to each quantity, and walks back through the calendar a week at a time.
+// Counts up to each quantity, and walks back through the calendar a week at a time. It then goes
+// forward, and only counts trays when the plants go into a new kind.
 pub fn batches(plan: Plan) -> List<ModelBatch> {
   var all = List<ModelBatch>()
   for crop in plan.crops {
@@ -18,12 +19,20 @@ pub fn batches(plan: Plan) -> List<ModelBatch> {
       for stage in reverse crop.stages {
         wanted = plants
         while plants - (plants * stage.loss_percent).ceil_div(100) < wanted { plants += 1 }
-        var trays = 0
-        while trays * stage.cells_per_tray < plants { trays += 1 }
         for _ in 0..stage.weeks {
           monday = monday.plus_days(-7) else panic("it's near")
-          stays.insert(0, Stay { monday, stage, plants, trays })
+          stays.insert(0, Stay { monday, stage, plants, trays: 0 })
         }
+      }
+
+      var kind: (Int, Area) = (0, 0), trays = 0
+      for edit stay in stays {
+        if kind != (stay.stage.cells_per_tray, stay.stage.tray_area) {
+          (kind, trays) = ((stay.stage.cells_per_tray, stay.stage.tray_area), 0)
+          while trays * stay.stage.cells_per_tray < stay.plants { trays += 1 }
+        }
+
+        stay.trays = trays
       }
 
       all.push(ModelBatch { crop: crop.name, hardiness: crop.hardiness, sale, pots, stays })

@@ -33,6 +33,11 @@ pub data Stage {
   bench: Bench,
 }
 
+// A stage that keeps the same kind of tray, as for hardening off, needs no repotting.
+pub fn Stage.keeps_trays_of(self, before: Stage) -> Bool {
+  @cells_per_tray == before.cells_per_tray and @tray_area == before.tray_area
+}
+
 // A crop is sown into its first stage, and sold from its last.
 pub type Stages = List<Stage> where it.size > 0, "must have at least one stage"
 
