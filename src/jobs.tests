@@ -274,3 +274,43 @@ test "the sample season's tomatoes are hardened in all their trays" {
     "  [ ] Move    Tomato for 10 May: 607 plants in 36 trays of 18 (Hardening, unheated)"
   )
 }
+
+fn counted_lines(sheet: Sheet, monday: Str) -> List<Text> {
+  page_lines(sheet, monday).filter(line => line.contains("Counted"))
+}
+
+test "a batch is counted as outside from the week after its suggestion until it's ready" {
+  sheet = Sheet.new(moved_peppers(:hardy))
+  expect page_lines(sheet, "2027-04-12")
+    .has("  [ ] Outside Pepper for 26 Apr: suggested, to free 30 sq ft")
+  expect counted_lines(sheet, each("2027-04-12", "2027-04-26")) == []
+  expect page_lines(sheet, "2027-04-19")[1..] == [
+    "  Heated 0 of 100 sq ft, unheated 30 of 24 sq ft",
+    "  ! Unheated benches are 6 sq ft short. Moving plants outside makes room.",
+    "  Counted as outside since 12 Apr: Pepper for 26 Apr, 30 sq ft",
+    "  No jobs.",
+  ]
+}
+
+test "what's counted as outside is the space that the batch takes in the page's week" {
+  expect counted_lines(Sheet.new(five_stage_peppers()), each("2027-04-12", "2027-04-19"))
+    == ["  Counted as outside since 5 Apr: Pepper for 26 Apr, 51 sq ft"]
+}
+
+test "the earliest suggestion is counted first" {
+  sheet = Sheet.new(sample_season())
+  first = "  Counted as outside since 15 Mar: Pansy for 12 Apr, 43.2 sq ft"
+  second = "  Counted as outside since 29 Mar: Pansy for 19 Apr, 43.2 sq ft"
+  expect counted_lines(sheet, "2027-04-05") == [first, second]
+  expect counted_lines(sheet, "2027-04-12") == [second]
+}
+
+test "a page with no warning still says what's counted as outside" {
+  crops = [ordered(pansy(), [("2027-05-03", 50), ("2027-05-10", 100)])]
+  greenhouse = Greenhouse { heated_area: 9, unheated_area: 15, frost_date: none }
+  expect page_lines(Sheet.new(Plan { greenhouse, crops }), "2027-05-03")[1..] == [
+    "  Heated 0 of 9 sq ft, unheated 15 of 15 sq ft",
+    "  Counted as outside since 19 Apr: Pansy for 10 May, 15 sq ft",
+    "  [ ] Ready   Pansy: 50 pots",
+  ]
+}

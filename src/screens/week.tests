@@ -1,8 +1,8 @@
 import file_details
 import system { FakeDisk }
-import /src/driver { Driver, down, left, right }
-import /src/plan { Greenhouse, Plan }
-import /src/samples { ordered, pansy, spring }
+import /src/driver { Driver, clear, down, left, right }
+import /src/plan { Crop, Greenhouse, Plan, Stage }
+import /src/samples { ordered, pansy, spring, stage }
 
 with Fs, Disk, FileInfo, FileControl = FakeDisk.new()
 
@@ -50,6 +50,24 @@ test "p prints the week to a file, and P the season" {
   expect Fs.files["jobs-2027-03-29.txt"] == jobs.page(sheet, sheet.weeks[1]).bytes
   driver.press("P")
   expect Fs.files["jobs-all.txt"] == jobs.all_pages(sheet).bytes
+}
+
+test "a printout names a batch that a change has put outside in a week that's passed" {
+  stages = [stage("Plug", 2, 288, 15, :heated), stage("Six-pack", 8, 36, 5, :unheated)]
+  crop = Crop { ..pansy(), stages: stages.map(each => Stage { ..each, tray_area: 1.6 }) }
+  greenhouse = Greenhouse { heated_area: 100, unheated_area: 100, frost_date: none }
+  plan = Plan { greenhouse, crops: [ordered(crop, [("2027-01-25", 600)])] }
+  var driver = Driver.new(plan, "2027-01-07")
+  driver.press("g\t{clear}10\r")
+  expect driver.shows("It fits only if plants move outside, first on 30 Nov 2026.")
+
+  driver.press("jp")
+  expect Fs.files["jobs-2027-01-04.txt"].utf8_lossy().lines()[2..] == [
+    "  ! Unheated benches are 18.8 sq ft short. Moving plants outside makes room.",
+    "  Counted as outside since 30 Nov: Pansy for 25 Jan, 28.8 sq ft",
+    "  No jobs.",
+  ]
+  expect driver.shows("No jobs.") and not driver.shows("Counted")
 }
 
 test "it says so if the jobs can't be printed" {
