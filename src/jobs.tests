@@ -221,6 +221,41 @@ test "following the printed jobs fills the benches just as the sheet says" (draw
   }
 }
 
+// Reads the square feet that a line ends with.
+fn last_area(line: Str) -> Area {
+  number = line.trim_suffix(" sq ft").cut_last(' ').1 else ""
+  Area.read(number.replace(",", "")) else panic("{line} doesn't end with an area")
+}
+
+test "each page by itself accounts for all of its week's Outside" (draw: PlanDraw) {
+  sheet = Sheet.new(draw.to_plan())
+  for row in sheet.weeks {
+    text = page(sheet, row)
+    lines = text.lines().filter(line => {
+      line.starts_with("  Counted as outside since ") or line.starts_with("  [ ] Outside ")
+    })
+
+    expect lines.sum(line => last_area(line)) == row.outside
+  }
+}
+
+test "a page counts the earlier pages' Outside jobs in order, until they're sold" (draw: PlanDraw) {
+  sheet = Sheet.new(draw.to_plan())
+  var suggested = List<Text>()
+  for row in sheet.weeks {
+    day = model.day_text(calendar.monday(row.week))
+    text = page(sheet, row)
+    suggested.retain(each => not each.ends_with(" for {day}"))
+    counted = text.lines().filter_map(line => line.strip_prefix("  Counted as outside since "))
+    expect counted.map(line => "{line.cut(',').0}") == suggested
+
+    for line in text.lines() {
+      job = line.strip_prefix("  [ ] Outside ") else continue
+      suggested.push("{day}: {job.cut(':').0}")
+    }
+  }
+}
+
 fn page_lines(sheet: Sheet, monday: Str) -> List<Text> {
   row = sheet.weeks.first_where(each => each.week == week(monday)) else panic("it has no row")
   page(sheet, row).lines().map(line => "{line}")
