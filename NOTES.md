@@ -29,6 +29,8 @@
    older or a damaged one.
 7. If I do just what the jobs say, and move trays as they are, the benches hold what the sheet says.
    A Move never changes how many trays a batch has.
+8. On every page, the space on its "Counted as outside" lines and its Outside jobs adds up to that
+   week's Outside on Benches.
 
 ## Other rules
 
@@ -51,6 +53,9 @@
 - If the disk fails after a change has reached the file, it's reported as not saved, and the file's
   plan is shown if it can be read. The change can then be undone like any other.
 - A week's jobs that free space are listed before those that take it.
+- A page's "Counted as outside" lines come after its totals and any warnings, and before its jobs.
+  The earliest suggestion is first, and those of one week are in the order of its Outside jobs.
+  They have no box, and aren't on the screens.
 - A week in which nothing is growing or ready has no row and no page.
 - An order whose sowing week has passed is still planned, and is marked as past.
 - No two crops have the same name. When one is typed, capitals don't make it different.

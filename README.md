@@ -22,6 +22,12 @@ The sheet never assumes that you pack seedlings together. If a stage's trays hol
 take as much space as those of the stage before, its job is a *Move*, and every tray goes along, gaps
 and all. Otherwise it's a *Repot*, into the fewest trays for the plants that are needed.
 
+A change in mid-season can put a move outside on a page that you've already done. So each printed
+page names the batches that were suggested for outdoors in an earlier week and aren't yet ready, with
+the space that they now take:
+
+    Counted as outside since 15 Mar: Pansy for 12 Apr, 43.2 sq ft
+
 ## Running it
 
 Build it with `stet build`, which writes tmp/main. Then, in a terminal of 80 columns or more:
@@ -85,6 +91,10 @@ in or read from the file.
   A repotting or a move says "or outside" exactly when the batch has been suggested for outdoors by
   that week.
 - A printed page is headed with its row's week, and ends with a line for each of that week's jobs.
+  Just before those, it has a "Counted as outside" line for each batch that was suggested for
+  outdoors in an earlier week and isn't yet ready, earliest first, with the week of the suggestion
+  and the space that the batch now takes.
+- The space on a page's "Counted as outside" lines and Outside jobs adds up to that week's Outside.
 
 **Saving**
 - A change or an undo only ever puts on the screen a plan that has just been saved, or read from the
@@ -100,8 +110,8 @@ for the rows, the moves, the verdict's words and every printed line.
   numbers in the right places, and whole at 80 columns.
 - Which batch goes outside first, when there's a choice. The moves aren't always the fewest possible.
 - How dates and square feet are written, a page's line of totals, the words and numbers of warnings,
-  the order of a week's jobs, that a page has no other lines, and that printing all weeks gives each
-  row its page.
+  the order of a week's jobs and of the "Counted" lines that share a date, that a page has no other
+  lines, and that printing all weeks gives each row its page.
 - That a saved plan reads back the same, that undo goes to the right plan, and that a save never
   overwrites another copy's change or leaves a damaged file. The tests include a full disk, a failure
   at each step of a save, power cuts and two copies at once.

@@ -136,6 +136,8 @@ pub fn due(sheet: Sheet, week: Week) -> List<Job> {
   // Every job that's due is listed once, and nothing else is.
   claim every job: Job { result.has(job) == is_due(job, sheet, week) }
   claim result.all_distinct(job => job)
+  claim result.sum(job => space_to_free(job))
+    == sheet.moves.sum(move => space_suggested(move, week))
 
   var jobs = List<Job>()
   for index, move in sheet.moves {
@@ -144,6 +146,8 @@ pub fn due(sheet: Sheet, week: Week) -> List<Job> {
     }
 
     invariant jobs.all_distinct(job => job)
+    invariant jobs.sum(job => space_to_free(job))
+      == sheet.moves[..index].sum(done => space_suggested(done, week))
 
     if move.week == week {
       jobs.push(job_for(move.batch, :outside(move.area_freed(week)), is_outside: true))
@@ -158,6 +162,8 @@ pub fn due(sheet: Sheet, week: Week) -> List<Job> {
         == (move_jobs.has(job)
           or sheet.batches[..index].any(done => is_for_batch(job, done, sheet.moves, week)))
     }
+
+    invariant jobs.sum(job => space_to_free(job)) == move_jobs.sum(job => space_to_free(job))
 
     if batch_task(each, week) is some(task) {
       jobs.push(job_for(each, task, outside.has((each.crop, each.ready))))
@@ -233,9 +239,9 @@ pub fn warnings(sheet: Sheet, row: BenchWeek) -> List<Text> {
 
 // Returns one week's checklist.
 pub fn page(sheet: Sheet, row: BenchWeek) -> Text {
-  // It's headed with the row's week, and ends with that week's jobs.
+  // It's headed with the row's week, and ends with what's already outside and that week's jobs.
   claim result.starts_with("Week of Monday {calendar.full_name(row.week)}\n")
-  claim result.ends_with(checklist(due(sheet, row.week)))
+  claim result.ends_with(counted_outside(sheet, row.week) + checklist(due(sheet, row.week)))
 
   greenhouse = sheet.plan.greenhouse
   var text = "Week of Monday {calendar.full_name(row.week)}\n"
@@ -243,7 +249,63 @@ pub fn page(sheet: Sheet, row: BenchWeek) -> Text {
   text.add("unheated {area_text(row.unheated)} of {area_text(greenhouse.unheated_area)} sq ft\n")
   for warning in warnings(sheet, row) { text.add("  ! {warning}\n") }
 
-  text + checklist(due(sheet, row.week))
+  text + counted_outside(sheet, row.week) + checklist(due(sheet, row.week))
+}
+
+// Names the earlier moves that this week's totals rely on. The plan may have changed since their
+// pages were printed, so the grower may never have seen them.
+fn counted_outside(sheet: Sheet, week: Week) -> Text {
+  claim result == sheet.moves.flat_map(move => {
+    if is_counted(move, week) { counted_line(move, week).bytes } else { "".bytes }
+  })
+
+  var text = ""
+  for move in sheet.moves {
+    if move.week < week < move.batch.ready { text.add(counted_line(move, week)) }
+  }
+
+  text
+}
+
+spec fn is_counted(move: Move, week: Int) -> Bool { move.week < week and week < move.batch.ready }
+
+fn counted_line(move: Move, week: Week) -> Text {
+  claim result
+    == "  Counted as outside since {calendar.short_name(move.week)}: ".bytes
+      + "{move.batch.crop} for {calendar.short_name(move.batch.ready)}, ".bytes
+      + "{area_text(outdoors.space_freed(move, week))} sq ft\n".bytes
+
+  since = calendar.short_name(move.week)
+  name = batch_name(move.batch.crop, move.batch.ready)
+  "  Counted as outside since {since}: {name}, {area_text(move.area_freed(week))} sq ft\n"
+}
+
+// The space on a page's "Counted" lines and on its Outside jobs adds up to its row's Outside.
+pub proof fn page_accounts_for_outside(sheet: Sheet, row: BenchWeek) {
+  require sheet.weeks.has(row)
+  claim sheet.moves.sum(move => space_counted(move, row.week))
+      + due(sheet, row.week).sum(job => space_to_free(job))
+    == row.outside
+
+  outdoors.frees_each_tray_once(sheet.batches, sheet.moves, row.week)
+  prove every move in sheet.moves {
+    outdoors.space_freed(move, row.week)
+      == space_counted(move, row.week) + space_suggested(move, row.week)
+  } by {
+    batch.has_one_stage_a_week(move.batch, row.week)
+  }
+}
+
+spec fn space_counted(move: Move, week: Int) -> Area {
+  if is_counted(move, week) { outdoors.space_freed(move, week) } else { 0 }
+}
+
+spec fn space_suggested(move: Move, week: Int) -> Area {
+  if move.week == week { outdoors.space_freed(move, week) } else { 0 }
+}
+
+spec fn space_to_free(job: Job) -> Area {
+  if job.task is :outside(freed) { freed } else { 0 }
 }
 
 fn checklist(jobs: [Job]) -> Text {

@@ -130,6 +130,15 @@ fn model_heading(greenhouse: Greenhouse, row: ModelWeek) -> List<Text> {
   lines
 }
 
+// `earlier` has the weeks before this Monday's.
+fn model_counted(earlier: [ModelWeek], monday: Date) -> List<Text> {
+  earlier.flat_map(row => row.moved.filter(each => each.sale > monday).map(each => {
+    name = "{each.crop} for {model.day_text(each.sale)}"
+    space = model.area_text(each.space(monday, :unheated))
+    "  Counted as outside since {model.day_text(row.monday)}: {name}, {space} sq ft"
+  }))
+}
+
 test "every printed line matches a plain model" (draw: PlanDraw) {
   plan = draw.to_plan()
   printed = all_pages(Sheet.new(plan))
@@ -143,7 +152,7 @@ test "every printed line matches a plain model" (draw: PlanDraw) {
   expect pages.size == rows.size
   for index, row in rows {
     lines = pages[index].lines().map(line => "{line}")
-    heading = model_heading(plan.greenhouse, row)
+    heading = model_heading(plan.greenhouse, row) + model_counted(rows[..index], row.monday)
     moved = rows[..index + 1].flat_map(each => each.moved)
     jobs = model_jobs(batches, moved, row).map(job => "  [ ] {job}").sorted()
     expect lines.first_items(heading.size) == heading
@@ -166,6 +175,7 @@ test "a batch that's outside isn't sent back to benches that have no room for it
     Sheet.new(Plan { greenhouse: Greenhouse { heated_area: 9, frost_date: none }, crops: [crop] })
   expect page(sheet, sheet.weeks[5]).lines()[2..] == [
     "  ! Unheated benches are 30 sq ft short. Moving plants outside makes room.",
+    "  Counted as outside since 5 Apr: Pansy for 3 May, 30 sq ft",
     "  [ ] Repot   Pansy for 3 May: 100 plants in 20 trays of 5 (Pot, unheated or outside)",
   ]
 }
