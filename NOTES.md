@@ -2,20 +2,7 @@
 
 ## Open questions about the spec
 
-- **Do pots take bench space in the week they're sold?** Assumed not: they're ready on that week's
-  Monday, and leave the benches then.
-- **"A crop occupies exactly one stage each week" is read as being about one batch,** which is the
-  pots of one crop for one sale week. A crop that's sold in several weeks has several batches, which
-  can be in different stages at once.
-- **May tender plants go outside after the frost date?** The spec only forbids it before. Assumed
-  yes, but only if they're sold within 120 days of that date. Otherwise a frost date left over from
-  last year would send this year's tomatoes out in March.
-- **Should a move outside be dropped when a later one makes it needless?** Assumed not, since the
-  spec prefers hardy crops. So 2 sq ft of pansies may go out, and then 20 of tomatoes that would
-  have been enough alone.
-- **Should weeks that have passed still count?** Assumed yes. The verdict may name a shortage in
-  one, and a change in mid-season may put a move outside on a page that's already been done.
-- **The spec names no units.** Space is in square feet, to two places, and time is in whole weeks.
+None.
 
 ## Rules that must always hold
 
@@ -34,6 +21,10 @@
 
 ## Other rules
 
+- Space is in square feet, to two places, and time is in whole weeks.
+- "One stage each week" is about one batch, which is the pots of one crop for one sale week. A crop
+  that's sold in several weeks has several batches, which can be in different stages at once.
+- Pots leave the benches on the Monday of their sale week.
 - Survivors are rounded down at each stage.
 - Only the sowing is rounded up to whole trays. A later stage names just the plants that it needs,
   even on a Move, whose trays may hold more. A tray takes its whole space even if it's part full.
@@ -43,7 +34,10 @@
   the week that the batch is sown. Hardy batches go before tender ones, and larger before smaller.
   A tie goes to the earlier sale, and then by name. A batch goes whole, and stays out until it's
   ready. There's always room outside.
-- Until a frost date is entered, no tender plant is suggested for outdoors.
+- A hardy batch's move outside stays, even if a later move would have been enough alone.
+- Tender plants may go out from the frost date on, if they're sold within 120 days of it. Until a
+  frost date is entered, none is suggested for outdoors.
+- Weeks that have passed still count in the verdict, and can have moves outside.
 - A change that can't be saved isn't made. If something else has changed the file, the change is
   refused, the file's plan is shown in its place, and there's nothing left to undo.
 - The file is read every second, unless a form is open, and before each printout. If something else
