@@ -204,6 +204,8 @@ fn keep_moved_trays(edit steps: List<Step>) {
 
   for index in 1..steps.size {
     invariant differ_in_moved_trays(steps, old steps)
+
+    // The steps so far have their right trays, and the rest are untouched.
     invariant every i, step in steps {
       if i < index {
         fits_in_trays(step) and has_right_trays(steps, i)
