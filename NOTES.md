@@ -18,6 +18,11 @@ None.
    A Move never changes how many trays a batch has.
 8. On every page, the space on its "Counted as outside" lines and its Outside jobs adds up to that
    week's Outside on Benches.
+9. A remedy does just what its line says. That week's Short falls to the figure shown, no week's
+   Short rises, and no other order or sowing changes.
+10. A remedy never changes a week that has passed.
+11. A batch is never earlier than its crop can hold, even in a file edited by hand. Being early never
+    changes its seeds, trays, pots or sale week.
 
 ## Other rules
 
@@ -55,13 +60,35 @@ None.
 - No two crops have the same name. When one is typed, capitals don't make it different.
 - Undo goes back as far as the start of this run. An entry that changes nothing is still saved, but
   leaves nothing to undo.
-- Repeating an order replaces any that's in the next week.
+- Repeating an order replaces the pots of any that's in the next week, which stays as early as it was.
+- An early batch starts every stage that much sooner. Its last stage runs on until the sale week, on
+  the same kind of bench and in the same trays, with no extra loss or job.
+- `e` is refused past the crop's limit, and `l` on a batch that isn't early. Neither looks at today's
+  date, so I can enter a sowing that I've already made.
+- While Sowing is open, the cursor stays with its batch through any change, including an undo.
+- A crop's limit can't be lowered below a batch's weeks. The refusal names the batch that's the most
+  weeks early, and of those the first to be sold. A blank limit is 0.
+- A batch stays early when its pots or its crop are changed. Deleting its order forgets that.
+- A file counts as damaged if a batch in it is earlier than its crop can hold, or has no order.
+- Remedies are tried for each batch that's on a kind of bench that's still short after the moves
+  outside, unless it's outside that week or its sowing week has passed. It's sown earlier by each
+  further number of weeks that its crop allows, but never before this week. It's cut by the fewest
+  pots that free what its bench lacks, or to 0, which deletes its order.
+- A try is listed only if that week's Short falls and no week's Short rises.
+- Earlier sowings are listed before cuts. Within each, the order is the lowest figure, the fewest pots
+  lost, the least Short summed over the season, the fewest further weeks, the earlier sale, and then
+  by name.
+- Taking a remedy returns to its week on Benches. If that's gone, it's the nearest week, or the
+  earlier of two that are as near.
+- The list of remedies closes when the plan changes or I go to another screen. If it's left open
+  until a remedy's sowing week has passed, that remedy is refused, and the list is worked out again.
 - A plan in the current folder can't be a link that leads out of it. Name the file itself.
 - A printout replaces an earlier one of the same name, but never the plan.
 - At 80 columns, a week's warnings are shown whole, and so are the selected batch's dates and
   quantities, if it has under ten million plants. A name, a heading or a list of dates that doesn't
-  fit its column ends in an ellipsis. A batch with over eight stages shows its first seven.
+  fit its column ends in an ellipsis. A batch with over eight stages shows its first seven. On a
+  remedy's line, the crop's name gives way to the numbers.
 - Ranges: an order is up to 1,000,000 pots. A stage lasts 1 to 104 weeks and loses a whole 0 to 99%.
   A tray holds 1 to 10,000 plants and takes 0.01 to 100 sq ft. Each kind of bench has up to
-  10,000,000 sq ft. A batch is refused if it would need over a billion plants, or fall outside the
-  years 2000 to 2099.
+  10,000,000 sq ft. A crop can hold 0 to 8 weeks. A batch is refused if it would need over a billion
+  plants, or fall outside the years 2000 to 2099.
