@@ -4,6 +4,7 @@
     {
       "name": "Pansy",
       "hardiness": "hardy",
+      "can_hold_weeks": 2,
       "stages": [
         {"name": "Plug", "weeks": 5, "cells_per_tray": 288, "tray_area": 1.6, "loss_percent": 15, "bench": "heated"},
         {"name": "Six-pack", "weeks": 6, "cells_per_tray": 36, "tray_area": 1.6, "loss_percent": 5, "bench": "unheated"}
@@ -22,6 +23,7 @@
     {
       "name": "Tomato",
       "hardiness": "tender",
+      "can_hold_weeks": 2,
       "stages": [
         {"name": "Plug", "weeks": 3, "cells_per_tray": 128, "tray_area": 1.6, "loss_percent": 15, "bench": "heated"},
         {"name": "4-inch pot", "weeks": 3, "cells_per_tray": 18, "tray_area": 1.6, "loss_percent": 4, "bench": "heated"},
@@ -41,6 +43,7 @@
     {
       "name": "Petunia",
       "hardiness": "tender",
+      "can_hold_weeks": 2,
       "stages": [
         {"name": "Plug", "weeks": 5, "cells_per_tray": 288, "tray_area": 1.6, "loss_percent": 25, "bench": "heated"},
         {"name": "4-inch pot", "weeks": 3, "cells_per_tray": 18, "tray_area": 1.6, "loss_percent": 5, "bench": "heated"},

@@ -49,7 +49,7 @@ fn greenhouse_fields(edit form: GreenhouseForm) -> Bool {
 fn crop_fields(edit form: CropForm) -> Bool {
   is_entered = field("Name", edit form.name)
   ui.checkbox("hardy", "Hardy: can stand frost (Space to change)", edit form.is_hardy)
-  is_entered
+  field("Can hold, weeks", edit form.can_hold_weeks, "0") or is_entered
 }
 
 fn stage_fields(edit form: StageForm) -> Bool {

@@ -2,7 +2,7 @@
 import time { Date }
 import unicode
 import ./calendar { Week }
-import ./plan { Area, Bench, BenchArea, Crop, Greenhouse, Hardiness, Name, Plan, Stage }
+import ./plan { Area, Bench, BenchArea, Crop, Greenhouse, Hardiness, HoldWeeks, Name, Plan, Stage }
 
 // Why a change wasn't made, in words for the grower.
 pub data Refusal { message: Text }
@@ -37,7 +37,21 @@ fn GreenhouseForm.read(self) -> Greenhouse {
 }
 
 // The index is none for a new crop.
-pub data CropForm { index: Size? = none, name: Text = "", is_hardy: Bool = false }
+pub data CropForm {
+  index: Size? = none,
+  name: Text = "",
+  is_hardy: Bool = false,
+  can_hold_weeks: Text = "",
+}
+
+pub fn CropForm.changing(crop: Crop, index: Size) -> CropForm {
+  CropForm {
+    index,
+    name: crop.name,
+    is_hardy: crop.hardiness is :hardy,
+    can_hold_weeks: if crop.can_hold_weeks == 0 { "" } else { "{crop.can_hold_weeks}" },
+  }
+}
 
 // allow(slow-guard): it runs once for each change, and so does working out the whole sheet
 fn CropForm.apply(self, edit plan: Plan) {
@@ -49,11 +63,13 @@ fn CropForm.apply(self, edit plan: Plan) {
   }
 
   hardiness: Hardiness = if @is_hardy { :hardy } else { :tender }
+  can_hold_weeks = read_hold_weeks(@can_hold_weeks)
   if @index is some(index) {
     plan.crops[index].name = name
     plan.crops[index].hardiness = hardiness
+    plan.crops[index].can_hold_weeks = can_hold_weeks
   } else {
-    plan.crops.push(Crop { name, hardiness, stages: usual_stages(hardiness) })
+    plan.crops.push(Crop { name, hardiness, can_hold_weeks, stages: usual_stages(hardiness) })
   }
 }
 
@@ -132,6 +148,10 @@ fn read_name(text: Str) -> Name {
 fn read_number(text: Str, subject: Str, low: Int, high: Int) -> Int {
   if unicode.trim(text).to_int() is some(number) and low <= number <= high { return number }
   fail Refusal { message: "{subject} must be a whole number from {low} to {high}." }
+}
+
+fn read_hold_weeks(text: Str) -> HoldWeeks {
+  if text.is_blank() { 0 } else { read_number(text, "The weeks that it can hold", 0, 8) }
 }
 
 fn read_area(text: Str, subject: Str, low: Area, high: Area) -> Area {

@@ -11,6 +11,9 @@ pub type Pots = Int where 1 <= it <= 1_000_000
 pub type Cells = Int where 1 <= it <= 10_000
 pub type StageWeeks = Int where 1 <= it <= 104
 
+// How long finished plants wait on the benches for their sale.
+pub type HoldWeeks = Int where 0 <= it <= 8
+
 // If every plant were lost, no sowing would be enough.
 pub type LossPercent = Int where 0 <= it <= 99
 
@@ -47,7 +50,13 @@ pub type Orders = Map<Date, Pots>
 
 fn is_monday(date: Date) -> Bool { date.weekday() == 1 and calendar.week_of(date) is not none }
 
-pub data Crop { name: Name, hardiness: Hardiness, stages: Stages, orders: Orders = Map() }
+pub data Crop {
+  name: Name,
+  hardiness: Hardiness,
+  can_hold_weeks: HoldWeeks = 0,
+  stages: Stages,
+  orders: Orders = Map(),
+}
 
 // Batches and jobs are told apart by their crop's name.
 pub type Crops = List<Crop>

@@ -9,6 +9,7 @@ import /src/styles
 const columns = [
   ui.TableColumn { title: "Crop and stages" },
   ui.TableColumn { title: "Weeks", width: :fixed(5), align: :right },
+  ui.TableColumn { title: "Can hold", width: :fixed(9), align: :right },
   ui.TableColumn { title: "Plants/tray", width: :fixed(12), align: :right },
   ui.TableColumn { title: "Sq ft/tray", width: :fixed(11), align: :right },
   ui.TableColumn { title: "Loss", width: :fixed(5), align: :right },
@@ -63,7 +64,7 @@ fn handle_keys(edit app: App, crop: Crop, row: Row) {
     app.form = if row.stage is some(stage) {
       :stage(StageForm.changing(crop, row.crop, stage))
     } else {
-      :crop(CropForm { index: row.crop, name: crop.name, is_hardy: crop.hardiness is :hardy })
+      :crop(CropForm.changing(crop, row.crop))
     }
   }
 
@@ -99,6 +100,7 @@ fn crop_cell(crop: Crop, column: Size) -> Text {
   match column {
     0 => "{crop.name} ({crop.hardiness.name})"
     1 => "{crop.stages.sum(stage => Int(stage.weeks))}"
+    2 => "{crop.can_hold_weeks}"
     else => ""
   }
 }
@@ -107,9 +109,10 @@ fn stage_cell(stage: Stage, column: Size) -> Text {
   match column {
     0 => "  {stage.name}"
     1 => "{stage.weeks}"
-    2 => "{stage.cells_per_tray}"
-    3 => area_text(stage.tray_area)
-    4 => "{stage.loss_percent}%"
+    2 => ""
+    3 => "{stage.cells_per_tray}"
+    4 => area_text(stage.tray_area)
+    5 => "{stage.loss_percent}%"
     else => stage.bench.name
   }
 }

@@ -1,6 +1,6 @@
 import system { FakeDisk }
 import /src/driver { Driver, clear, down }
-import /src/samples { spring, stage, tomato }
+import /src/samples { sample_season, spring, stage, tomato }
 
 with Fs, Disk, FileInfo, FileControl = FakeDisk.new()
 
@@ -12,9 +12,9 @@ test "a new crop has the usual stages, and is selected" {
   var driver = Driver.new(Plan {})
   expect driver.shows("n to add your first crop")
   driver.press("nBasil\rn Sweet pea \t \r")
-  expect driver.selection == "Sweet pea (hardy) 8"
-  expect driver.shows("Basil (tender) 8\nPlug 4 128 1.6 15% heated\nPot 4 18 1.6 5% heated\n")
-  expect driver.shows("(hardy) 8\nPlug 4 128 1.6 15% heated\nPot 4 18 1.6 5% unheated\n")
+  expect driver.selection == "Sweet pea (hardy) 8 0"
+  expect driver.shows("Basil (tender) 8 0\nPlug 4 128 1.6 15% heated\nPot 4 18 1.6 5% heated\n")
+  expect driver.shows("(hardy) 8 0\nPlug 4 128 1.6 15% heated\nPot 4 18 1.6 5% unheated\n")
 }
 
 test "a crop's name can't be blank or another's" {
@@ -89,4 +89,28 @@ test "a deleted crop comes back with its orders" {
   expect driver.shows("Deleted Tomato and its orders.") and driver.plan().crops.is_empty()
   driver.press("uu")
   expect driver.plan() == spring()
+}
+
+test "a crop's form takes the weeks that it can hold, which the table shows" {
+  var driver = Driver.new(Plan {})
+  driver.press("nBasil\t\t8\r")
+  expect driver.shows("Weeks Can hold") and driver.selection == "Basil (tender) 8 8"
+  driver.press("\r")
+  expect driver.shows("Can hold, weeks 8")
+  driver.press("{clear}Kale\r")
+  expect driver.selection == "Kale (tender) 8 8"
+  driver.press("\r\t\t{clear}{each("", "0")}\r")
+  expect driver.selection == "Kale (tender) 8 0"
+}
+
+test "the weeks that a crop can hold are checked" {
+  var driver = Driver.new(spring())
+  driver.press("c\r\t\t{each("9", "-1", "1.5", "x")}\r")
+  expect driver.shows("it can hold must be a whole number from 0 to 8.")
+  expect driver.plan() == spring()
+}
+
+test "three of the sample season's crops can hold" {
+  expect sample_season().crops.map(crop => "{crop.name} {crop.can_hold_weeks}")
+    == ["Pansy 2", "Lettuce 0", "Tomato 2", "Basil 0", "Petunia 2"]
 }
