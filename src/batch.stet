@@ -1,16 +1,19 @@
 // Works backward from a sale week to the sowing, for one crop.
 import time { Date }
 import ./calendar { Week }
-import ./plan { Area, Bench, Crop, Hardiness, LossPercent, Name, Pots, Stage }
+import ./plan { Area, Bench, Crop, Hardiness, HoldWeeks, LossPercent, Name, Pots, Stage }
 
 // Heavy losses multiply, so this stops them before they overflow.
 pub type Count = Int where 1 <= it <= 1_000_000_000
 
+// A stage's own weeks, and any for which the finished plants are then held.
+pub type StepWeeks = Int where 1 <= it <= 112
+
 // The time that a batch spends in one stage. It needs `plants` at the start, and has `trays`.
-pub data Step { stage: Stage, start: Week, plants: Count, trays: Count }
+pub data Step { stage: Stage, start: Week, weeks: StepWeeks, plants: Count, trays: Count }
 
 // Returns the first week after the step.
-pub fn Step.end(self) -> Int { @start + @stage.weeks }
+pub fn Step.end(self) -> Int { @start + @weeks }
 
 pub fn Step.covers(self, week: Int) -> Bool { @start <= week < @end() }
 
@@ -22,11 +25,14 @@ pub type Batch {
   pub readonly hardiness: Hardiness,
   pub readonly ready: Week,
   pub readonly pots: Pots,
+  pub readonly weeks_early: HoldWeeks,
   pub readonly steps: List<Step>,
 }
   claim @steps.size > 0
   // Each stage begins as the one before it ends, and the last ends in the sale week.
   claim runs_until(@steps, @ready)
+  // Each stage takes its own weeks, and the last runs on for as long as the batch is early.
+  claim is_held_for(@steps, @weeks_early)
   // The sowing is whole trays.
   claim @steps[0].plants == @steps[0].trays * @steps[0].stage.cells_per_tray
   // Each stage leaves enough plants for the next, and the last leaves enough to sell.
@@ -45,8 +51,13 @@ spec fn survivors(plants: Int, loss_percent: Int) -> Int { plants * (100 - loss_
 
 spec fn runs_until(steps: [Step], ready: Int) -> Bool {
   every i in 0..steps.size {
-    steps[i].start + steps[i].stage.weeks
-      == if i + 1 < steps.size { steps[i + 1].start } else { ready }
+    steps[i].start + steps[i].weeks == if i + 1 < steps.size { steps[i + 1].start } else { ready }
+  }
+}
+
+spec fn is_held_for(steps: [Step], weeks: Int) -> Bool {
+  every i, step in steps {
+    step.weeks == step.stage.weeks + if i + 1 < steps.size { 0 } else { weeks }
   }
 }
 
@@ -116,13 +127,20 @@ fn plants_needed(wanted: Count, loss_percent: LossPercent) -> Int {
   (wanted * 100).ceil_div(100 - loss_percent)
 }
 
-// The batch is this crop's, with its hardiness and its stages, and has these pots on this day.
-pub spec fn fills_order(batch: Batch, crop: Crop, monday: Date, pots: Int) -> Bool {
+// The batch has the crop's name, hardiness and stages, and is no earlier than the crop can hold.
+pub spec fn is_of_crop(batch: Batch, crop: Crop) -> Bool {
   batch.crop == crop.name
     and batch.hardiness == crop.hardiness
     and stages_of(batch.steps) == crop.stages
+    and batch.weeks_early <= crop.can_hold_weeks
+}
+
+// The batch is this crop's, has these pots on this day, and is as early as the plan says.
+pub spec fn fills_order(batch: Batch, crop: Crop, monday: Date, pots: Int) -> Bool {
+  is_of_crop(batch, crop)
     and calendar.monday(batch.ready) == monday
     and batch.pots == pots
+    and batch.weeks_early == (crop.weeks_early.get(monday) else 0)
 }
 
 // No two batches have the same name, which is their crop's and their sale week.
@@ -130,16 +148,20 @@ pub spec fn are_distinct(batches: [Batch]) -> Bool {
   batches.all_distinct(each => (each.crop, each.ready))
 }
 
-pub fn Batch.new(crop: Crop, ready: Week, pots: Pots) -> Batch {
+pub fn Batch.new(crop: Crop, ready: Week, pots: Pots, weeks_early: HoldWeeks = 0) -> Batch {
+  require weeks_early <= crop.can_hold_weeks
   claim if succeeds {
-    result.ready == ready and fills_order(result, crop, calendar.monday(ready), pots)
+    is_of_crop(result, crop)
+      and (result.ready, result.pots, result.weeks_early) == (ready, pots, weeks_early)
   }
 
-  claim succeeds == is_within_limits(crop, ready, pots)
+  claim succeeds == is_within_limits(crop, ready - weeks_early, pots)
 
-  var steps = work_backward(crop, ready, pots)
+  finished = Week.of(ready - weeks_early) else fail Problem.too_early
+  var steps = work_backward(crop, finished, pots)
   keep_moved_trays(edit steps)
-  Batch { crop: crop.name, hardiness: crop.hardiness, ready, pots, steps }
+  steps[steps.size - 1].weeks += weeks_early
+  Batch { crop: crop.name, hardiness: crop.hardiness, ready, pots, weeks_early, steps }
 }
 
 // Returns each stage's start and plants, with the fewest trays that would hold them.
@@ -148,6 +170,7 @@ fn work_backward(crop: Crop, ready: Week, pots: Pots) -> List<Step> {
   claim if succeeds {
     stages_of(result) == crop.stages
       and runs_until(result, ready)
+      and is_held_for(result, 0)
       and supplies(result, pots)
       and result[0].plants == result[0].trays * result[0].stage.cells_per_tray
       and harvest(crop.stages, result[0].plants) >= pots
@@ -188,7 +211,7 @@ fn work_backward(crop: Crop, ready: Week, pots: Pots) -> List<Step> {
     proof losses_only_shrink(crop.stages, index, largest_sowing(crop))
     wanted = Count.of(plants) else fail Problem.too_many_plants
     end = Week.of(end - stage.weeks) else fail Problem.too_early
-    steps.insert(0, Step { stage, start: end, plants: wanted, trays })
+    steps.insert(0, Step { stage, start: end, weeks: stage.weeks, plants: wanted, trays })
   }
 
   proof more_plants_leave_more(crop.stages, wanted, largest_sowing(crop))
@@ -256,7 +279,7 @@ pub spec fn tray_space(batch: Batch, week: Int, bench: Bench) -> Area {
   claim result >= 0
 
   batch.steps.sum(step => {
-    is_there = step.stage.bench == bench and step.start <= week < step.start + step.stage.weeks
+    is_there = step.stage.bench == bench and step.start <= week < step.start + step.weeks
     if is_there { step.stage.tray_area * step.trays } else { 0 }
   })
 }

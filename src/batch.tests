@@ -1,4 +1,4 @@
-import ./samples { stage, tomato, week }
+import ./samples { PlanDraw, stage, tomato, week }
 
 fn with_losses(losses: [LossPercent]) -> Crop {
   Crop { ..tomato(), stages: losses.map(loss => stage("Cell", 1, 1, loss, :heated)) }
@@ -33,4 +33,20 @@ test "a batch is refused only past the limits" {
   expect Batch.new(with_losses([99, 91]), 100, 1_000_000) fails :too_many_plants
   expect Batch.new(tomato(), 7, 1).sowing().start == 0
   expect Batch.new(tomato(), 6, 1) fails :too_early
+}
+
+test "an early sowing has to be within the calendar too" {
+  crop = Crop { ..tomato(), can_hold_weeks: 8 }
+  expect Batch.new(crop, 15, 1, 8).sowing().start == 0
+  expect Batch.new(crop, each(14, 7), 1, 8) fails :too_early
+}
+
+test "being early changes only a batch's dates" (draw: PlanDraw, pots: Pots) {
+  for crop in draw.to_plan().crops {
+    normal = Batch.new(crop, 100, pots)
+    early = Batch.new(crop, 100, pots, crop.can_hold_weeks)
+    expect (early.pots, early.ready) == (pots, 100)
+    expect early.steps.map(step => (step.start + crop.can_hold_weeks, step.plants, step.trays))
+      == normal.steps.map(step => (Int(step.start), step.plants, step.trays))
+  }
 }

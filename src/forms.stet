@@ -2,7 +2,10 @@
 import time { Date }
 import unicode
 import ./calendar { Week }
-import ./plan { Area, Bench, BenchArea, Crop, Greenhouse, Hardiness, HoldWeeks, Name, Plan, Stage }
+import ./jobs { count_text }
+import ./plan {
+  Area, Bench, BenchArea, Crop, Greenhouse, Hardiness, HoldWeeks, Name, Plan, Pots, Stage,
+}
 
 // Why a change wasn't made, in words for the grower.
 pub data Refusal { message: Text }
@@ -65,12 +68,22 @@ fn CropForm.apply(self, edit plan: Plan) {
   hardiness: Hardiness = if @is_hardy { :hardy } else { :tender }
   can_hold_weeks = read_hold_weeks(@can_hold_weeks)
   if @index is some(index) {
+    check_early_batches(plan.crops[index], can_hold_weeks)
     plan.crops[index].name = name
     plan.crops[index].hardiness = hardiness
     plan.crops[index].can_hold_weeks = can_hold_weeks
   } else {
     plan.crops.push(Crop { name, hardiness, can_hold_weeks, stages: usual_stages(hardiness) })
   }
+}
+
+// Refuses a limit that's below a batch's weeks, and names the batch that needs the most.
+fn check_early_batches(crop: Crop, can_hold_weeks: HoldWeeks) {
+  longest = crop.weeks_early.entry_list().min_by(entry => (-entry.value, entry.key)) else return
+  if longest.value <= can_hold_weeks { return }
+  ready = calendar.week_of(longest.key) else panic("orders are within the calendar")
+  batch = "{jobs.batch_name(crop.name, ready)} is {count_text(longest.value, "week")} early"
+  fail Refusal { message: "{batch}, so the crop has to hold that long." }
 }
 
 // A new crop starts with these, for the grower to adjust.
@@ -136,9 +149,7 @@ pub data OrderForm { crop: Size, week: Week, pots: Text }
 // allow(slow-guard): it runs once for each change, and so does working out the whole sheet
 pub fn OrderForm.apply(self, edit plan: Plan) {
   pots = if @pots.is_blank() { 0 } else { read_number(@pots, "Pots", 0, 1_000_000) }
-  monday = calendar.monday(@week)
-  edit orders = plan.crops[@crop].orders
-  if pots == 0 { orders.retain((date, _) => date != monday) } else { orders[monday] = pots }
+  plan.crops[@crop].set_pots(@week, Pots.of(pots))
 }
 
 fn read_name(text: Str) -> Name {

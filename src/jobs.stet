@@ -2,14 +2,19 @@
 import ./batch { Batch, Step }
 import ./calendar { Week }
 import ./outdoors { Move }
-import ./plan { Area, Bench, Name, Pots }
+import ./plan { Area, Bench, HoldWeeks, Name, Pots }
 import ./sheet { BenchWeek, Sheet, grows_outside, is_crowded }
 
 // Jobs that free space come before those that take it.
 pub type Kind = ready | outside | move | repot | sow
 
 // An `outside` has the space that it frees. The last three have the step that begins.
-pub type Task = ready(Pots) | outside(Area) | move(Step) | repot(Step) | sow(Step)
+pub type Task =
+  | ready(Pots)
+  | outside(Area)
+  | move(Step)
+  | repot(Step)
+  | sow(Step, weeks_early: HoldWeeks)
 
 // Something to do to the batch of this crop that's ready in this week. `is_outside` says whether
 // the suggested moves have that batch growing outside in the week of the job.
@@ -21,7 +26,7 @@ pub fn Job.kind(self) -> Kind {
     :outside(_) => :outside
     :move(_) => :move
     :repot(_) => :repot
-    :sow(_) => :sow
+    :sow(_, _) => :sow
   }
 }
 
@@ -41,8 +46,8 @@ pub fn Job.line(self) -> Text {
     result == "Repot   ".bytes + name + in_trays(step, "plant", @is_outside)
   }
 
-  claim if @task is :sow(step) {
-    result == "Sow     ".bytes + name + in_trays(step, "seed", @is_outside)
+  claim if @task is :sow(step, weeks) {
+    result == "Sow     ".bytes + name + in_trays(step, "seed", @is_outside) + how_early(weeks)
   }
 
   batch = batch_name(@crop, @ready)
@@ -51,7 +56,9 @@ pub fn Job.line(self) -> Text {
     :outside(freed) => "Outside {batch}: suggested, to free {area_text(freed)} sq ft"
     :move(step) => "Move    {batch}: {step_text(step, "plant", @is_outside)}"
     :repot(step) => "Repot   {batch}: {step_text(step, "plant", @is_outside)}"
-    :sow(step) => "Sow     {batch}: {step_text(step, "seed", @is_outside)}"
+    :sow(step, weeks) => {
+      "Sow     {batch}: {step_text(step, "seed", @is_outside)}{early_suffix(weeks)}"
+    }
   }
 }
 
@@ -72,6 +79,16 @@ fn step_text(step: Step, noun: Str, is_outside: Bool) -> Text {
 
   place = "{step.stage.name}, {place_text(step.stage.bench, is_outside)}"
   "{count_text(step.plants, noun)} in {trays_text(step)} ({place})"
+}
+
+spec fn how_early(weeks: Int) -> [u8] {
+  if weeks == 0 { "".bytes } else { ", ".bytes + counted(weeks, "week") + " early".bytes }
+}
+
+pub fn early_suffix(weeks: HoldWeeks) -> Text {
+  claim result == how_early(weeks)
+
+  if weeks == 0 { "" } else { ", {count_text(weeks, "week")} early" }
 }
 
 // A move outside is only a suggestion, so the bench is named too.
@@ -119,7 +136,7 @@ spec fn is_task_of(each: Batch, task: Task, week: Int) -> Bool {
     :outside(_) => false
     :move(step) => step.start == week and follows(each.steps, step, in_same_trays: true)
     :repot(step) => step.start == week and follows(each.steps, step, in_same_trays: false)
-    :sow(step) => step.start == week and step == each.steps[0]
+    :sow(step, weeks) => step.start == week and step == each.steps[0] and weeks == each.weeks_early
   }
 }
 
@@ -186,7 +203,7 @@ fn batch_task(each: Batch, week: Week) -> Task? {
   if each.ready == week { return :ready(each.pots) }
   index = try each.steps.find_where(step => step.start == week)
   step = each.steps[index]
-  if index == 0 { return :sow(step) }
+  if index == 0 { return :sow(step, each.weeks_early) }
   if step.stage.keeps_trays_of(each.steps[index - 1].stage) { :move(step) } else { :repot(step) }
 }
 

@@ -2,7 +2,8 @@ import time { Date }
 import ./model { ModelBatch, ModelWeek, Stay }
 import ./plan { Crop, Greenhouse, Plan, Stage }
 import ./samples {
-  PlanDraw, five_stage_peppers, moved_peppers, ordered, pansy, sample_season, spring, stage, week,
+  PlanDraw, five_stage_peppers, held_peppers, moved_peppers, ordered, pansy, sample_season, spring,
+  stage, week,
 }
 import ./verdict { Verdict }
 
@@ -82,7 +83,8 @@ fn model_job(each: ModelBatch, monday: Date, is_out: Bool) -> Text? {
   bench = if is_out { "unheated or outside" } else { now.bench.name }
   place = "in {model.counted(trays, "tray")} of {now.cells_per_tray} ({now.name}, {bench})"
   if index == 0 {
-    return "Sow     {name}: {model.counted(trays * now.cells_per_tray, "seed")} {place}"
+    early = if each.early > 0 { ", {model.counted(each.early, "week")} early" } else { "" }
+    return "Sow     {name}: {model.counted(trays * now.cells_per_tray, "seed")} {place}{early}"
   }
 
   // The stages of a drawn crop have different names.
@@ -198,7 +200,7 @@ fn do_job(edit held: Map<Text, Holding>, job: Str, plan: Plan, monday: Date) {
   }
 
   trays = details.words().get(3)?.replace(",", "").to_int() else panic("{job} has no trays")
-  bench = Bench.all.first_where(each => details.ends_with(" {each.name})"))
+  bench = Bench.all.first_where(each => details.contains(" {each.name})"))
   if job.starts_with("Move") {
     expect trays == held[name].trays
     held[name].bench = bench
@@ -358,4 +360,20 @@ test "a page with no warning still says what's counted as outside" {
     "  Counted as outside since 19 Apr: Pansy for 10 May, 15 sq ft",
     "  [ ] Ready   Pansy: 50 pots",
   ]
+}
+
+test "an early batch starts each stage sooner, and waits in its trays with no more jobs" {
+  sheet = Sheet.new(held_peppers(2))
+  expect sheet.weeks[0].week == week("2027-04-05")
+  expect sheet.weeks.map(row => due(sheet, row.week).map(job => job.line())) == [
+    ["Sow     Pepper for 17 May: 200 seeds in 2 trays of 100 (Plug, heated), 2 weeks early"],
+    [],
+    ["Repot   Pepper for 17 May: 200 plants in 10 trays of 20 (Pot, unheated)"],
+    [],
+    [],
+    ["Outside Pepper for 17 May: suggested, to free 15 sq ft"],
+    ["Ready   Pepper: 180 pots"],
+  ]
+  expect sheet.weeks.map(row => row.unheated) == [0, 0, 15, 15, 15, 15, 0]
+  expect Verdict.of(sheet).sentence() == "Short of bench space in 3 weeks, first on 19 Apr 2027."
 }

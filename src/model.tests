@@ -7,7 +7,14 @@ import ./plan { Area, Bench, Hardiness, Name, Plan, Stage }
 pub data Stay { monday: Date, stage: Stage, plants: Int, trays: Int }
 
 // The stays are in order, one for each week.
-pub data ModelBatch { crop: Name, hardiness: Hardiness, sale: Date, pots: Int, stays: List<Stay> }
+pub data ModelBatch {
+  crop: Name,
+  hardiness: Hardiness,
+  sale: Date,
+  pots: Int,
+  early: Int,
+  stays: List<Stay>,
+}
 
 // Counts up to each quantity, and walks back through the calendar a week at a time. It then goes
 // forward, and only counts trays when the plants go into a new kind.
@@ -35,7 +42,18 @@ pub fn batches(plan: Plan) -> List<ModelBatch> {
         stay.trays = trays
       }
 
-      all.push(ModelBatch { crop: crop.name, hardiness: crop.hardiness, sale, pots, stays })
+      // For each week that it's early, everything happens a week sooner and it then waits as it is.
+      early = crop.weeks_early.get(sale) else 0
+      for _ in 0..early {
+        last = copy stays[stays.size - 1]
+        for edit stay in stays {
+          stay.monday = stay.monday.plus_days(-7) else panic("it's near")
+        }
+
+        stays.push(last)
+      }
+
+      all.push(ModelBatch { crop: crop.name, hardiness: crop.hardiness, sale, pots, early, stays })
     }
   }
 

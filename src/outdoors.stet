@@ -48,7 +48,7 @@ pub spec fn go_out_once(batches: [Batch], moves: [Move]) -> Bool {
 // The harm that a suggestion must never do. It's stated apart from the rule that picks them.
 pub spec fn is_harmless(move: Move, frost_date: Date?) -> Bool {
   spares_tender_plants(move, frost_date) and every step in move.batch.steps {
-    if step.stage.bench is :heated { step.start + step.stage.weeks <= move.week }
+    if step.stage.bench is :heated { step.start + step.weeks <= move.week }
   }
 }
 

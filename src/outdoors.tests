@@ -117,3 +117,10 @@ test "the moves match the model for every frost date around a sale" {
     expect_moves_of_model(Plan { greenhouse, crops })
   }
 }
+
+test "a hardy batch that's held on the heated benches stays in until it's sold" {
+  var crop = ordered(Crop { ..pansy(), can_hold_weeks: 3 }, [("2027-05-03", 100)])
+  crop.stages.push(stage("Force", 1, 10, 0, :heated))
+  crop.weeks_early[date("2027-05-03")] = 3
+  expect moves_for([crop], 0, none) == []
+}

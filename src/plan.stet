@@ -1,7 +1,7 @@
 // What the grower enters. Everything else is worked out from this.
 import json { Json }
 import time { Date }
-import ./calendar
+import ./calendar { Week }
 
 pub type Area = Decimal(2)  // in square feet
 pub type BenchArea = Area where 0 <= it <= 10_000_000
@@ -56,6 +56,28 @@ pub data Crop {
   can_hold_weeks: HoldWeeks = 0,
   stages: Stages,
   orders: Orders = Map(),
+  // The orders that are sown early and then held, by the Monday of their sale.
+  weeks_early: Map<Date, HoldWeeks> = Map(),
+}
+  where weeks_early.all((monday, weeks) => orders.has(monday) and weeks <= can_hold_weeks),
+    "can only be sown early for its orders, and by no more weeks than it can hold"
+
+pub fn Crop.weeks_early_for(self, monday: Date) -> HoldWeeks {
+  claim result <= @can_hold_weeks
+
+  @weeks_early.get(monday) else 0
+}
+
+// An order stays as early as it was, unless it has no pots, which deletes it.
+// allow(slow-guard): it runs once for each change, and so does working out the whole sheet
+pub fn Crop.set_pots(edit self, ready: Week, pots: Pots?) {
+  monday = calendar.monday(ready)
+  if pots is some(count) {
+    @orders[monday] = count
+  } else {
+    @weeks_early.retain((date, _) => date != monday)
+    @orders.retain((date, _) => date != monday)
+  }
 }
 
 // Batches and jobs are told apart by their crop's name.

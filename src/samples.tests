@@ -3,8 +3,8 @@ import json
 import time { Date }
 import ./calendar { Week }
 import ./plan {
-  Bench, Cells, Crop, Greenhouse, Hardiness, LossPercent, Plan, Pots, Stage, StageWeeks, Stages,
-  TrayArea,
+  Bench, Cells, Crop, Greenhouse, Hardiness, HoldWeeks, LossPercent, Plan, Pots, Stage, StageWeeks,
+  Stages, TrayArea,
 }
 
 pub fn date(text: Str) -> Date { Date.parse(text) else panic("{text} isn't a date") }
@@ -66,9 +66,25 @@ pub fn five_stage_peppers() -> Plan {
   ])
 }
 
+// They can hold 2 weeks. Unless they're early, they're sown on 19 April, and from 3 May they take
+// 15 of the 10 unheated square feet.
+pub fn held_peppers(weeks_early: HoldWeeks) -> Plan {
+  stages = [stage("Plug", 2, 100, 0, :heated), stage("Pot", 2, 20, 10, :unheated)]
+  pepper = Crop { name: "Pepper", hardiness: :tender, can_hold_weeks: 2, stages }
+  var crop = ordered(pepper, [("2027-05-17", 180)])
+  if weeks_early > 0 { crop.weeks_early[date("2027-05-17")] = weeks_early }
+  Plan {
+    greenhouse: Greenhouse { heated_area: 100, unheated_area: 10, frost_date: date("2027-05-08") },
+    crops: [crop],
+  }
+}
+
 const sample_file: [u8] = embed "../examples/spring.json"
 
 pub fn sample_season() -> Plan { json.decode<Plan>(sample_file) }
+
+// The sample season's file, as it was before crops could hold.
+pub fn old_sample_file() -> Text { sample_file.utf8_lossy().replace(`"can_hold_weeks": 2,`, "") }
 
 // The parts of a generated plan. The ranges are small so that batches overlap and benches fill.
 type Few = Int where 0 <= it <= 7
@@ -91,8 +107,11 @@ pub data CropDraw {
   hardiness: Hardiness,
   first: StageDraw,
   later: List<StageDraw>,
-  orders: List<(Few, Some)>,
+  can_hold: HoldWeeks,
+  orders: List<OrderDraw>,
 }
+
+pub data OrderDraw { week: Few, pots: Some, early: HoldWeeks? }
 
 pub data PlanDraw { heated: Some, unheated: Some, frost_day: Some?, crops: List<CropDraw> }
 
@@ -104,14 +123,21 @@ pub fn PlanDraw.to_plan(self) -> Plan {
       stages.push(draw.to_stage("Stage {stages.size + 1}", stages.last()))
     }
 
-    orders = Map.of(crop.orders, order => {
-      (
-        calendar.monday(week("2027-04-05") + order.0),
-        Pots.of(order.1 * 3 + 1) else panic("it's small"),
-      )
-    })
+    var orders = Map<Date, Pots>(), weeks_early = Map<Date, HoldWeeks>()
+    for order in crop.orders {
+      monday = calendar.monday(week("2027-04-05") + order.week)
+      orders[monday] = order.pots * 3 + 1
+      if order.early is some(weeks) { weeks_early[monday] = min(weeks, crop.can_hold) }
+    }
 
-    crops.push(Crop { name: "Crop {index}", hardiness: crop.hardiness, stages, orders })
+    crops.push(Crop {
+      name: "Crop {index}",
+      hardiness: crop.hardiness,
+      can_hold_weeks: crop.can_hold,
+      stages,
+      orders,
+      weeks_early,
+    })
   }
 
   greenhouse = Greenhouse {

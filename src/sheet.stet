@@ -75,7 +75,8 @@ pub Unplannable is Shown {
 
 spec fn can_be_planned(crop: Crop) -> Bool {
   every monday, pots in crop.orders {
-    calendar.week_of(monday) is some(ready) and batch.is_within_limits(crop, ready, pots)
+    calendar.week_of(monday) is some(ready)
+      and batch.is_within_limits(crop, ready - crop.weeks_early_for(monday), pots)
   }
 }
 
@@ -127,7 +128,7 @@ fn batch_for(crop: Crop, monday: Date, pots: Pots) -> Batch {
   claim if succeeds and monday.weekday() == 1 { batch.fills_order(result, crop, monday, pots) }
 
   ready = calendar.week_of(monday) else panic("orders are within the calendar")
-  Batch.new(crop, ready, pots) catch problem {
+  Batch.new(crop, ready, pots, crop.weeks_early_for(monday)) catch problem {
     fail Unplannable { crop: crop.name, ready, problem }
   }
 }

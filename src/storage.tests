@@ -1,7 +1,10 @@
+import codec
+import sha256
 import system { FakeDisk }
 import tasks
+import ./jobs
 import ./plan { Crop, Greenhouse, Name, Stage }
-import ./samples { PlanDraw, pansy, spring, tomato }
+import ./samples { PlanDraw, held_peppers, old_sample_file, pansy, spring, tomato }
 
 with Fs, Disk, FileInfo, FileControl = FakeDisk.new()
 
@@ -80,4 +83,28 @@ const example: [u8] = embed "../examples/spring.json"
 test "the example in the README reads" {
   Fs.files["plan.json"] = copy example
   expect load("plan.json")?.batches.size == 22
+}
+
+test "a file is refused if a batch is earlier than its crop can hold, or has no order" {
+  (from, to) = each(
+    (`"can_hold_weeks":2`, `"can_hold_weeks":1`),
+    (`"can_hold_weeks":2`, `"can_hold_weeks":9`),
+    (`"can_hold_weeks":2,`, ""),
+    (`"2027-05-17":2`, `"2027-05-17":3`),
+    (`"2027-05-17":2`, `"2027-05-17":-1`),
+    (`"2027-05-17":2`, `"2027-05-24":2`),
+    (`"2027-05-17":180`, ""),
+  )
+  Fs.files["plan.json"] = json.encode(held_peppers(2)).replace(from, to).into_bytes()
+  expect load("plan.json") fails json.Error { .. }
+}
+
+test "a plan from before crops could hold opens, and prints the pages that it did then" {
+  Fs.files["plan.json"] = old_sample_file().into_bytes()
+  sheet = load("plan.json") else panic("it's there")
+  expect sheet.plan.crops.all(crop => crop.can_hold_weeks == 0)
+
+  // This is the hash of what --jobs printed then.
+  expect codec.hex(sha256.sha256(jobs.all_pages(sheet)))
+    == "d7c1e181c214f490a1a46b2a0319e14b8c1336910da8a5fd4477a1ad491d6055"
 }

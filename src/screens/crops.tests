@@ -1,6 +1,6 @@
 import system { FakeDisk }
 import /src/driver { Driver, clear, down }
-import /src/samples { sample_season, spring, stage, tomato }
+import /src/samples { date, held_peppers, sample_season, spring, stage, tomato }
 
 with Fs, Disk, FileInfo, FileControl = FakeDisk.new()
 
@@ -113,4 +113,21 @@ test "the weeks that a crop can hold are checked" {
 test "three of the sample season's crops can hold" {
   expect sample_season().crops.map(crop => "{crop.name} {crop.can_hold_weeks}")
     == ["Pansy 2", "Lettuce 0", "Tomato 2", "Basil 0", "Petunia 2"]
+}
+
+test "a crop's limit can't go below a batch's weeks" {
+  var plan = held_peppers(1)
+  plan.crops[0].orders[date("2027-05-24")] = 10
+  plan.crops[0].weeks_early[date("2027-05-24")] = 2
+  var driver = Driver.new(plan)
+  driver.press("c\r\t\t{clear}{each("1", "0", "")}\r")
+  expect driver.shows("Pepper for 24 May is 2 weeks early, so") and driver.plan() == plan
+  driver.press("{clear}2\r")
+  expect driver.app.form is none and driver.plan() == plan
+}
+
+test "a batch stays early when its crop is changed" {
+  var driver = Driver.new(held_peppers(2))
+  driver.press("c" + each("\r{clear}Kale\t \t{clear}5\r", "aFlat\t1\t500\t1.5\t10\r", "{down}d"))
+  expect driver.plan() != held_peppers(2) and driver.app.sheet.batches[0].weeks_early == 2
 }

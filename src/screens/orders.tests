@@ -1,7 +1,7 @@
 import system { FakeDisk }
 import /src/driver { Driver, clear, down, left, right }
 import /src/plan { Plan }
-import /src/samples { ordered, spring, stage, tomato }
+import /src/samples { held_peppers, ordered, spring, stage, tomato }
 
 with Fs, Disk, FileInfo, FileControl = FakeDisk.new()
 
@@ -61,4 +61,20 @@ test "the cursor stops at the end of the calendar" {
   var driver = Driver.new(Plan { crops: [ordered(tomato(), [("2099-12-28", 5)])] })
   driver.press("o{right}>r")
   expect driver.shows("5 pots ready on 28 Dec 2099") and orders_of(driver, 0).size == 1
+}
+
+test "a batch stays early when its pots change, but isn't early once it's repeated or deleted" {
+  var driver = Driver.new(held_peppers(2))
+  driver.press("o108\r")
+  expect driver.shows("108 pots ready on 17 May") and driver.shows("\n5 Apr Plug")
+  driver.press("r")
+  expect driver.shows("108 pots ready on 24 May") and driver.shows("\n26 Apr Plug")
+  driver.press("{left}{each("d", "0\r")}108\r")
+  expect driver.shows("108 pots ready on 17 May") and driver.shows("\n19 Apr Plug")
+}
+
+test "repeating an order onto an early one changes only its pots" {
+  var driver = Driver.new(held_peppers(2))
+  driver.press("o{left}50\rr")
+  expect driver.shows("50 pots ready on 17 May") and driver.shows("\n5 Apr Plug")
 }
