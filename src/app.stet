@@ -185,6 +185,13 @@ fn App.show_sheet(edit self, take sheet: Sheet) {
   }
 
   @week_row = row_near(sheet, selected)
+
+  // A batch's row changes with its sowing, and the next key must still be for the same batch.
+  if @screen is :sowing and @sheet.batches.get(@batch_row) is some(batch) {
+    found = sheet.batches.find_where(each => each.crop == batch.crop and each.ready == batch.ready)
+    @batch_row = found else @batch_row
+  }
+
   @sheet = Frozen.of(sheet)
 }
 

@@ -4,7 +4,7 @@ import extra/tui
 import server/scenarios {
   CommandResult, HostProcess, becomes_true, run_command, start_command, read_file, write_file,
 }
-import ./samples { spring }
+import ./samples { held_peppers, spring }
 
 fn with_spring_plan(scene: fn()) {
   scenarios.run(main, autostart: false, files: [("greenhouse.json", json.encode(spring()))], scene)
@@ -77,6 +77,20 @@ test "a plan that's typed in is there for the next run" with scenarios {
     press(process, "nBasil\ro100\r", "Everything fits on the benches.")
     process.signal(:kill)
     expect run_command("--jobs").stdout.contains("[ ] Ready   Basil: 100 pots\n")
+  })
+}
+
+test "a batch that's sown early still is in the next run" with scenarios {
+  saved = json.encode(held_peppers(0))
+  scenarios.run(main, autostart: false, files: [("greenhouse.json", saved)], () => {
+    first = start()
+    press(first, "see", "2 weeks early")
+    first.type_text("q")
+    expect first.wait_for_exit(10s) == 0
+    second = start()
+    press(second, "se", "Pepper can hold 2 weeks")
+    press(second, "c\r\t\t\x151\r", "Pepper for 17 May is 2 weeks early")
+    expect run_command("--jobs").stdout == jobs.all_pages(Sheet.new(held_peppers(2)))
   })
 }
 

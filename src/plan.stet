@@ -80,6 +80,18 @@ pub fn Crop.set_pots(edit self, ready: Week, pots: Pots?) {
   }
 }
 
+// allow(slow-guard): it runs once for each change, and so does working out the whole sheet
+pub fn Crop.set_weeks_early(edit self, ready: Week, weeks: HoldWeeks) {
+  require @orders.has(calendar.monday(ready)) and weeks <= @can_hold_weeks
+
+  monday = calendar.monday(ready)
+  if weeks > 0 {
+    @weeks_early[monday] = weeks
+  } else {
+    @weeks_early.retain((date, _) => date != monday)
+  }
+}
+
 // Batches and jobs are told apart by their crop's name.
 pub type Crops = List<Crop>
   where Set.of(it.map(crop => crop.name)).size == it.size, "must have different names"
@@ -89,6 +101,13 @@ pub data Greenhouse { heated_area: BenchArea = 0, unheated_area: BenchArea = 0, 
 pub data Plan { greenhouse: Greenhouse = Greenhouse { frost_date: none }, crops: Crops = [] }
 
 pub Plan is Json { is_saved = true }
+
+// Returns the position of a batch's crop.
+pub fn Plan.crop_index(self, name: Str) -> Size {
+  claim result < @crops.size and @crops[result].name == name
+
+  @crops.find_where(crop => crop.name == name) else panic("every batch has a crop")
+}
 
 expect is_name("Basil 'Genovese'") and is_name("Œillet")
 expect not is_name(each("", "  ", "a\nb", "a\tb", "\x1b[2J"))

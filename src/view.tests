@@ -78,7 +78,9 @@ test "each batch's dates and quantities are whole at 80 columns" (draw: PlanDraw
   for batch in copy driver.app.sheet.batches {
     sale = model.date_text(calendar.monday(batch.ready))
     target = "{batch.crop}: {model.counted(batch.pots, "pot")} ready on {sale}"
-    expect driver.says("{target} (its sowing week has passed)")
+    weeks = model.counted(batch.weeks_early, "week")
+    early = if batch.weeks_early > 0 { ", {weeks} early" } else { "" }
+    expect driver.says("{target}{early} (its sowing week has passed)")
     for step in batch.steps {
       trays = "{model.counted(step.trays, "tray")} of {step.stage.cells_per_tray}"
       space = "{model.area_text(step.area())} sq ft {step.stage.bench.name}"
@@ -105,6 +107,10 @@ const key_groups: List<Text> = [
   "d",
   "r",
   "p",
+  "e",
+  "l",
+  "se",
+  "c\r\t\t2\r",
   "<",
   ">",
   "7",

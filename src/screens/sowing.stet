@@ -4,7 +4,9 @@ import extra/tui { Run }
 import /src/app { App }
 import /src/batch { Batch, Step }
 import /src/calendar
+import /src/forms { Refusal }
 import /src/jobs { area_text, count_text }
+import /src/plan { Plan }
 import /src/styles
 
 const columns = [
@@ -18,7 +20,8 @@ const columns = [
 ]
 
 pub fn show(edit app: App) {
-  batches = app.sheet.batches
+  sheet = copy app.sheet
+  batches = sheet.batches
   if batches.is_empty() {
     return ui.text("Press o to enter the pots that you want each week.")
   }
@@ -28,8 +31,37 @@ pub fn show(edit app: App) {
     ui.label(cell_text(batches[row], column), style: style, align: columns[column].align)
   })
 
+  batch = batches[app.batch_row]
+  if ui.is_pressed(:char('e'), help: "sow earlier") {
+    _ = app.change((edit plan) => sow_earlier(edit plan, batch))
+  }
+
+  if ui.is_pressed(:char('l'), help: "later") {
+    _ = app.change((edit plan) => sow_later(edit plan, batch))
+  }
+
   ui.separator()
-  ui.column(height: :fixed(details_height(app)), () => details(app, batches[app.batch_row]))
+  ui.column(height: :fixed(details_height(app)), () => details(app, batch))
+}
+
+// allow(slow-guard): it runs once for each change, and so does working out the whole sheet
+fn sow_earlier(edit plan: Plan, batch: Batch) {
+  edit crop = plan.crops[plan.crop_index(batch.crop)]
+  if batch.weeks_early >= crop.can_hold_weeks {
+    limit = count_text(crop.can_hold_weeks, "week")
+    fail Refusal { message: "{crop.name} can hold {limit}, so it can't be sown any earlier." }
+  }
+
+  crop.set_weeks_early(batch.ready, batch.weeks_early + 1)
+}
+
+// allow(slow-guard): it runs once for each change, and so does working out the whole sheet
+fn sow_later(edit plan: Plan, batch: Batch) {
+  if batch.weeks_early == 0 {
+    fail Refusal { message: "It can't be sown later than normal, or it wouldn't be ready in time." }
+  }
+
+  plan.crops[plan.crop_index(batch.crop)].set_weeks_early(batch.ready, batch.weeks_early - 1)
 }
 
 fn cell_text(batch: Batch, column: Size) -> Text {
@@ -57,7 +89,10 @@ pub fn details(app: App, batch: Batch) {
   target = "{count_text(batch.pots, "pot")} ready on {calendar.full_name(batch.ready)}"
   warning = if app.is_past(batch.sowing().start) { " (its sowing week has passed)" } else { "" }
   ui.styled_text([
-    Run { text: "{batch.crop}: {target}", style: styles.heading },
+    Run {
+      text: "{batch.crop}: {target}{jobs.early_suffix(batch.weeks_early)}",
+      style: styles.heading,
+    },
     Run { text: warning, style: styles.caution },
   ])
 

@@ -1,6 +1,14 @@
+import system { FakeDisk }
 import /src/driver { Driver, down }
 import /src/plan { Crop, Plan }
-import /src/samples { moved_peppers, ordered, spring, stage, tomato }
+import /src/samples {
+  held_peppers, moved_peppers, old_sample_file, ordered, sample_season, spring, stage, tomato,
+}
+import /src/storage
+
+with Fs, Disk, FileInfo, FileControl = FakeDisk.new()
+
+fn saved_plan() -> Plan? { storage.load("plan.json")?.plan }
 
 test "each batch has a row, and the selected one shows its stages" {
   var driver = Driver.new(spring())
@@ -49,4 +57,66 @@ test "a stage that's moved shows all of its trays, here and on the other screens
   expect driver.shows("12 Apr Grow on 750 in 20 trays of 50 30 sq ft unheated 0% lost")
   driver.press("j")
   expect driver.shows("Pepper for 26 Apr: Grow on, 20 trays of 50, 30 sq ft unheated\n")
+}
+
+test "e sows a batch a week earlier, as far as its crop can hold, and each is saved" {
+  var driver = Driver.new(held_peppers(0))
+  driver.press("s")
+  expect driver.selection == "19 Apr 2027 Pepper 2 200 3 May 17 May 180"
+  driver.press("e")
+  expect driver.shows("Pepper: 180 pots ready on 17 May 2027, 1 week early\n")
+  expect saved_plan() == held_peppers(1)
+  driver.press("e")
+  expect driver.selection == "5 Apr 2027 Pepper 2 200 19 Apr 17 May 180"
+  expect driver.shows("Pepper: 180 pots ready on 17 May 2027, 2 weeks early\n")
+  expect driver.shows("Short of bench space in 3 weeks, first on 19 Apr 2027.")
+  driver.press("e")
+  expect driver.shows("Pepper can hold 2 weeks, so it can't be sown any earlier.")
+  expect driver.plan() == held_peppers(2) and saved_plan() == held_peppers(2)
+}
+
+test "l takes a week back, as far as normal, and each is one step of undo" {
+  var driver = Driver.new(held_peppers(2))
+  driver.press("sl")
+  expect saved_plan() == held_peppers(1)
+  driver.press("ll")
+  expect driver.shows("It can't be sown later than normal") and saved_plan() == held_peppers(0)
+  driver.press("u")
+  expect saved_plan() == held_peppers(1)
+}
+
+test "the cursor stays with a batch as its row changes" {
+  var driver = Driver.new(sample_season())
+  driver.press("s")
+  while not driver.shows("Tomato: 600 pots ready on 10 May") { driver.press(down) }
+  row = driver.app.batch_row
+  driver.press("ee")
+  expect driver.selection.starts_with("8 Mar 2027 Tomato") and driver.app.batch_row < row
+  expect driver.shows("Tomato: 600 pots ready on 10 May 2027, 2 weeks early")
+  driver.press(each("ll", "uu"))
+  expect driver.app.batch_row == row and driver.plan() == sample_season()
+}
+
+test "e can enter a sowing that's already been made, but not one before the calendar" {
+  var driver = Driver.new(held_peppers(0), "2027-04-19")
+  driver.press("se")
+  expect driver.says("1 week early (its sowing week has passed)")
+
+  crop = ordered(held_peppers(0).crops[0], [("2000-01-31", 5)])
+  driver = Driver.new(Plan { crops: [crop] })
+  driver.press("se")
+  expect driver.shows("would have to be sown before the year 2000.")
+}
+
+test "in a plan from before crops could hold, e is refused on every batch" {
+  Fs.files["plan.json"] = old_sample_file().into_bytes()
+  var driver = Driver.new(saved_plan() else panic("it's there"))
+  driver.press("s")
+  for batch in copy driver.app.sheet.batches {
+    driver.press("e")
+    expect driver.shows("{batch.crop} can hold 0 weeks, so")
+    driver.press(down)
+  }
+
+  expect Fs.files["plan.json"] == old_sample_file().bytes
 }
