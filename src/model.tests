@@ -110,6 +110,10 @@ pub fn weeks(plan: Plan) -> List<ModelWeek> {
   rows
 }
 
+pub fn short_on(rows: [ModelWeek], monday: Date) -> Area {
+  rows.first_where(row => row.monday == monday)?.short else 0
+}
+
 fn space(present: [ModelBatch], monday: Date, bench: Bench) -> Area {
   present.sum(batch => batch.space(monday, bench))
 }

@@ -90,7 +90,7 @@ pub spec fn overlooks_none(
   }
 }
 
-fn may_go_outside(batch: Batch, week: Week, frost_date: Date?) -> Bool {
+pub fn may_go_outside(batch: Batch, week: Week, frost_date: Date?) -> Bool {
   claim if result { is_harmless(Move { week, batch }, frost_date) }
   claim result == is_allowed(Move { week, batch }, frost_date)
 
