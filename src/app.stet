@@ -77,7 +77,7 @@ fn row_near(sheet: Sheet, date: Date) -> Size {
 
 pub fn App.is_this_week(self, week: Week) -> Bool { calendar.week_of(@today) == week }
 
-pub fn App.is_past(self, week: Week) -> Bool { calendar.monday(week) < @today.monday() }
+pub fn App.is_past(self, week: Week) -> Bool { calendar.has_passed(week, @today) }
 
 // A form that's refused stays open, to be corrected.
 pub fn App.submit_form(edit self) {

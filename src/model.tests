@@ -1,7 +1,7 @@
 // A slow, plain planner for the tests to compare with. It's written from NOTES.md, and works in
 // dates. It mustn't call the program's own rules, or a mistake in one would be in both.
 import time { Date }
-import ./plan { Area, Bench, Hardiness, Name, Plan, Stage }
+import ./plan { Area, Bench, Crop, Hardiness, Name, Plan, Stage }
 
 // What a batch has on the benches in the week of that Monday.
 pub data Stay { monday: Date, stage: Stage, plants: Int, trays: Int }
@@ -116,6 +116,76 @@ pub fn short_on(rows: [ModelWeek], monday: Date) -> Area {
 
 fn space(present: [ModelBatch], monday: Date, bench: Bench) -> Area {
   present.sum(batch => batch.space(monday, bench))
+}
+
+// Its line is listed in the order of its rank.
+data ModelRemedy { line: Text, rank: (Bool, Area, Int, Area, Int, Date, Text) }
+
+// Makes each change to a copy of the plan, and works out all of its weeks again.
+pub fn remedies(plan: Plan, monday: Date, today: Date) -> List<Text> {
+  rows = weeks(plan)
+  row = rows.first_where(each => each.monday == monday) else return []
+  var found = List<ModelRemedy>()
+  for batch in batches(plan) {
+    stay = batch.stays.first_where(each => each.monday == monday) else continue
+    lack = match stay.stage.bench {
+      :heated => row.heated - plan.greenhouse.heated_area
+      :unheated => row.unheated - row.outside - plan.greenhouse.unheated_area
+    }
+
+    is_out = rows.any(each => each.monday <= monday and each.moved.has(batch))
+    weeks_ahead = (batch.stays[0].monday.day_number() + 6 - today.day_number()).floor_div(7)
+    if lack <= 0 or is_out or weeks_ahead < 0 { continue }
+
+    crop = plan.crops.first_where(each => each.name == batch.crop) else panic("it has a crop")
+    name = "{batch.crop} for {day_text(batch.sale)}"
+    var tries = List<(Text, Int, Int)>()
+    for sooner in 1..=min(crop.can_hold_weeks - batch.early, weeks_ahead) {
+      tries.push(("Sow {name} {counted(sooner, "week")} earlier", batch.pots, sooner))
+    }
+
+    left = pots_after_cut(crop, batch, stay, lack)
+    tries.push(("Cut {name} from {batch.pots.with_commas()} to {counted(left, "pot")}", left, 0))
+    for (action, pots, sooner) in tries {
+      crops = plan.crops.map(each => {
+        if each == crop { with_order(crop, batch.sale, pots, batch.early + sooner) } else { each }
+      })
+
+      after = weeks(Plan { ..plan, crops })
+      short = short_on(after, monday)
+      if short >= row.short or after.any(each => each.short > short_on(rows, each.monday)) {
+        continue
+      }
+
+      total = after.sum(each => each.short)
+      found.push(ModelRemedy {
+        line: "{action}: leaves {area_text(short)} sq ft short",
+        rank: (sooner == 0, short, batch.pots - pots, total, sooner, batch.sale, batch.crop),
+      })
+    }
+  }
+
+  found.sorted_by(each => each.rank).map(each => each.line)
+}
+
+// Takes off one pot at a time, until the batch has freed what's lacking or is gone.
+fn pots_after_cut(crop: Crop, batch: ModelBatch, stay: Stay, lack: Area) -> Int {
+  bench = stay.stage.bench
+  alone = Crop { ..crop, orders: Map(), weeks_early: Map() }
+  for pots in reverse 1..batch.pots {
+    smaller = batches(Plan { crops: [with_order(alone, batch.sale, pots, batch.early)] })[0]
+    if batch.space(stay.monday, bench) - smaller.space(stay.monday, bench) >= lack { return pots }
+  }
+
+  0
+}
+
+fn with_order(crop: Crop, sale: Date, pots: Int, early: Int) -> Crop {
+  var orders = copy crop.orders, weeks_early = copy crop.weeks_early
+  _ = orders.swap_remove(sale)
+  _ = weeks_early.swap_remove(sale)
+  if pots > 0 { (orders[sale], weeks_early[sale]) = (pots, early) }
+  Crop { ..crop, orders, weeks_early }
 }
 
 const months = ["Jan", "Feb", "Mar", "Apr", "May", "Jun", "Jul", "Aug", "Sep", "Oct", "Nov", "Dec"]

@@ -88,7 +88,7 @@ pub fn old_sample_file() -> Text { sample_file.utf8_lossy().replace(`"can_hold_w
 
 // The parts of a generated plan. The ranges are small so that batches overlap and benches fill.
 type Few = Int where 0 <= it <= 7
-type Some = Int where 0 <= it <= 99
+pub type Some = Int where 0 <= it <= 99
 pub data StageDraw { weeks: Few, cells: Some, tray: Few, loss: Few, bench: Bench, is_moved: Bool }
 
 const tray_areas: List<TrayArea> = [1.5, 2, 0.33, 1.6, 0.01, 2.75, 1, 100]
