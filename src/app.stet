@@ -5,8 +5,10 @@ import ./calendar { Week }
 import ./forms { Form, Refusal }
 import ./jobs
 import ./plan { Plan }
+import ./remedies { Remedy }
 import ./sheet { BenchWeek, Sheet }
 import ./storage
+import ./verdict { Verdict }
 
 pub table Screen | title: Str | key: Char {
   crops          | "Crops"    | 'c'
@@ -18,6 +20,14 @@ pub table Screen | title: Str | key: Char {
 
 // The outcome of the last key, which is shown until the next.
 pub type Notice = done(Text) | refused(Text)
+
+// The remedies for one week, and the verdict that the selected one would give.
+pub data RemedyList {
+  row: BenchWeek,
+  items: Frozen<List<Remedy>>,
+  selected: Size,
+  verdict: Verdict,
+}
 
 pub type App {
   // Only this module can change these two, so a screen has to go through `change`.
@@ -36,6 +46,8 @@ pub type App {
   pub week_row: Size = 0,
   pub notice: Notice? = none,
   pub form: Form? = none,
+  // It's for the sheet that's shown, so any change closes it.
+  pub readonly remedy_list: RemedyList? = none,
   // The plans that undo goes back to, with the latest last.
   history: List<Frozen<Plan>> = [],
 }
@@ -90,6 +102,52 @@ pub fn App.submit_form(edit self) {
     :stage(fields) => @stage = fields.position
     :greenhouse(_) | :order(_) => {}
   }
+}
+
+pub fn App.list_remedies(edit self, row: BenchWeek) {
+  items = remedies.for_week(@sheet, row.week, @today)
+  if items.is_empty() {
+    @remedy_list = none
+    @notice = if @sheet.shortfall(row) > 0 {
+      :refused("No single change helps this week.")
+    } else {
+      :done("This week isn't short of space.")
+    }
+
+    return
+  }
+
+  verdict = verdict_after(items[0], @sheet.plan)
+  @remedy_list = RemedyList { row, items: Frozen.of(items), selected: 0, verdict }
+}
+
+pub fn App.select_remedy(edit self, index: Size) {
+  edit list = @remedy_list else return
+  if index == list.selected { return }
+  list.selected = index
+  list.verdict = verdict_after(list.items[index], @sheet.plan)
+}
+
+fn verdict_after(remedy: Remedy, take plan: Plan) -> Verdict {
+  remedy.apply(edit plan)
+  Verdict.of(Sheet.new(plan) catch _ { panic("a remedy's batch has been planned") })
+}
+
+pub fn App.close_remedies(edit self) { @remedy_list = none }
+
+pub fn App.take_remedy(edit self) {
+  list = copy (@remedy_list else return)
+  remedy = list.items[list.selected]
+
+  // The list may have been left open since last week.
+  if @is_past(remedy.first_week()) {
+    @list_remedies(list.row)
+    @notice = :refused("Not changed: that sowing week has now passed.")
+    return
+  }
+
+  _ = @change((edit plan) => remedy.apply(edit plan))
+  @week_row = @sheet.weeks.find_min_by(row => (row.week - list.row.week).abs()) else 0
 }
 
 // Returns false, and says why in the notice, if the change is refused.
@@ -192,6 +250,7 @@ fn App.show_sheet(edit self, take sheet: Sheet) {
     @batch_row = found else @batch_row
   }
 
+  @remedy_list = none
   @sheet = Frozen.of(sheet)
 }
 

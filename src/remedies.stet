@@ -4,7 +4,7 @@ import ./batch { Batch }
 import ./calendar { Week }
 import ./forecast { Forecast }
 import ./jobs { area_text, count_text }
-import ./plan { Area, Crop, Plan, Pots }
+import ./plan { Area, Crop, HoldWeeks, Plan, Pots }
 import ./sheet { Sheet }
 
 pub type Remedy {
@@ -73,13 +73,18 @@ pub fn for_week(sheet: Sheet, week: Week, today: Date) -> List<Remedy> {
 
 fn earlier_sowings(crop: Crop, each: Batch, today: Date) -> List<Batch> {
   var found = List<Batch>()
-  for weeks in each.weeks_early + 1..crop.can_hold_weeks + 1 {
-    earlier = Batch.new(crop, each.ready, each.pots, weeks) catch :too_early { break }
-    if calendar.has_passed(earlier.sowing().start, today) { break }
-    found.push(earlier)
+  for further in 1..crop.can_hold_weeks - each.weeks_early + 1 {
+    start = Week.of(each.sowing().start - further) else break
+    if calendar.has_passed(start, today) { break }
+    found.push(replanned(crop, each.ready, each.pots, each.weeks_early + further))
   }
 
   found
+}
+
+// A try has no more pots than a batch that's been planned, and is sown within the calendar.
+fn replanned(crop: Crop, ready: Week, pots: Pots, weeks_early: HoldWeeks) -> Batch {
+  Batch.new(crop, ready, pots, weeks_early) catch _ { panic("a try is within the limits") }
 }
 
 // Returns the batch cut by the fewest pots that leave it no more than `area` in that week, or none
@@ -88,10 +93,7 @@ fn largest_within(crop: Crop, each: Batch, week: Week, area: Area) -> Batch? {
   var best: Batch? = none, low = 0, high: Int = each.pots
   while high - low > 1 {
     pots = (low + high) / 2
-    smaller = Batch.new(crop, each.ready, pots, each.weeks_early) catch _ {
-      panic("a smaller order is within the limits too")
-    }
-
+    smaller = replanned(crop, each.ready, pots, each.weeks_early)
     if smaller.area_on(:heated, week) + smaller.area_on(:unheated, week) <= area {
       (best, low) = (smaller, pots)
     } else {

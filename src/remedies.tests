@@ -1,6 +1,6 @@
 import json
 import ./model
-import ./plan { Greenhouse, HoldWeeks }
+import ./plan { Greenhouse }
 import ./samples {
   CropDraw, PlanDraw, date, held_peppers, old_sample_file, ordered, sample_season, stage, week,
 }

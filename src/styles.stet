@@ -1,4 +1,5 @@
 import extra/tui { Style }
+import ./verdict { Verdict }
 
 pub const plain = Style {}
 pub const muted = Style { dim: true }
@@ -6,3 +7,12 @@ pub const heading = Style { bold: true }
 pub const good = Style { color: :green }
 pub const caution = Style { color: :yellow }
 pub const bad = Style { color: :red, bold: true }
+
+pub fn for_verdict(verdict: Verdict) -> Style {
+  match verdict {
+    :no_orders => muted
+    :fits => good
+    :fits_with_moves(_) => caution
+    :short(_, _) => bad
+  }
+}

@@ -7,6 +7,7 @@ import ./forms { GreenhouseForm }
 import ./screens/benches
 import ./screens/crops
 import ./screens/orders
+import ./screens/room
 import ./screens/sowing
 import ./screens/week
 import ./styles
@@ -23,7 +24,10 @@ pub fn show(edit app: App) {
 
   ui.row(() => {
     for screen in Screen.all {
-      if tab(screen.key, screen.title, app.screen == screen) { app.screen = screen }
+      if tab(screen.key, screen.title, app.screen == screen) {
+        app.screen = screen
+        app.close_remedies()
+      }
     }
 
     if tab('g', "Greenhouse", app.form is some(:greenhouse(_))) {
@@ -31,13 +35,14 @@ pub fn show(edit app: App) {
     }
   })
 
-  verdict_line(Verdict.of(app.sheet))
+  verdict = Verdict.of(app.sheet)
+  ui.label(verdict.sentence(), style: styles.for_verdict(verdict))
   ui.separator()
   ui.column(height: :fill, () => match app.screen {
     :crops => crops.show(edit app)
     :orders => orders.show(edit app)
     :sowing => sowing.show(edit app)
-    :benches => benches.show(edit app)
+    :benches => if app.remedy_list is none { benches.show(edit app) } else { room.show(edit app) }
     :jobs => week.show(edit app)
   })
 
@@ -64,15 +69,4 @@ fn status_line(app: App) {
     some(:done(text)) => ui.text(text, style: styles.good)
     some(:refused(text)) => ui.text(text, style: styles.bad)
   }
-}
-
-fn verdict_line(verdict: Verdict) {
-  style = match verdict {
-    :no_orders => styles.muted
-    :fits => styles.good
-    :fits_with_moves(_) => styles.caution
-    :short(_, _) => styles.bad
-  }
-
-  ui.label(verdict.sentence(), style: style)
 }

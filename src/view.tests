@@ -109,7 +109,9 @@ const key_groups: List<Text> = [
   "p",
   "e",
   "l",
+  "m",
   "se",
+  "b{down}m",
   "c\r\t\t2\r",
   "<",
   ">",

@@ -9,7 +9,7 @@ import /src/sheet { BenchWeek, Sheet }
 import /src/styles
 
 pub fn show(edit app: App) {
-  sheet = app.sheet
+  sheet = copy app.sheet
   if sheet.weeks.is_empty() {
     return ui.text("Press o to enter the pots that you want each week.")
   }
@@ -55,6 +55,7 @@ pub fn show(edit app: App) {
   )
 
   if ui.is_pressed(:enter, help: "the week's jobs") { app.screen = :jobs }
+  if ui.is_pressed(:char('m'), help: "make room") { app.list_remedies(sheet.weeks[app.week_row]) }
   ui.separator()
 
   // There are two warnings at most, and the second may wrap.
