@@ -297,6 +297,102 @@ pub proof fn has_one_stage_a_week(batch: Batch, week: Int) {
   steps_tile(batch.steps, batch.ready, week)
 }
 
+pub proof fn takes_space_only_while_growing(batch: Batch, week: Int, bench: Bench) {
+  claim batch.steps[0].start <= week < batch.ready or tray_space(batch, week, bench) == 0
+
+  has_one_stage_a_week(batch, week)
+}
+
+// However early they are, two batches with the same stages and pots have the same seeds, plants and
+// trays.
+pub proof fn being_early_changes_no_quantity(a: Batch, b: Batch) {
+  require stages_of(a.steps) == stages_of(b.steps) and a.pots == b.pots
+  claim a.steps.size == b.steps.size
+  claim every i, step in a.steps {
+    step.plants == b.steps[i].plants and step.trays == b.steps[i].trays
+  }
+
+  prove every i, step in a.steps { step.plants == b.steps[i].plants } by {
+    if i == 0 {
+      sows_no_more(a, b)
+      sows_no_more(b, a)
+    } else {
+      needs_same_plants(a, b, i)
+    }
+  }
+
+  prove every i, step in a.steps { step.trays == b.steps[i].trays } by { needs_same_trays(a, b, i) }
+}
+
+proof fn sows_no_more(a: Batch, b: Batch) {
+  require stages_of(a.steps) == stages_of(b.steps) and a.pots == b.pots
+  claim a.steps[0].plants <= b.steps[0].plants
+
+  prove stages_of(a.steps)[0] == stages_of(b.steps)[0]
+
+  if a.steps[0].trays > b.steps[0].trays {
+    fewer = a.steps[0].plants - a.steps[0].stage.cells_per_tray
+    more_plants_leave_more(stages_of(a.steps), b.steps[0].plants, fewer)
+  }
+}
+
+proof fn needs_same_plants(a: Batch, b: Batch, i: Int) {
+  require stages_of(a.steps) == stages_of(b.steps) and a.pots == b.pots and 0 < i < a.steps.size
+  claim a.steps[i].plants == b.steps[i].plants
+  decreases a.steps.size - i
+
+  prove stages_of(a.steps)[i] == stages_of(b.steps)[i]
+  prove has_no_spare_plant(a.steps, i, a.pots) and has_no_spare_plant(b.steps, i, b.pots)
+
+  if i + 1 < a.steps.size { needs_same_plants(a, b, i + 1) }
+}
+
+proof fn needs_same_trays(a: Batch, b: Batch, i: Int) {
+  require stages_of(a.steps) == stages_of(b.steps) and 0 <= i < a.steps.size
+  require every at, step in a.steps { step.plants == b.steps[at].plants }
+  claim a.steps[i].trays == b.steps[i].trays
+  decreases i
+
+  prove stages_of(a.steps)[i] == stages_of(b.steps)[i]
+  prove has_right_trays(a.steps, i) and has_right_trays(b.steps, i)
+
+  if i > 0 {
+    prove stages_of(a.steps)[i - 1] == stages_of(b.steps)[i - 1]
+    needs_same_trays(a, b, i - 1)
+  }
+}
+
+// The two are for the same crop and the same sale.
+pub spec fn are_for_same_sale(a: Batch, b: Batch) -> Bool {
+  a.crop == b.crop
+    and a.hardiness == b.hardiness
+    and stages_of(a.steps) == stages_of(b.steps)
+    and a.ready == b.ready
+}
+
+// An order can be planned in just one way, so working it out again gives the same batch.
+pub proof fn is_planned_one_way(a: Batch, b: Batch) {
+  require are_for_same_sale(a, b) and a.pots == b.pots and a.weeks_early == b.weeks_early
+  claim a == b
+
+  being_early_changes_no_quantity(a, b)
+  prove every i, step in a.steps { step == b.steps[i] } by {
+    prove stages_of(a.steps)[i] == stages_of(b.steps)[i]
+    starts_by_weeks_early(a, b, i)
+  }
+}
+
+// Every stage starts sooner by just the weeks that a batch is earlier.
+pub proof fn starts_by_weeks_early(a: Batch, b: Batch, i: Int) {
+  require are_for_same_sale(a, b) and 0 <= i < a.steps.size
+  claim a.steps[i].start + a.weeks_early == b.steps[i].start + b.weeks_early
+  decreases a.steps.size - i
+
+  prove stages_of(a.steps)[i] == stages_of(b.steps)[i]
+
+  if i + 1 < a.steps.size { starts_by_weeks_early(a, b, i + 1) }
+}
+
 pub proof fn steps_start_in_order(batch: Batch) {
   claim batch.steps.strictly_sorted((a, b) => a.start < b.start)
   claim every step in batch.steps { step.start < batch.ready }
