@@ -3,7 +3,8 @@ import ./plan { Plan, Pots }
 import ./samples { PlanDraw, sample_season, week }
 
 test "each kind of bench lacks what's left after the moves outside" {
-  forecast = Forecast.new(Sheet.new(sample_season()))
+  sheet = Sheet.new(sample_season())
+  forecast = Forecast.new(sheet)
   (monday, heated, unheated) = each(
     ("2027-04-05", 0, 0),
     ("2027-04-12", 1040, 0),
