@@ -71,6 +71,10 @@ pub fn Crop.weeks_early_for(self, monday: Date) -> HoldWeeks {
 // An order stays as early as it was, unless it has no pots, which deletes it.
 // allow(slow-guard): it runs once for each change, and so does working out the whole sheet
 pub fn Crop.set_pots(edit self, ready: Week, pots: Pots?) {
+  spec sale = calendar.monday(ready)
+  claim differ_in_order(old self, self, sale) and @orders.get(sale) == pots
+  claim @weeks_early.get(sale) == if pots is none { none } else { (old @weeks_early).get(sale) }
+
   monday = calendar.monday(ready)
   if pots is some(count) {
     @orders[monday] = count
@@ -83,6 +87,9 @@ pub fn Crop.set_pots(edit self, ready: Week, pots: Pots?) {
 // allow(slow-guard): it runs once for each change, and so does working out the whole sheet
 pub fn Crop.set_weeks_early(edit self, ready: Week, weeks: HoldWeeks) {
   require @orders.has(calendar.monday(ready)) and weeks <= @can_hold_weeks
+  spec sale = calendar.monday(ready)
+  claim differ_in_order(old self, self, sale) and identical(@orders, old @orders)
+  claim @weeks_early_for(sale) == weeks
 
   monday = calendar.monday(ready)
   if weeks > 0 {
@@ -90,6 +97,17 @@ pub fn Crop.set_weeks_early(edit self, ready: Week, weeks: HoldWeeks) {
   } else {
     @weeks_early.retain((date, _) => date != monday)
   }
+}
+
+// The crops are the same but for the order for that Monday.
+pub spec fn differ_in_order(a: Crop, b: Crop, monday: Date) -> Bool {
+  (a.name, a.hardiness, a.can_hold_weeks, a.stages)
+      == (b.name, b.hardiness, b.can_hold_weeks, b.stages)
+    and every date: Date {
+      date == monday
+        or (a.orders.get(date) == b.orders.get(date)
+          and a.weeks_early.get(date) == b.weeks_early.get(date))
+    }
 }
 
 // Batches and jobs are told apart by their crop's name.

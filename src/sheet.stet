@@ -239,3 +239,30 @@ pub proof fn has_every_crowded_week(sheet: Sheet, week: Week, bench: Bench) {
     batch.takes_space_only_while_growing(each, week, bench)
   }
 }
+
+pub spec fn is_in_plan(each: Batch, crop: Crop) -> Bool {
+  monday = calendar.monday(each.ready)
+  crop.orders.get(monday) == each.pots and batch.fills_order(each, crop, monday, each.pots)
+}
+
+// The position of the crop that a batch is for.
+pub spec fn crop_position(sheet: Sheet, each: Batch) -> Int {
+  require sheet.batches.has(each)
+  claim 0 <= result < sheet.plan.crops.size and is_in_plan(each, sheet.plan.crops[result])
+
+  sheet.plan.crops.find_where(crop => is_in_plan(each, crop)) else 0
+}
+
+// A batch that fills one of a sheet's orders is in that sheet.
+pub proof fn has_batch(sheet: Sheet, crop: Int, each: Batch) {
+  require 0 <= crop < sheet.plan.crops.size and is_in_plan(each, sheet.plan.crops[crop])
+  claim sheet.batches.has(each)
+
+  prove has_orders_of(sheet.batches, sheet.plan.crops[crop])
+
+  if sheet.batches.first_where(other => {
+    batch.fills_order(other, sheet.plan.crops[crop], calendar.monday(each.ready), each.pots)
+  }) is some(found) {
+    batch.is_planned_one_way(each, found)
+  }
+}
