@@ -51,6 +51,10 @@ pub type App {
   // The plans that undo goes back to, with the latest last.
   history: List<Frozen<Plan>> = [],
 }
+  // The remedies that are listed make room in the sheet that's shown.
+  claim if @remedy_list is some(list) {
+    every remedy in list.items.value { remedies.makes_room(remedy, @sheet.value, list.row.week) }
+  }
   // The plan that's shown changes only to one that was just saved or read from the file.
   claim every method except [show_sheet] {
     identical(@sheet.plan, old @sheet.plan)
@@ -136,6 +140,14 @@ fn verdict_after(remedy: Remedy, take plan: Plan) -> Verdict {
 pub fn App.close_remedies(edit self) { @remedy_list = none }
 
 pub fn App.take_remedy(edit self) {
+  // What's saved is the selected remedy and nothing else, and only if its sowing hasn't passed.
+  claim before storage.save(_, _, saved) {
+    (old @remedy_list) is some(list)
+      and list.items.value.get(list.selected) is some(remedy)
+      and remedies.is_applied(remedy, old @sheet.plan, saved)
+      and not calendar.has_passed(remedy.first_week(), old @today)
+  }
+
   list = copy (@remedy_list else return)
   remedy = list.items[list.selected]
 

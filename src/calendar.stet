@@ -25,7 +25,11 @@ pub fn week_of(date: Date) -> Week? {
   Week.of((date.day_number() - first_monday).floor_div(7))
 }
 
-pub fn has_passed(week: Week, today: Date) -> Bool { monday(week) < today.monday() }
+pub fn has_passed(week: Week, today: Date) -> Bool {
+  claim result == (first_day(week) + 6 < today.day_number())  // Its Sunday is over.
+
+  monday(week) < today.monday()
+}
 
 // As in "3 May".
 pub fn short_name(week: Week) -> Text { zone.format("%-d %b", monday(week).start_of_day()) }
