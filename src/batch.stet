@@ -226,6 +226,7 @@ fn keep_moved_trays(edit steps: List<Step>) {
   claim every i, step in steps { fits_in_trays(step) and has_right_trays(steps, i) }
 
   for index in 1..steps.size {
+    // Only trays change, and never the sowing's.
     invariant differ_in_moved_trays(steps, old steps)
 
     // The steps so far have their right trays, and the rest are untouched.
@@ -328,8 +329,6 @@ proof fn sows_no_more(a: Batch, b: Batch) {
   require stages_of(a.steps) == stages_of(b.steps) and a.pots == b.pots
   claim a.steps[0].plants <= b.steps[0].plants
 
-  prove stages_of(a.steps)[0] == stages_of(b.steps)[0]
-
   if a.steps[0].trays > b.steps[0].trays {
     fewer = a.steps[0].plants - a.steps[0].stage.cells_per_tray
     more_plants_leave_more(stages_of(a.steps), b.steps[0].plants, fewer)
@@ -353,13 +352,9 @@ proof fn needs_same_trays(a: Batch, b: Batch, i: Int) {
   claim a.steps[i].trays == b.steps[i].trays
   decreases i
 
-  prove stages_of(a.steps)[i] == stages_of(b.steps)[i]
   prove has_right_trays(a.steps, i) and has_right_trays(b.steps, i)
 
-  if i > 0 {
-    prove stages_of(a.steps)[i - 1] == stages_of(b.steps)[i - 1]
-    needs_same_trays(a, b, i - 1)
-  }
+  if i > 0 { needs_same_trays(a, b, i - 1) }
 }
 
 // The two are for the same crop and the same sale.
@@ -376,10 +371,7 @@ pub proof fn is_planned_one_way(a: Batch, b: Batch) {
   claim a == b
 
   being_early_changes_no_quantity(a, b)
-  prove every i, step in a.steps { step == b.steps[i] } by {
-    prove stages_of(a.steps)[i] == stages_of(b.steps)[i]
-    starts_by_weeks_early(a, b, i)
-  }
+  prove every i, step in a.steps { step == b.steps[i] }
 }
 
 // Every stage starts sooner by just the weeks that a batch is earlier.
@@ -387,8 +379,6 @@ pub proof fn starts_by_weeks_early(a: Batch, b: Batch, i: Int) {
   require are_for_same_sale(a, b) and 0 <= i < a.steps.size
   claim a.steps[i].start + a.weeks_early == b.steps[i].start + b.weeks_early
   decreases a.steps.size - i
-
-  prove stages_of(a.steps)[i] == stages_of(b.steps)[i]
 
   if i + 1 < a.steps.size { starts_by_weeks_early(a, b, i + 1) }
 }

@@ -149,11 +149,16 @@ pub proof fn is_unchanged(sheet: Sheet, each: Batch, changed: Batch?, week: Week
   }
 
   short_is_of_what_stays_in(sheet, week)
-  batch.takes_space_only_while_growing(each, week, :heated)
-  batch.takes_space_only_while_growing(each, week, :unheated)
-  if changed is some(other) {
-    batch.takes_space_only_while_growing(other, week, :heated)
-    batch.takes_space_only_while_growing(other, week, :unheated)
+
+  // Neither batch takes any space in that week, on either kind of bench.
+  prove every bench: Bench {
+    (is_growing(each, week) or batch.tray_space(each, week, bench) == 0)
+      and if changed is some(other) {
+        is_growing(other, week) or batch.tray_space(other, week, bench) == 0
+      }
+  } by {
+    batch.takes_space_only_while_growing(each, week, bench)
+    if changed is some(other) { batch.takes_space_only_while_growing(other, week, bench) }
   }
 }
 
@@ -177,14 +182,14 @@ proof fn short_is_of_what_stays_in(sheet: Sheet, week: Week) {
   }
 
   prove total_kept_in(sheet, week, :unheated) <= inside
+
+  // If the benches are still too full, all that's allowed outside has gone.
   if inside > greenhouse.unheated_area {
     has_every_crowded_week(sheet, week, :unheated)
     prove outdoors.overlooks_none(sheet.batches, sheet.moves, week, greenhouse)
     prove every each in sheet.batches {
       kept_in(each, week, :unheated, greenhouse) == left_in(each, sheet.moves, week)
     }
-
-    prove total_kept_in(sheet, week, :unheated) == inside
   }
 }
 
@@ -197,11 +202,9 @@ proof fn has_no_load_without_row(sheet: Sheet, week: Week) {
 
   has_every_crowded_week(sheet, week, :heated)
   has_every_crowded_week(sheet, week, :unheated)
-  prove 0
-    <= total_kept_in(sheet, week, :unheated)
-    <= batch.total_space(sheet.batches, week, :unheated)
 }
 
+// Without the batch that's changed, both sheets have the same batches in some order.
 proof fn total_comes_true(
   before: Sheet,
   after: Sheet,
@@ -239,12 +242,9 @@ proof fn order_is_ignored(a: [Batch], b: [Batch], amount: fn(Batch) -> Int) {
   claim a.sum(amount) == b.sum(amount)
   decreases a.size
 
-  if a.size == 0 {
-    prove b.size == 0 or a.has(b[0])
-  } else if b.find(a[0]) is some(at) {
+  if a.size > 0 and b.find(a[0]) is some(at) {
     distinct_without(a, 0, each => (each.crop, each.ready))
     distinct_without(b, at, each => (each.crop, each.ready))
-    sum_without(a, 0, amount)
     sum_without(b, at, amount)
     prove every each in a { each == a[0] or a.without(0).has(each) }
     prove every each in b { each == a[0] or b.without(at).has(each) }

@@ -203,7 +203,6 @@ fn weigh(forecast: Forecast, each: Batch, changed: Batch?, week: Week) -> Remedy
   var remedy = Remedy { batch: each, changed, short, relief: 0 }
   first = remedy.first_week()
   for other in first..each.ready {
-    invariant remedy.batch == each and remedy.changed == changed and remedy.short == short
     invariant every done in first..other {
       lacking_with(forecast.sheet, each, changed, done) <= space_lacking(forecast.sheet, done)
     }
@@ -216,7 +215,6 @@ fn weigh(forecast: Forecast, each: Batch, changed: Batch?, week: Week) -> Remedy
   prove every other: Week {
     lacking_with(forecast.sheet, each, changed, other) <= space_lacking(forecast.sheet, other)
   } by {
-    starts_at_first_week(remedy)
     is_unchanged(forecast.sheet, each, changed, other)
   }
 
@@ -251,8 +249,6 @@ pub proof fn leaves_the_past(remedy: Remedy, before: Sheet, after: Sheet, week: 
   claim space_lacking(after, week) == space_lacking(before, week)
   claim every each in before.batches { each.steps[0].start > week or after.batches.has(each) }
   claim every each in after.batches { each.steps[0].start > week or before.batches.has(each) }
-
-  prove week < remedy.first_week()
 
   starts_at_first_week(remedy)
   changes_one_batch(remedy, before, after)

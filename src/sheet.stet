@@ -258,8 +258,6 @@ pub proof fn has_batch(sheet: Sheet, crop: Int, each: Batch) {
   require 0 <= crop < sheet.plan.crops.size and is_in_plan(each, sheet.plan.crops[crop])
   claim sheet.batches.has(each)
 
-  prove has_orders_of(sheet.batches, sheet.plan.crops[crop])
-
   if sheet.batches.first_where(other => {
     batch.fills_order(other, sheet.plan.crops[crop], calendar.monday(each.ready), each.pots)
   }) is some(found) {
