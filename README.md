@@ -2,7 +2,7 @@
 
 Enter how many pots you want ready each week. `benchplan` works backward to the sowing and repotting
 dates, shows when the plants will outrun your heated and unheated benches, suggests what can move
-outside, and prints each week's jobs.
+outside and what to sow early or cut, and prints each week's jobs.
 
 ```text
 Short of bench space in 3 weeks, first on 12 Apr 2027.
@@ -43,11 +43,33 @@ quits. If the plan is open twice, each copy shows the other's changes.
 | Key | Screen | What you do there |
 |-|-|-|
 | `g` | Greenhouse | Enter your heated and unheated space, and your last frost date. |
-| `c` | Crops | `n` adds a crop with two typical stages to adjust. `a` adds a stage below the cursor, Enter edits and `d` deletes. |
+| `c` | Crops | `n` adds a crop with two typical stages to adjust. `a` adds a stage below the cursor, Enter edits and `d` deletes. A crop's form has the weeks that it can hold. |
 | `o` | Orders | Go to a crop and a week with the arrows, or four weeks at a time with `<` and `>`, and type the pots. `r` repeats them in the next week, and `d` deletes them. |
-| `s` | Sowing | See each batch's sowing date, trays, seeds and repotting dates. |
-| `b` | Benches | See each week's space. Enter opens that week's jobs. |
+| `s` | Sowing | See each batch's sowing date, trays, seeds and repotting dates. `e` sows it a week earlier, and `l` takes a week of that back. |
+| `b` | Benches | See each week's space. Enter opens that week's jobs, and `m` lists ways to make room. |
 | `j` | Jobs | Left and Right change the week. `p` prints it to jobs-DATE.txt in the current folder, and `P` prints all weeks to jobs-all.txt. |
+
+## Making room
+
+A batch can be sown early, by up to the weeks that its crop can hold. Every stage then starts that
+much sooner, and the last runs on until the sale, in the same trays.
+
+On Benches, `m` lists the *remedies* for the selected week. Each sows one batch earlier or cuts one
+order, so that this week's Short falls and no week's rises. Below the list is the verdict that the
+selected one would give. Enter takes it, and Esc goes back.
+
+Two remedies make the sample season fit. A remedy never changes a week that has passed, so this is
+what you'll see up to 7 Mar 2027:
+
+1. Go to 12 Apr, press `m`, and press Enter on the first line. That clears 19 Apr too.
+
+       Sow Tomato for 3 May 2 weeks earlier: leaves 0 sq ft short
+
+2. Go to 3 May, and do the same.
+
+       Cut Tomato for 10 May from 600 to 461 pots: leaves 0 sq ft short
+
+No week is short now, as long as the suggested plants move outside. `u` twice takes both back.
 
 ## What's proved
 
@@ -55,14 +77,16 @@ A *batch* is the pots of one crop for one sale week. These hold for every plan, 
 in or read from the file.
 
 **Sowing**
-- Each order has exactly one batch, with its pots, its sale week, and its crop's stages and
-  hardiness. There are no other batches.
+- Each order has exactly one batch, with its pots, its sale week, its weeks early, and its crop's
+  stages and hardiness. There are no other batches.
 - A batch is sown in whole trays. That sowing covers the target after the stated loss at every stage,
   and one tray fewer wouldn't. Each later stage names just the plants that it needs.
 - A Move has just the trays, and takes just the space, that its batch had the week before. A Repot
   takes the fewest trays for its plants. Either way, the plants fit.
 - From its sowing until it's ready, a batch is in exactly one stage each week, and at other times
   it's in none.
+- A batch is never earlier than its crop can hold. Being early starts every stage that much sooner
+  and lengthens only the last. It never changes the seeds, plants, trays, pots or sale week.
 - A plan is refused as unplannable only if an order would need over a billion seeds, or sowing before
   the year 2000.
 
@@ -84,10 +108,19 @@ in or read from the file.
 - A batch goes outside once at most, and only while the unheated benches are still too full after
   the moves before it. If they stay too full, every batch that may go outside has gone.
 
+**Remedies**
+- With the whole sheet worked out afresh, a listed remedy makes its week's Short fall to its figure,
+  and no week's Short rise. Every other batch stays as it was.
+- A remedy either sows its batch earlier or cuts its pots, and its line has the weeks or the pots,
+  and the figure.
+- Enter saves nothing but the selected remedy, made to the plan that's shown, and only if neither its
+  old nor its new sowing week has passed. So a week that has passed keeps its batches and its Short.
+
 **Jobs**
 - A week's jobs are the sowings, repottings, moves, sales and suggested moves outside of that week,
   once each, and nothing else. No job falls in a week that has no row.
 - A job's line has its batch's seeds or plants and trays, or its pots, or the space that it frees.
+  A sowing says how many weeks early it is, if any.
   A repotting or a move says "or outside" exactly when the batch has been suggested for outdoors by
   that week.
 - A printed page is headed with its row's week, and ends with a line for each of that week's jobs.
@@ -104,11 +137,17 @@ in or read from the file.
 ## What's only tested
 
 The proofs stop at the following. Generated plans are compared with a plain planner, src/model.tests,
-for the rows, the moves, the verdict's words and every printed line.
+for the rows, the moves, the verdict's words, every printed line and every list of remedies.
 
 - That what's typed into a form is what goes into the plan, and that the screens show the proved
   numbers in the right places, and whole at 80 columns.
 - Which batch goes outside first, when there's a choice. The moves aren't always the fewest possible.
+- That no remedy is left off the list, that a cut is by the fewest pots, the order of the list, and
+  the verdict below it. That a remedy leaves the moves outside in past weeks as they were.
+- That `e` and `l` change the selected batch by a week, and that it stays early when its crop is
+  changed.
+- That the list opens within two seconds for 400 batches. It takes under a tenth of a second, even
+  with crops that take eight years.
 - How dates and square feet are written, a page's line of totals, the words and numbers of warnings,
   the order of a week's jobs and of the "Counted" lines that share a date, that a page has no other
   lines, and that printing all weeks gives each row its page.
@@ -119,8 +158,8 @@ for the rows, the moves, the verdict's words and every printed line.
 
 ## What's checked as it runs
 
-- The ranges of numbers, that orders are on Mondays and that crops' names differ, as they're typed
-  or read from the file. The proofs rely on these.
+- The ranges of numbers, that orders are on Mondays, that crops' names differ and that no order is
+  earlier than its crop can hold, as they're typed or read from the file. The proofs rely on these.
 - That the file still holds the plan on the screen, at each save.
 - That a printout's file isn't the plan, and that the plan's file, if there is one, still holds the
   plan on the screen. It's proved that no printout is written without those checks.
