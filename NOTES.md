@@ -2,7 +2,10 @@
 
 ## Open questions about the spec
 
-None.
+- What should `w` do with a batch that's already sown and is as early as its crop can hold, such as
+  any sown Basil in the sample season? The ticket has it wait one more week, and rule 11 forbids
+  that. For now rule 11 wins: the whole change is refused, and names the first such batch to be sold.
+  I can raise the crop's limit on Crops, or put off from a later week.
 
 ## Rules that must always hold
 
@@ -23,6 +26,8 @@ None.
 10. A remedy never changes a week that has passed.
 11. A batch is never earlier than its crop can hold, even in a file edited by hand. Being early never
     changes its seeds, trays, pots or sale week.
+12. Putting off never loses or merges an order, and never changes a batch's pots, seeds or trays.
+13. Putting off never changes the heated or unheated total of a week that has passed.
 
 ## Other rules
 
@@ -82,6 +87,14 @@ None.
   earlier of two that are as near.
 - The list of remedies closes when the plan changes or I go to another screen. If it's left open
   until a remedy's sowing week has passed, that remedy is refused, and the list is worked out again.
+- Putting off moves a crop's orders for the selected week and after it one week later, all or none.
+  A batch whose sowing week has passed keeps its dates, and is one more week early. Any other moves
+  whole and stays as early as it was, even if it's to be sown this week.
+- Putting off is refused if the selected week has passed, if the crop has no order from then on, or
+  if it has one in the calendar's last week.
+- The cursor moves on a week when orders are put off, and an undo doesn't move it back.
+- Putting off can change which batch is counted as outside in a week that has passed, since the
+  choice depends on sale weeks.
 - A plan in the current folder can't be a link that leads out of it. Name the file itself.
 - A printout replaces an earlier one of the same name, but never the plan.
 - At 80 columns, a week's warnings are shown whole, and so are the selected batch's dates and
