@@ -3,7 +3,8 @@ import time { Date }
 import zone
 
 // Weeks are counted from Monday 3 January 2000, and the last one begins on 28 December 2099.
-pub type Week = Int where 0 <= it <= 5217
+pub const last_week = 5217
+pub type Week = Int where 0 <= it <= last_week
 
 const first_monday = 10_959  // as a day number
 

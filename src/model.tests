@@ -188,6 +188,30 @@ fn with_order(crop: Crop, sale: Date, pots: Int, early: Int) -> Crop {
   Crop { ..crop, orders, weeks_early }
 }
 
+// Returns the plan's batches once that crop is put off from that Monday, or none if it's refused.
+pub fn put_off(plan: Plan, crop: Crop, from: Date, today: Date) -> List<ModelBatch>? {
+  var all = batches(plan)
+  if week_on(from) <= today { return none }
+  if not all.any(batch => batch.crop == crop.name and batch.sale >= from) { return none }
+
+  for edit batch in all {
+    if batch.crop != crop.name or batch.sale < from { continue }
+    if week_on(batch.stays[0].monday) <= today {
+      batch.stays.push(Stay { ..batch.stays[batch.stays.size - 1], monday: batch.sale })
+      batch.early += 1
+    } else {
+      for edit stay in batch.stays { stay.monday = week_on(stay.monday) }
+    }
+
+    batch.sale = week_on(batch.sale)
+    if batch.early > crop.can_hold_weeks or batch.sale.year > 2099 { return none }
+  }
+
+  all
+}
+
+fn week_on(monday: Date) -> Date { monday.plus_days(7) else panic("it's near") }
+
 const months = ["Jan", "Feb", "Mar", "Apr", "May", "Jun", "Jul", "Aug", "Sep", "Oct", "Nov", "Dec"]
 
 pub fn day_text(date: Date) -> Text { "{date.day} {months[date.month - 1]}" }
