@@ -44,7 +44,7 @@ quits. If the plan is open twice, each copy shows the other's changes.
 |-|-|-|
 | `g` | Greenhouse | Enter your heated and unheated space, and your last frost date. |
 | `c` | Crops | `n` adds a crop with two typical stages to adjust. `a` adds a stage below the cursor, Enter edits and `d` deletes. A crop's form has the weeks that it can hold. |
-| `o` | Orders | Go to a crop and a week with the arrows, or four weeks at a time with `<` and `>`, and type the pots. `r` repeats them in the next week, and `d` deletes them. |
+| `o` | Orders | Go to a crop and a week with the arrows, or four weeks at a time with `<` and `>`, and type the pots. `r` repeats them in the next week, and `d` deletes them. `w` puts off that week's order and the crop's later ones by a week. |
 | `s` | Sowing | See each batch's sowing date, trays, seeds and repotting dates. `e` sows it a week earlier, and `l` takes a week of that back. |
 | `b` | Benches | See each week's space. Enter opens that week's jobs, and `m` lists ways to make room. |
 | `j` | Jobs | Left and Right change the week. `p` prints it to jobs-DATE.txt in the current folder, and `P` prints all weeks to jobs-all.txt. |
@@ -70,6 +70,18 @@ what you'll see up to 7 Mar 2027:
        Cut Tomato for 10 May from 600 to 461 pots: leaves 0 sq ft short
 
 No week is short now, as long as the suggested plants move outside. `u` twice takes both back.
+
+## Putting off sales
+
+On Orders, `w` moves the selected crop's orders one week later, from the selected week on, with the
+same pots. A batch whose sowing week has passed keeps its dates and waits in its last stage, so it's
+one more week early. Any other batch moves whole. It's one step of undo.
+
+    Put off Tomato: 5 orders, 2 already sown.
+
+Nothing moves if the selected week has passed, if the crop has no order from then on, or if an order
+would leave the calendar. Nor does it if a sown batch would wait longer than its crop can hold. Raise
+that limit on Crops, or put off from a later week.
 
 ## What's proved
 

@@ -110,6 +110,8 @@ const key_groups: List<Text> = [
   "e",
   "l",
   "m",
+  "w",
+  "ow",
   "se",
   "b{down}m",
   "c\r\t\t2\r",
@@ -153,6 +155,7 @@ table Act      | keys: Str {
   change_space | "g{clear}12\r"
   change_frost | "g\t\t{clear}2027-04-15\r"
   change_order | "o250\r"
+  put_off      | "ow"
   delete       | "cd"
   undo         | "u"
   print_week   | "jp"

@@ -4,6 +4,7 @@ import /src/app { App }
 import /src/calendar { Week }
 import /src/forms { OrderForm }
 import /src/plan { Crop }
+import /src/put_off { Tally }
 import /src/styles
 import ./sowing
 
@@ -76,6 +77,7 @@ fn handle_keys(edit app: App, crop: Crop) {
   }
 
   if ui.is_pressed(:char('r'), help: "repeat") { repeat(edit app, order) }
+  if ui.is_pressed(:char('w'), help: "put off") { put_off_orders(edit app, crop) }
   if ui.is_pressed(:char('d'), help: "delete") or ui.is_pressed(:delete) {
     _ = app.change((edit plan) => OrderForm { ..order, pots: "" }.apply(edit plan))
   }
@@ -86,6 +88,16 @@ fn repeat(edit app: App, order: OrderForm) {
   week = Week.of(order.week + 1) else return
   if app.change((edit plan) => OrderForm { ..order, week }.apply(edit plan)) {
     app.sale_week = week
+  }
+}
+
+// allow(slow-guard): it runs once for each change, and so does working out the whole sheet
+fn put_off_orders(edit app: App, crop: Crop) {
+  (index, week, today) = (app.crop, app.sale_week, app.today)
+  var tally = Tally {}
+  if app.change((edit plan) => { tally = put_off.apply(edit plan.crops[index], week, today) }) {
+    app.notice = :done(tally.message(crop.name))
+    move_by(edit app, 1)
   }
 }
 
