@@ -2,15 +2,9 @@
 # Times the list of remedies for 400 batches that are all on the benches in the week that's short.
 # Each can hold 8 weeks, so there are 3,600 tries.
 import datetime
-import fcntl
 import json
-import os
-import pty
-import select
-import struct
-import subprocess
-import termios
-import time
+
+from driver import opened, press
 
 FIRST_SALE = datetime.date(2090, 1, 2)
 
@@ -28,33 +22,15 @@ def write_plan(stage_count, stage_weeks):
         json.dump({"greenhouse": {"heated_area": 5_000_000, "unheated_area": 1000}, "crops": crops}, file)
 
 
-# Types the keys, and returns the seconds until the program has drawn the text.
-def press(terminal, keys, text):
-    start = time.monotonic()
-    os.write(terminal, keys)
-    drawn = b""
-    while text not in drawn:
-        assert select.select([terminal], [], [], 30)[0], (text, drawn)
-        drawn += os.read(terminal, 65536)
-    return time.monotonic() - start
-
-
 # The second plan's crops take eight years.
 for stage_count, stage_weeks in ((2, 6), (8, 52)):
     write_plan(stage_count, stage_weeks)
-    terminal, device = pty.openpty()
-    fcntl.ioctl(device, termios.TIOCSWINSZ, struct.pack("HHHH", 24, 80, 0, 0))
-    program = subprocess.Popen([os.environ["PROGRAM"], "plan.json"], stdin=device, stdout=device)
-    try:
-        press(terminal, b"", b"quit")
+    with opened("plan.json") as terminal:
         end, up = b"\x1b[F", b"\x1b[A"
         seconds = press(terminal, end + up * 4 + b"m", b"leaves")
         print(f"{stage_count} stages of {stage_weeks} weeks: {seconds:.2f} s")
         assert seconds < 2, seconds
         press(terminal, b"\r", b"Outside")
-    finally:
-        program.kill()
-        program.wait()
 
     with open("plan.json") as file:
         assert sum(len(crop["orders"]) for crop in json.load(file)["crops"]) == 399
