@@ -1,9 +1,11 @@
 // Puts off a crop's sales by a week.
 import time { Date }
+import ./batch { Batch, total_space, tray_space }
 import ./calendar { Week }
 import ./forms { Refusal }
 import ./jobs { count_text }
-import ./plan { Crop, HoldWeeks }
+import ./plan { Bench, Crop, HoldWeeks, Plan }
+import ./sheet { Sheet }
 
 // How many orders were put off, and how many of those were already sown.
 pub data Tally { orders: Size = 0, sown: Size = 0 }
@@ -12,9 +14,71 @@ pub fn Tally.message(self, crop: Str) -> Text {
   "Put off {crop}: {count_text(@orders, "order")}, {@sown.with_commas()} already sown."
 }
 
+// The order for that week is sown, by the weeks that its stages take and that it's early.
+spec fn was_sown(crop: Crop, ready: Week, today: Date) -> Bool {
+  early = crop.weeks_early_for(calendar.monday(ready))
+  sowing = ready - early - crop.stages.sum(stage => stage.weeks)
+  calendar.first_day(0) + 7 * sowing + 6 < today.day_number()
+}
+
+spec fn has_order(crop: Crop, ready: Week) -> Bool { crop.orders.has(calendar.monday(ready)) }
+
+// The order would leave the calendar, or wait longer than its crop can hold.
+spec fn is_stuck(crop: Crop, ready: Week, today: Date) -> Bool {
+  early = crop.weeks_early_for(calendar.monday(ready))
+  has_order(crop, ready)
+    and (ready == calendar.last_week
+      or (was_sown(crop, ready, today) and early == crop.can_hold_weeks))
+}
+
+// What the crop has for that week, once it's put off from `from`.
+spec fn pots_after(crop: Crop, from: Week, week: Week) -> Int? {
+  if week < from { return crop.orders.get(calendar.monday(week)) }
+  if week == from { none } else { crop.orders.get(calendar.monday(week - 1)) }
+}
+
+spec fn early_after(crop: Crop, from: Week, today: Date, week: Week) -> Int {
+  if week < from { return crop.weeks_early_for(calendar.monday(week)) }
+  if week == from or not has_order(crop, week - 1) { return 0 }
+  crop.weeks_early_for(calendar.monday(week - 1))
+    + if was_sown(crop, week - 1, today) { 1 } else { 0 }
+}
+
+// Each order from that week on is a week later, and one more week early if it's sown. The rest of
+// the crop is as it was.
+spec fn is_put_off(before: Crop, after: Crop, from: Week, today: Date) -> Bool {
+  (before.name, before.hardiness, before.can_hold_weeks, before.stages)
+      == (after.name, after.hardiness, after.can_hold_weeks, after.stages)
+    and not has_order(before, calendar.last_week)
+    and every week: Week {
+      after.orders.get(calendar.monday(week)) == pots_after(before, from, week)
+        and after.weeks_early_for(calendar.monday(week)) == early_after(before, from, today, week)
+    }
+}
+
+// The crop at that index is put off, and nothing else is different.
+pub spec fn is_applied(before: Plan, after: Plan, index: Int, from: Week, today: Date) -> Bool {
+  before.greenhouse == after.greenhouse
+    and before.crops.size == after.crops.size
+    and 0 <= index < before.crops.size
+    and every at, crop in before.crops {
+      if at == index {
+        is_put_off(crop, after.crops[at], from, today)
+      } else {
+        identical(crop, after.crops[at])
+      }
+    }
+}
+
 // Moves the orders for that week and after it one week later, or else refuses and moves none.
 // allow(slow-guard): it runs once for each change, and so does working out the whole sheet
 pub fn apply(edit crop: Crop, from: Week, today: Date) -> Tally {
+  claim if succeeds { is_put_off(old crop, crop, from, today) } else { identical(crop, old crop) }
+  claim succeeds
+    == (not calendar.has_passed(from, today)
+      and (any ready: Week { ready >= from and has_order(old crop, ready) })
+      and (every ready: Week { ready < from or not is_stuck(old crop, ready, today) }))
+
   if calendar.has_passed(from, today) {
     fail Refusal { message: "The week of {calendar.full_name(from)} has passed." }
   }
@@ -25,6 +89,21 @@ pub fn apply(edit crop: Crop, from: Week, today: Date) -> Tally {
   var weeks_early = crop.weeks_early.filter((monday, _) => monday < first)
   var tally = Tally {}
   for ready in from..calendar.last_week + 1 {
+    // The orders before `ready` have moved, and there's nothing yet after where they've gone.
+    invariant every week: Week {
+      monday = calendar.monday(week)
+      if week <= ready {
+        orders.get(monday) == pots_after(crop, from, week)
+          and (weeks_early.get(monday) else 0) == early_after(crop, from, today, week)
+      } else {
+        not orders.has(monday) and not weeks_early.has(monday)
+      }
+    }
+
+    invariant every done: Week { not (from <= done < ready and is_stuck(crop, done, today)) }
+    invariant (tally.orders > 0)
+      == any done: Week { from <= done < ready and has_order(crop, done) }
+
     pots = crop.orders.get(calendar.monday(ready)) else continue
     sale = calendar.monday(week_after(crop, ready))
     var weeks = crop.weeks_early_for(calendar.monday(ready))
@@ -53,6 +132,8 @@ fn week_after(crop: Crop, ready: Week) -> Week {
 }
 
 fn is_sown(crop: Crop, ready: Week, today: Date) -> Bool {
+  claim result == was_sown(crop, ready, today)
+
   weeks = crop.stages.sum(stage => stage.weeks) + crop.weeks_early_for(calendar.monday(ready))
   calendar.has_passed(Week.of(ready - weeks) else panic("the crop has been planned"), today)
 }

@@ -5,6 +5,7 @@ import /src/calendar { Week }
 import /src/forms { OrderForm }
 import /src/plan { Crop }
 import /src/put_off { Tally }
+import /src/storage
 import /src/styles
 import ./sowing
 
@@ -93,6 +94,12 @@ fn repeat(edit app: App, order: OrderForm) {
 
 // allow(slow-guard): it runs once for each change, and so does working out the whole sheet
 fn put_off_orders(edit app: App, crop: Crop) {
+  // All that's saved is the selected crop put off from the selected week, which hasn't passed.
+  claim before storage.save(_, _, saved) {
+    put_off.is_applied(old app.sheet.plan, saved, old app.crop, old app.sale_week, old app.today)
+      and not calendar.has_passed(old app.sale_week, old app.today)
+  }
+
   (index, week, today) = (app.crop, app.sale_week, app.today)
   var tally = Tally {}
   if app.change((edit plan) => { tally = put_off.apply(edit plan.crops[index], week, today) }) {
