@@ -128,6 +128,18 @@ in or read from the file.
 - Enter saves nothing but the selected remedy, made to the plan that's shown, and only if neither its
   old nor its new sowing week has passed. So a week that has passed keeps its batches and its Short.
 
+**Putting off**
+- `w` saves nothing but the selected crop put off from the selected week, and only if that week hasn't
+  passed.
+- With the whole sheet worked out afresh, each of that crop's batches from that week on is sold a week
+  later, with the same pots, seeds, plants and trays. If its sowing week has passed, every stage starts
+  when it did, and it's one more week early. If not, every stage starts a week later, and it's as early
+  as it was. Every other batch stays as it was, and none is lost, merged or added.
+- A week that has passed keeps its heated and unheated totals.
+- A crop's orders are moved all or none. The rule refuses exactly when the week has passed, there's no
+  order from then on, one is in the calendar's last week, or one that's to move is sown and already as
+  early as its crop can hold. That `w` saves whatever the rule accepts is only tested.
+
 **Jobs**
 - A week's jobs are the sowings, repottings, moves, sales and suggested moves outside of that week,
   once each, and nothing else. No job falls in a week that has no row.
@@ -149,7 +161,8 @@ in or read from the file.
 ## What's only tested
 
 The proofs stop at the following. Generated plans are compared with a plain planner, src/model.tests,
-for the rows, the moves, the verdict's words, every printed line and every list of remedies.
+for the rows, the moves, the verdict's words, every printed line, every list of remedies and the
+batches that are put off.
 
 - That what's typed into a form is what goes into the plan, and that the screens show the proved
   numbers in the right places, and whole at 80 columns.
@@ -160,6 +173,8 @@ for the rows, the moves, the verdict's words, every printed line and every list 
   changed.
 - That the list opens within two seconds for 400 batches. It takes under a tenth of a second, even
   with crops that take eight years.
+- The counts in the message for `w`, the reason that it gives for a refusal, and that the cursor moves
+  on a week.
 - How dates and square feet are written, a page's line of totals, the words and numbers of warnings,
   the order of a week's jobs and of the "Counted" lines that share a date, that a page has no other
   lines, and that printing all weeks gives each row its page.

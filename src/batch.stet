@@ -383,6 +383,16 @@ pub proof fn starts_by_weeks_early(a: Batch, b: Batch, i: Int) {
   if i + 1 < a.steps.size { starts_by_weeks_early(a, b, i + 1) }
 }
 
+// A stage starts before the sale by its own weeks, those of the later stages and the weeks early.
+pub proof fn starts_before_sale(batch: Batch, i: Int) {
+  require 0 <= i < batch.steps.size
+  claim batch.steps[i].start
+    == batch.ready - batch.weeks_early - stages_of(batch.steps)[i..].sum(stage => stage.weeks)
+  decreases batch.steps.size - i
+
+  if i + 1 < batch.steps.size { starts_before_sale(batch, i + 1) }
+}
+
 pub proof fn steps_start_in_order(batch: Batch) {
   claim batch.steps.strictly_sorted((a, b) => a.start < b.start)
   claim every step in batch.steps { step.start < batch.ready }

@@ -147,3 +147,204 @@ fn held_longer(crop: Crop, ready: Week) -> HoldWeeks {
   (wait, limit) = (count_text(weeks, "week"), count_text(crop.can_hold_weeks, "week"))
   fail Refusal { message: "{batch} is already sown and would wait {wait}, but can hold {limit}." }
 }
+
+spec fn is_moved(each: Batch, crop: Str, from: Week) -> Bool {
+  each.crop == crop and each.ready >= from
+}
+
+// The batch is sold a week later, with the same pots, seeds, plants and trays. If it's sown, every
+// stage starts when it did and the batch waits. If not, every stage starts a week later.
+spec fn is_week_later(later: Batch, each: Batch, today: Date) -> Bool {
+  wait = if calendar.has_passed(each.steps[0].start, today) { 1 } else { 0 }
+  (later.crop, later.hardiness, later.pots) == (each.crop, each.hardiness, each.pots)
+    and later.ready == each.ready + 1
+    and later.weeks_early == each.weeks_early + wait
+    and later.steps.size == each.steps.size
+    and every i, step in each.steps {
+      (later.steps[i].stage, later.steps[i].plants, later.steps[i].trays)
+          == (step.stage, step.plants, step.trays)
+        and later.steps[i].start == step.start + 1 - wait
+    }
+}
+
+spec fn becomes(each: Batch, other: Batch, crop: Str, from: Week, today: Date) -> Bool {
+  if is_moved(each, crop, from) { is_week_later(other, each, today) } else { other == each }
+}
+
+// In a whole new sheet, each batch is as it was or a week later, and none is lost, merged or added.
+pub proof fn keeps_every_batch(before: Sheet, after: Sheet, index: Int, from: Week, today: Date) {
+  require is_applied(before.plan, after.plan, index, from, today)
+
+  spec crop = before.plan.crops[index].name
+  claim every each in before.batches {
+    any other in after.batches { becomes(each, other, crop, from, today) }
+  }
+
+  claim every other in after.batches {
+    any each in before.batches { becomes(each, other, crop, from, today) }
+  }
+
+  prove every each in before.batches {
+    any other in after.batches { becomes(each, other, crop, from, today) }
+  } by {
+    is_kept(before, after, index, from, today, each)
+  }
+
+  prove every other in after.batches {
+    any each in before.batches { becomes(each, other, crop, from, today) }
+  } by {
+    is_not_new(before, after, index, from, today, other)
+  }
+}
+
+proof fn is_kept(before: Sheet, after: Sheet, index: Int, from: Week, today: Date, each: Batch) {
+  require is_applied(before.plan, after.plan, index, from, today) and before.batches.has(each)
+
+  spec crop = before.plan.crops[index].name
+  claim any other in after.batches { becomes(each, other, crop, from, today) }
+
+  at = sheet.crop_position(before, each)
+  if is_moved(each, crop, from) {
+    prove at == index and each.ready < calendar.last_week
+    later = sheet.batch_of(after, at, each.ready + 1)
+    moves_one_batch(before.plan.crops[at], after.plan.crops[at], from, today, each, later)
+  } else {
+    if at == index {
+      keeps_earlier_order(before.plan.crops[at], after.plan.crops[at], from, today, each)
+    }
+
+    sheet.has_batch(after, at, each)
+  }
+}
+
+proof fn is_not_new(
+  before: Sheet,
+  after: Sheet,
+  index: Int,
+  from: Week,
+  today: Date,
+  other: Batch,
+) {
+  require is_applied(before.plan, after.plan, index, from, today) and after.batches.has(other)
+
+  spec crop = before.plan.crops[index].name
+  claim any each in before.batches { becomes(each, other, crop, from, today) }
+
+  at = sheet.crop_position(after, other)
+  if is_moved(other, crop, from) {
+    prove at == index
+    prove pots_after(before.plan.crops[at], from, other.ready) == other.pots
+    each = sheet.batch_of(before, at, other.ready - 1)
+    moves_one_batch(before.plan.crops[at], after.plan.crops[at], from, today, each, other)
+  } else {
+    if at == index {
+      keeps_earlier_order(before.plan.crops[at], after.plan.crops[at], from, today, other)
+    }
+
+    sheet.has_batch(before, at, other)
+  }
+}
+
+proof fn keeps_earlier_order(before: Crop, after: Crop, from: Week, today: Date, each: Batch) {
+  require is_put_off(before, after, from, today) and each.ready < from
+  claim sheet.is_in_plan(each, before) == sheet.is_in_plan(each, after)
+
+  prove after.orders.get(calendar.monday(each.ready)) == pots_after(before, from, each.ready)
+  prove after.weeks_early_for(calendar.monday(each.ready))
+    == early_after(before, from, today, each.ready)
+}
+
+proof fn moves_one_batch(
+  before: Crop,
+  after: Crop,
+  from: Week,
+  today: Date,
+  each: Batch,
+  later: Batch,
+) {
+  require is_put_off(before, after, from, today)
+    and from <= each.ready
+    and later.ready == each.ready + 1
+  require sheet.is_in_plan(each, before) and sheet.is_in_plan(later, after)
+  claim is_week_later(later, each, today)
+
+  batch.being_early_changes_no_quantity(later, each)
+  batch.starts_before_sale(each, 0)
+  prove was_sown(before, each.ready, today) == calendar.has_passed(each.steps[0].start, today)
+  prove later.weeks_early == early_after(before, from, today, later.ready)
+  prove every i, step in each.steps {
+    later.steps[i].start + later.weeks_early == step.start + each.weeks_early + 1
+  } by {
+    batch.starts_before_sale(each, i)
+    batch.starts_before_sale(later, i)
+  }
+}
+
+// A week that has passed has the same total on either kind of bench.
+pub proof fn keeps_past_totals(
+  before: Sheet,
+  after: Sheet,
+  index: Int,
+  from: Week,
+  today: Date,
+  week: Week,
+  bench: Bench,
+) {
+  require is_applied(before.plan, after.plan, index, from, today)
+  require calendar.has_passed(week, today) and not calendar.has_passed(from, today)
+  claim total_space(after.batches, week, bench) == total_space(before.batches, week, bench)
+
+  keeps_every_batch(before, after, index, from, today)
+  have_same_total(
+    before.batches,
+    after.batches,
+    before.plan.crops[index].name,
+    from,
+    today,
+    week,
+    bench,
+  )
+}
+
+proof fn have_same_total(
+  a: [Batch],
+  b: [Batch],
+  crop: Str,
+  from: Week,
+  today: Date,
+  week: Week,
+  bench: Bench,
+) {
+  require batch.are_distinct(a) and batch.are_distinct(b)
+  require every each in a {
+    any other in b { becomes(each, other, crop, from, today) }
+  }
+
+  require every other in b {
+    any each in a { becomes(each, other, crop, from, today) }
+  }
+
+  require calendar.has_passed(week, today) and not calendar.has_passed(from, today)
+  claim total_space(b, week, bench) == total_space(a, week, bench)
+  decreases a.size
+
+  if a.size > 0 and b.find_where(other => becomes(a[0], other, crop, from, today)) is some(at) {
+    distinct_without(a, 0, each => (each.crop, each.ready))
+    distinct_without(b, at, each => (each.crop, each.ready))
+    sum_without(a, 0, each => tray_space(each, week, bench).units)
+    sum_without(b, at, each => tray_space(each, week, bench).units)
+    if is_moved(a[0], crop, from) { takes_same_space(b[at], a[0], today, week, bench) }
+    prove every each in a { each == a[0] or a.without(0).has(each) }
+    prove every each in b { each == b[at] or b.without(at).has(each) }
+    have_same_total(a.without(0), b.without(at), crop, from, today, week, bench)
+  }
+}
+
+proof fn takes_same_space(later: Batch, each: Batch, today: Date, week: Week, bench: Bench) {
+  require is_week_later(later, each, today)
+  require calendar.has_passed(week, today) and not calendar.has_passed(each.ready, today)
+  claim tray_space(later, week, bench) == tray_space(each, week, bench)
+
+  batch.takes_space_only_while_growing(each, week, bench)
+  batch.takes_space_only_while_growing(later, week, bench)
+}

@@ -253,6 +253,18 @@ pub spec fn crop_position(sheet: Sheet, each: Batch) -> Int {
   sheet.plan.crops.find_where(crop => is_in_plan(each, crop)) else 0
 }
 
+// The batch for one of a sheet's orders.
+pub spec fn batch_of(sheet: Sheet, crop: Int, ready: Week) -> Batch {
+  require 0 <= crop < sheet.plan.crops.size
+  require sheet.plan.crops[crop].orders.has(calendar.monday(ready))
+  claim sheet.batches.has(result) and result.ready == ready
+  claim is_in_plan(result, sheet.plan.crops[crop])
+
+  sheet.batches.first_where(
+    each => each.ready == ready and is_in_plan(each, sheet.plan.crops[crop])
+  ) else sheet.batches[0]
+}
+
 // A batch that fills one of a sheet's orders is in that sheet.
 pub proof fn has_batch(sheet: Sheet, crop: Int, each: Batch) {
   require 0 <= crop < sheet.plan.crops.size and is_in_plan(each, sheet.plan.crops[crop])
