@@ -274,9 +274,6 @@ proof fn moves_one_batch(
   prove later.weeks_early == early_after(before, from, today, later.ready)
   prove every i, step in each.steps {
     later.steps[i].start + later.weeks_early == step.start + each.weeks_early + 1
-  } by {
-    batch.starts_before_sale(each, i)
-    batch.starts_before_sale(later, i)
   }
 }
 
@@ -328,14 +325,11 @@ proof fn have_same_total(
   claim total_space(b, week, bench) == total_space(a, week, bench)
   decreases a.size
 
+  // The first batch takes the same space as the one that it becomes, and the rest pair off too.
   if a.size > 0 and b.find_where(other => becomes(a[0], other, crop, from, today)) is some(at) {
     distinct_without(a, 0, each => (each.crop, each.ready))
     distinct_without(b, at, each => (each.crop, each.ready))
-    sum_without(a, 0, each => tray_space(each, week, bench).units)
-    sum_without(b, at, each => tray_space(each, week, bench).units)
     if is_moved(a[0], crop, from) { takes_same_space(b[at], a[0], today, week, bench) }
-    prove every each in a { each == a[0] or a.without(0).has(each) }
-    prove every each in b { each == b[at] or b.without(at).has(each) }
     have_same_total(a.without(0), b.without(at), crop, from, today, week, bench)
   }
 }
@@ -345,6 +339,8 @@ proof fn takes_same_space(later: Batch, each: Batch, today: Date, week: Week, be
   require calendar.has_passed(week, today) and not calendar.has_passed(each.ready, today)
   claim tray_space(later, week, bench) == tray_space(each, week, bench)
 
+  // A batch that isn't sown takes no space that week, before or after. A sown one only gains a week
+  // that hasn't passed.
   batch.takes_space_only_while_growing(each, week, bench)
   batch.takes_space_only_while_growing(later, week, bench)
 }
