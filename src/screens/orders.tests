@@ -253,3 +253,14 @@ test "a w that's typed into a form puts nothing off" {
   driver.press("o{each("\r", "g")}w")
   expect driver.plan() == spring()
 }
+
+test "if a past week's move outside goes to another batch, this week's page says so" {
+  var plan = spring()
+  plan.crops[1] = Crop { ..plan.crops[0], name: "Viola" }
+  var driver = opened(plan, "2027-04-19")
+  counted = "Counted as outside since 12 Apr:"
+  expect driver.page("2027-04-19").contains("{counted} Pansy for 3 May, 15 sq ft")
+  driver.press("c\r\t\t1\row")
+  expect driver.shows("Put off Pansy: 1 order, 1 already sown.")
+  expect driver.page("2027-04-19").contains("{counted} Viola for 3 May, 15 sq ft")
+}
