@@ -86,7 +86,10 @@ that limit on Crops, or put off from a later week.
 ## What's proved
 
 A *batch* is the pots of one crop for one sale week. These hold for every plan, once it's been typed
-in or read from the file.
+in or read from the file. They rule out a wrong answer, but not a crash.
+
+A week has *passed* once its Sunday is over. The rules take today's date as given: reading it from
+the computer's clock and time zone is neither proved nor tested.
 
 **Sowing**
 - Each order has exactly one batch, with its pots, its sale week, its weeks early, and its crop's
@@ -121,24 +124,25 @@ in or read from the file.
   the moves before it. If they stay too full, every batch that may go outside has gone.
 
 **Remedies**
-- With the whole sheet worked out afresh, a listed remedy makes its week's Short fall to its figure,
-  and no week's Short rise. Every other batch stays as it was.
-- A remedy either sows its batch earlier or cuts its pots, and its line has the weeks or the pots,
-  and the figure.
-- Enter saves nothing but the selected remedy, made to the plan that's shown, and only if neither its
-  old nor its new sowing week has passed. So a week that has passed keeps its batches and its Short.
+- Taking a listed remedy lowers its week's Short to the figure on its line, and raises no week's
+  Short. Every other batch stays as it was.
+- A remedy either sows its batch earlier or cuts its pots. Its line says by how many weeks or to how
+  many pots, and what Short it leaves.
+- Taking a remedy saves that change and no other, and only if neither the batch's old sowing week nor
+  its new one has passed. So a week that has passed keeps its batches and its Short.
 
 **Putting off**
-- `w` saves nothing but the selected crop put off from the selected week, and only if that week hasn't
-  passed.
-- With the whole sheet worked out afresh, each of that crop's batches from that week on is sold a week
-  later, with the same pots, seeds, plants and trays. If its sowing week has passed, every stage starts
-  when it did, and it's one more week early. If not, every stage starts a week later, and it's as early
-  as it was. Every other batch stays as it was, and none is lost, merged or added.
-- A week that has passed keeps its heated and unheated totals.
-- A crop's orders are moved all or none. The rule refuses exactly when the week has passed, there's no
-  order from then on, one is in the calendar's last week, or one that's to move is sown and already as
-  early as its crop can hold. That `w` saves whatever the rule accepts is only tested.
+- Putting off moves all of the selected crop's orders from the selected week on, or none of them, and
+  saves no other change.
+- Each of those batches is sold a week later, with the same pots, seeds, plants and trays. Every other
+  batch stays as it was, and none is lost, merged or added.
+- If a batch's sowing week has passed, every stage starts when it did, and it's one more week early.
+  If not, every stage starts a week later, and it's as early as it was.
+- A week that has passed keeps its heated and unheated totals. Its moves outside and its Short can
+  change.
+- Putting off is ruled out in just four cases: the selected week has passed, the crop has no order
+  from then on, it has one in the calendar's last week, or a sown batch would wait longer than the
+  crop can hold.
 
 **Jobs**
 - A week's jobs are the sowings, repottings, moves, sales and suggested moves outside of that week,
@@ -147,10 +151,10 @@ in or read from the file.
   A sowing says how many weeks early it is, if any.
   A repotting or a move says "or outside" exactly when the batch has been suggested for outdoors by
   that week.
-- A printed page is headed with its row's week, and ends with a line for each of that week's jobs.
-  Just before those, it has a "Counted as outside" line for each batch that was suggested for
-  outdoors in an earlier week and isn't yet ready, earliest first, with the week of the suggestion
-  and the space that the batch now takes.
+- A page is headed with its week, and ends with a line for each of that week's jobs.
+- Just before the jobs, a page has a "Counted as outside" line for each batch that was suggested for
+  outdoors in an earlier week and isn't yet ready, earliest first. The line has the week of the
+  suggestion and the space that the batch now takes.
 - The space on a page's "Counted as outside" lines and Outside jobs adds up to that week's Outside.
 
 **Saving**
@@ -166,18 +170,21 @@ batches that are put off.
 
 - That what's typed into a form is what goes into the plan, and that the screens show the proved
   numbers in the right places, and whole at 80 columns.
+- That each key calls on the right rule, and that an allowed change goes through. For `w` and for
+  Enter on a remedy, the proofs limit what can be saved, but don't say that anything is.
+- That the file written by `p` or `P` holds the selected week's page, or every page.
 - Which batch goes outside first, when there's a choice. The moves aren't always the fewest possible.
 - That no remedy is left off the list, that a cut is by the fewest pots, the order of the list, and
   the verdict below it. That a remedy leaves the moves outside in past weeks as they were.
 - That `e` and `l` change the selected batch by a week, and that it stays early when its crop is
   changed.
-- That the list opens within two seconds for 400 batches. It takes under a tenth of a second, even
-  with crops that take eight years.
+- That the list of remedies opens within two seconds for 400 batches. It takes under a tenth of a
+  second, even with crops that take eight years.
 - The counts in the message for `w`, the reason that it gives for a refusal, and that the cursor moves
   on a week.
 - How dates and square feet are written, a page's line of totals, the words and numbers of warnings,
-  the order of a week's jobs and of the "Counted" lines that share a date, that a page has no other
-  lines, and that printing all weeks gives each row its page.
+  the order of a week's jobs and of the "Counted" lines that share a date, and that a page has no
+  other lines.
 - That a saved plan reads back the same, that undo goes to the right plan, and that a save never
   overwrites another copy's change or leaves a damaged file. The tests include a full disk, a failure
   at each step of a save, power cuts and two copies at once.
@@ -190,5 +197,5 @@ batches that are put off.
 - That the file still holds the plan on the screen, at each save.
 - That a printout's file isn't the plan, and that the plan's file, if there is one, still holds the
   plan on the screen. It's proved that no printout is written without those checks.
-- That a total doesn't overflow. The proofs don't rule out a panic, but only a wrong answer. It takes
+- That a total isn't too large to count. If it were, the program would stop with an error. That takes
   about 900,000 of the largest batches in one week.
