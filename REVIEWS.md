@@ -42,3 +42,45 @@ season with every date 13 weeks sooner, so that today stands for 8 Apr.
    Tomato to "Tomato 'Brandywine Pink'", and add a copy called "Tomato 'Brandywine Red'". At 80 columns,
    `m` on 3 May lists "Cut Tomato 'Brandywine … for 10 May from 600 to 0 pots" twice. Nothing on that
    screen says whose order Enter will delete.
+
+## 7 Jan 2027, at 723bdee
+
+**One bug found, a small one.** This review looked where the last didn't, in the built program:
+
+- The cursor on Sowing after `w` and `u`, for each batch of three crops. Clicks, a form over the list
+  of remedies, terminals from 8 to 70 rows, and names of up to 170 letters.
+- A shifted clock: Sunday midnight passing while it's open, in three time zones, two of them on the
+  day that the clocks change. `w` on each side of it, a remedy left open over it, and a second season.
+- Writes, syncs and renames made to fail, as on a full disk. 100 kills during a run of saves, a closed
+  terminal, and a file changed during Ctrl-Z. No plan was lost or damaged. Power cuts weren't tried.
+- 25 odd ways to type a number, and 22 edits of the file by hand.
+- 2,000 crops, orders for every week until 2099, and 30 stages of 104 weeks. No key took over 1.3 s.
+
+### Bug: on Sowing, the cursor leaves its batch when `w` is undone
+
+- **Input.** Open the sample season on 7 Jan 2027. Press `o`, Down 4 times and `w`, which puts off
+  Petunia. Press `s` and Down 10 times, to "Petunia: 400 pots ready on 24 May 2027". Press `u`, then `e`.
+- **Right answer.** After `u`, the cursor is on the same 400 petunias, now for 17 May, and `e` sows
+  them earlier. NOTES.md says, "While Sowing is open, the cursor stays with its batch through any
+  change, including an undo." By README.md, a batch that's put off is the same batch, sold a week later.
+- **What it did.** After `u`, the cursor was on "Tomato: 300 pots ready on 3 May 2027". `e` then sowed
+  those tomatoes a week early, and saved that. The screen does show the wrong batch, and `u` takes it back.
+- **Also seen.** The cursor left its batch in all 13 tries. Mostly it went to the crop's next one, as
+  from Petunia's 300 pots for 3 May to its 500, which is easier to miss. A `w` in a second copy does it
+  too: putting off Tomato there moved this copy's cursor from Tomato for 3 May to Lettuce for 26 Apr.
+
+### For the owner to decide
+
+NOTES.md allows both of these, but they could hurt. The five above are still open.
+
+6. **Lengthening a stage in mid-season can drop this week's sowing, with no warning.** On 31 Mar, in the
+   sample season, Jobs says to sow Tomato for 17 May. Change Tomato's Plug from 3 weeks to 4. That
+   sowing moves to 22 Mar, a page that's already done, and this week has Tomato for 24 May in its place.
+   Crops and Jobs don't say that 600 pots will now never be sown, and `w` counts them as already sown.
+   The only hint is "its sowing week has passed", as on the batches that really were.
+7. **A plan that's kept for a second season is judged by the first.** On 6 Jan 2028, have 140 sq ft
+   unheated, 260 heated, and a tender crop with 1,800 pots for both 7 Jun 2027 and 5 Jun 2028. It spends
+   2 weeks heated in trays of 128 and 4 unheated in trays of 18, at 1.6 sq ft and with no losses. Change
+   the frost date from 8 May 2027 to 6 May 2028, and the verdict is "Short of bench space in 4 weeks,
+   first on 10 May 2027", though each spring fits with its own date. Orders also opens on the oldest
+   sale, and its columns have no year: in the sample season, pots typed under "5 Apr" replaced 2027's.
