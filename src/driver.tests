@@ -2,7 +2,7 @@
 import extra/term_ui as ui
 import ./app { App }
 import ./plan { Plan }
-import ./samples { date }
+import ./samples { date, week }
 import ./sheet { Sheet }
 import ./view
 
@@ -35,6 +35,19 @@ pub fn Driver.press(edit self, keys: Str) {
 pub fn Driver.wait(edit self, time: Duration) {
   @session.advance(time)
   @press("")
+}
+
+// Goes to that crop and week on Orders.
+pub fn Driver.select(edit self, crop: Str, monday: Str) {
+  weeks = week(monday) - @app.sale_week
+  across = if weeks < 0 { left.repeat(-weeks) } else { right.repeat(weeks) }
+  @press("o\x1b[H{down.repeat(@plan().crop_index(crop))}{across}")
+}
+
+// Goes to that crop's batch for that week on Sowing.
+pub fn Driver.select_batch(edit self, crop: Str, monday: Str) {
+  row = @app.sheet.batches.find_where(each => each.crop == crop and each.ready == week(monday))
+  @press("s\x1b[H{down.repeat(row else panic("there's no such batch"))}")
 }
 
 pub fn Driver.plan(self) -> Plan { @app.sheet.plan }

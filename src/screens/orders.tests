@@ -96,13 +96,6 @@ fn opened(plan: Plan, today: Str = "2027-01-07") -> Driver {
   Driver.new(plan, today)
 }
 
-// Goes to that crop and week on Orders.
-fn Driver.select(edit self, crop: Str, monday: Str) {
-  weeks = week(monday) - @app.sale_week
-  across = if weeks < 0 { left.repeat(-weeks) } else { right.repeat(weeks) }
-  @press("o\x1b[H{down.repeat(@plan().crop_index(crop))}{across}")
-}
-
 fn Driver.batches(self, crop: Str) -> List<Text> {
   @app.sheet.batches.filter(each => each.crop == crop).map(each => {
     (sale, sowing) = (calendar.short_name(each.ready), calendar.short_name(each.sowing().start))
