@@ -210,6 +210,36 @@ pub fn put_off(plan: Plan, crop: Crop, from: Date, today: Date) -> List<ModelBat
   all
 }
 
+// Returns what a change from one plan to the other has to say about past sowings, if anything.
+pub fn warning(before: Plan, after: Plan, today: Date) -> Text? {
+  (was, now) = (batches(before), batches(after))
+  var counted_sales = Set<(Date, Text)>()
+  for batch in was + now {
+    is_sown = week_on(batch.stays[0].monday) <= today
+    is_altered = sowing(was, batch.crop, batch.sale) != sowing(now, batch.crop, batch.sale)
+    if today < week_on(batch.sale) and is_sown and is_altered {
+      counted_sales.add((batch.sale, batch.crop))
+    }
+  }
+
+  (sale, crop) = counted_sales.keys().max() else return none
+  count = counted(counted_sales.size, "past sowing")
+  change = "was {sowing_text(sowing(was, crop, sale))}, now {sowing_text(sowing(now, crop, sale))}"
+  "Changed {count}. {crop} for {day_text(sale)}: {change}."
+}
+
+// Returns the seeds and the day of that crop's sowing for that sale.
+fn sowing(all: [ModelBatch], crop: Str, sale: Date) -> (Int, Date)? {
+  batch = all.first_where(each => each.crop == crop and each.sale == sale) else return none
+  first = batch.stays[0]
+  (first.trays * first.stage.cells_per_tray, first.monday)
+}
+
+fn sowing_text(found: (Int, Date)?) -> Text {
+  (seeds, monday) = found else return "none"
+  "{counted(seeds, "seed")} on {day_text(monday)}"
+}
+
 fn week_on(monday: Date) -> Date { monday.plus_days(7) else panic("it's near") }
 
 const months = ["Jan", "Feb", "Mar", "Apr", "May", "Jun", "Jul", "Aug", "Sep", "Oct", "Nov", "Dec"]

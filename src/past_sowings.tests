@@ -1,7 +1,9 @@
 import system { FakeDisk }
-import ./driver { Driver, clear, down }
+import ./calendar
+import ./driver { Driver, clear, down, escape }
+import ./model
 import ./plan { Plan }
-import ./samples { sample_season }
+import ./samples { CropDraw, PlanDraw, Some, date, sample_season, week }
 import ./storage
 
 with Fs, Disk, FileInfo, FileControl = FakeDisk.new()
@@ -101,4 +103,84 @@ test "w and deleting a crop keep their own messages" {
   driver.select("Tomato", "2027-05-03")
   driver.press(keys)
   expect driver.screen.lines().last() == message and not driver.warns()
+}
+
+// Every way to change the plan, and whether it's one that can rewrite a past sowing.
+table Kind     | can_rewrite: Bool {
+  type_pots    | true
+  repeat       | true
+  delete_order | true
+  sow_earlier  | true
+  sow_later    | true
+  edit_stage   | true
+  add_stage    | true
+  delete_stage | true
+  rename       | false
+  put_off      | false
+  take_remedy  | false
+  change_space | false
+  delete_crop  | false
+  undo         | false
+}
+
+type DiskStep = Int where 0 <= it <= 11
+
+// `place` chooses a week, a stage or a row. With `fails_after`, the disk fails once, after that
+// many steps of the save.
+data Change { place: Some, number: Some, fails_after: DiskStep? }
+
+fn Driver.make(edit self, kind: Kind, change: Change) {
+  crop = @plan().crops.first() else return
+  Change { place, number, fails_after } = change
+  match kind {
+    :type_pots | :delete_order | :repeat | :put_off => {
+      @select(crop.name, "{calendar.monday(week("2027-04-05") + place % 8)}")
+    }
+    :edit_stage | :add_stage | :delete_stage => {
+      @select_stage(crop.name, 1 + place % crop.stages.size)
+    }
+    :rename | :delete_crop => @select_stage(crop.name, 0)
+    :sow_earlier | :sow_later => @press("s\x1b[H{down.repeat(place % 8)}")
+    :take_remedy => @press("b\x1b[H{down.repeat(place % 20)}m")
+    :change_space | :undo => {}
+  }
+
+  Fs.failing_changes = if fails_after is some(steps) { [steps] } else { [] }
+  @press(match kind {
+    :type_pots => "{number * 3}\r"
+    :delete_order => if number % 2 == 0 { "d" } else { "\x1b[3~" }
+    :repeat => "r"
+    :sow_earlier => "e"
+    :sow_later => "l"
+    :edit_stage => "\r{"\t".repeat(number % 5)}{clear}{1 + number / 10}\r"
+    :add_stage => "aCell\t{1 + number % 3}\t36\t1.5\t{number % 20}\r"
+    :delete_stage | :delete_crop => "d"
+    :rename => "\r{clear}Tomato 'Brandywine Sudduth Strain' F1, from saved seed, lot {number}\r"
+    :put_off => "w"
+    :take_remedy => "\r"
+    :change_space => "g{clear}{number}\r"
+    :undo => "u"
+  })
+}
+
+test "each change warns just as a plain model does, whole at 80 columns, even if its save fails" (
+  crops: (CropDraw, CropDraw),
+  day: Some,
+  changes: (Change, Change, Change),
+) {
+  draw = PlanDraw { heated: 5, unheated: 5, frost_day: none, crops: [crops.0, crops.1] }
+  today = date("2027-03-15").plus_days(day % 70) else panic("it's near")
+  var driver = opened(draw.to_plan(), "{today}")
+  for index, kind in Kind.all {
+    before = driver.plan()
+    driver.press("j")
+    driver.make(kind, [changes.0, changes.1, changes.2][index % 3])
+    if kind.can_rewrite and model.warning(before, driver.plan(), today) is some(warning) {
+      expect driver.says(warning)
+    } else {
+      expect not driver.warns()
+    }
+
+    if driver.app.form is not none { driver.press(escape) }
+  }
 }
