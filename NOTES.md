@@ -28,6 +28,8 @@
     changes its seeds, trays, pots or sale week.
 12. Putting off never loses or merges an order, and never changes a batch's pots, seeds or trays.
 13. Putting off never changes the heated or unheated total of a week that has passed.
+14. No change that I make to an order or a stage rewrites a past sowing of unsold plants without
+    telling me.
 
 ## Other rules
 
@@ -55,7 +57,9 @@
 - If the file has been damaged meanwhile, the screen says so, changes and printouts are refused, and
   it's left alone. If it has been deleted, the next change writes it again.
 - If the disk fails after a change has reached the file, it's reported as not saved, and the file's
-  plan is shown if it can be read. The change can then be undone like any other.
+  plan is shown if it can be read. The change can then be undone like any other. If it rewrote a
+  past sowing, the warning follows that report.
+- When deleting a stage rewrites a past sowing, the warning takes the place of "Deleted".
 - A week's jobs that free space are listed before those that take it.
 - A page's "Counted as outside" lines come after its totals and any warnings, and before its jobs.
   The earliest suggestion is first, and those of one week are in the order of its Outside jobs.

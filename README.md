@@ -83,6 +83,21 @@ Nothing moves if the selected week has passed, if the crop has no order from the
 would leave the calendar. Nor does it if a sown batch would wait longer than its crop can hold. Raise
 that limit on Crops, or put off from a later week.
 
+## Changing what's already sown
+
+The plan keeps no record of what you really sowed. It works every sowing out from the orders and
+stages as they now stand, even one whose week has passed. A change that rewrites such a sowing is
+still made, since you may be correcting the record, but it gives a warning:
+
+    Changed 3 past sowings. Tomato for 17 May: was 768 seeds on 29 Mar, now 768 seeds on 22 Mar.
+
+A batch counts if its sale week hasn't passed, its sowing week has passed either before or after the
+change, and the change adds it, deletes it, or alters its seeds or its sowing week. The warning names
+the last of them to be sold, and `u` takes the change back.
+
+That goes for every change to an order or a stage, and for `r`, `e` and `l`. Renaming, `w` and
+remedies change no past sowing. Undo, deleting a crop and another copy's changes give no warning.
+
 ## What's proved
 
 A *batch* is the pots of one crop for one sale week. These hold for every plan, once it's been typed
@@ -144,6 +159,11 @@ the computer's clock and time zone is neither proved nor tested.
   from then on, it has one in the calendar's last week, or a sown batch would wait longer than the
   crop can hold.
 
+**Past sowings**
+- Comparing two plans gives a warning exactly when some batch counts, by the rule above.
+- A change that's saved and has such a batch leaves a warning to be shown, unless it's exempt. That
+  just a crop's form, `w` and deleting a crop are exempt is only tested.
+
 **Jobs**
 - A week's jobs are the sowings, repottings, moves, sales and suggested moves outside of that week,
   once each, and nothing else. No job falls in a week that has no row.
@@ -165,8 +185,8 @@ the computer's clock and time zone is neither proved nor tested.
 ## What's only tested
 
 The proofs stop at the following. Generated plans are compared with a plain planner, src/model.tests,
-for the rows, the moves, the verdict's words, every printed line, every list of remedies and the
-batches that are put off.
+for the rows, the moves, the verdict's words, every printed line, every list of remedies, the
+batches that are put off and the warning after each kind of change.
 
 - That what's typed into a form is what goes into the plan, and that the screens show the proved
   numbers in the right places, and whole at 80 columns.
@@ -182,6 +202,8 @@ batches that are put off.
   second, even with crops that take eight years.
 - The counts in the message for `w`, the reason that it gives for a refusal, and that the cursor moves
   on a week.
+- The count, the batch and the numbers in the warning about past sowings, and that it's also given
+  when a save fails after it has reached the file.
 - How dates and square feet are written, a page's line of totals, the words and numbers of warnings,
   the order of a week's jobs and of the "Counted" lines that share a date, and that a page has no
   other lines.

@@ -4,6 +4,7 @@ import time { Date }
 import ./calendar { Week }
 import ./forms { Form, Refusal }
 import ./jobs
+import ./past_sowings
 import ./plan { Plan }
 import ./remedies { Remedy }
 import ./sheet { BenchWeek, Sheet }
@@ -19,7 +20,7 @@ pub table Screen | title: Str | key: Char {
 }
 
 // The outcome of the last key, which is shown until the next.
-pub type Notice = done(Text) | refused(Text)
+pub type Notice = done(Text) | warned(Text) | refused(Text)
 
 // The remedies for one week, and the verdict that the selected one would give.
 pub data RemedyList {
@@ -98,7 +99,9 @@ pub fn App.is_past(self, week: Week) -> Bool { calendar.has_passed(week, @today)
 // A form that's refused stays open, to be corrected.
 pub fn App.submit_form(edit self) {
   form = @form else return
-  if not @change((edit plan) => form.apply(edit plan)) { return }
+
+  // A crop's own form changes no sowing, though a new name would make them all look different.
+  if not @change((edit plan) => form.apply(edit plan), warns: form is not :crop(_)) { return }
 
   @form = none
   match form {
@@ -162,14 +165,20 @@ pub fn App.take_remedy(edit self) {
   @week_row = @sheet.weeks.find_min_by(row => (row.week - list.row.week).abs()) else 0
 }
 
-// Returns false, and says why in the notice, if the change is refused.
-pub fn App.change(edit self, edit_plan: fn(edit Plan) fails Refusal) -> Bool {
+// Returns false, and says why in the notice, if the change is refused. One that rewrites a past
+// sowing is made, with a warning.
+pub fn App.change(edit self, edit_plan: fn(edit Plan) fails Refusal, warns: Bool = true) -> Bool {
   // Whatever is accepted has just been saved, and is shown.
   claim if result {
     any storage.save(path, _, saved) returned _ { path == @path and identical(@sheet.plan, saved) }
   }
 
-  before = Frozen.of(@sheet.plan)
+  // An accepted change to a past sowing of unsold plants is never silent.
+  claim if result and warns and past_sowings.are_rewritten(old @sheet.value, @sheet.value, @today) {
+    @notice is some(:warned(_))
+  }
+
+  before = copy @sheet
   var after = copy @sheet.plan
   is_saved = {
     edit_plan(edit after)
@@ -180,7 +189,18 @@ pub fn App.change(edit self, edit_plan: fn(edit Plan) fails Refusal) -> Bool {
     false
   }
 
-  if @sheet.plan == after and after != before.value { @history.push(before) }
+  if @sheet.plan == after {
+    if after != before.plan { @history.push(Frozen.of(before.plan)) }
+    if warns and past_sowings.warning(before, @sheet, @today) is some(warning) {
+      // A save that failed may still have reached the file, and then both have to be said.
+      @notice = if not is_saved and @notice is some(:refused(reason)) {
+        :refused("{reason} {warning}")
+      } else {
+        :warned(warning)
+      }
+    }
+  }
+
   is_saved
 }
 

@@ -35,6 +35,20 @@ test "a stage that's changed in mid-season is saved, with a warning" {
   expect driver.shows("Undid the last change.") and not driver.warns()
 }
 
+test "deleting a stage gives the warning, if there is one, in place of its own message" {
+  (today, message) = each(
+    ("2027-01-07", "Deleted Plug. Press u to undo."),
+    (
+      "2027-03-24",
+      "Changed 1 past sowing. Tomato for 3 May: was 384 seeds on 15 Mar, now 324 seeds",
+    ),
+  )
+  var driver = opened(sample_season(), today)
+  driver.select_stage("Tomato", 1)
+  driver.press("d")
+  expect driver.says(message) and driver.says("Deleted") != driver.warns()
+}
+
 test "a stage that's changed before anything is sown gives no warning" {
   var driver = opened(sample_season(), "2027-01-07")
   driver.select_stage("Tomato", 1)
@@ -103,6 +117,25 @@ test "w and deleting a crop keep their own messages" {
   driver.select("Tomato", "2027-05-03")
   driver.press(keys)
   expect driver.screen.lines().last() == message and not driver.warns()
+}
+
+test "a save that fails gives the warning too, but only if it reached the file" {
+  is_written = each(true, false)
+  var driver = opened(sample_season(), "2027-04-08")
+  driver.select("Tomato", "2027-05-03")
+  if is_written { Fs.syncs_before_failure = 1 } else { Fs.free_bytes = 0 }
+  driver.press("d")
+  expect driver.shows("Not saved: ") and driver.warns() == is_written
+}
+
+test "another copy's change keeps its own message" {
+  var driver = opened(sample_season(), "2027-04-08")
+  var other = Driver.new(sample_season(), "2027-04-08")
+  other.select("Tomato", "2027-05-03")
+  other.press("d")
+  if each(true, false) { driver.wait(1s) } else { driver.press("o900\r") }
+  expect driver.says("file was changed by something else.")
+  expect other.warns() and not driver.warns()
 }
 
 // Every way to change the plan, and whether it's one that can rewrite a past sowing.

@@ -67,6 +67,7 @@ fn status_line(app: App) {
   match app.notice {
     none => ui.key_help()
     some(:done(text)) => ui.text(text, style: styles.good)
+    some(:warned(text)) => ui.text(text, style: styles.caution)
     some(:refused(text)) => ui.text(text, style: styles.bad)
   }
 }

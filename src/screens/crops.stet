@@ -74,7 +74,8 @@ fn handle_keys(edit app: App, crop: Crop, row: Row) {
   }
 
   if ui.is_pressed(:char('d'), help: "delete")
-      and app.change((edit plan) => delete(edit plan, row)) {
+      and app.change((edit plan) => delete(edit plan, row), warns: row.stage is not none)
+      and app.notice is not some(:warned(_)) {
     what = if row.stage is some(stage) {
       crop.stages[stage].name
     } else {

@@ -102,7 +102,13 @@ fn put_off_orders(edit app: App, crop: Crop) {
 
   (index, week, today) = (app.crop, app.sale_week, app.today)
   var tally = Tally {}
-  if app.change((edit plan) => { tally = put_off.apply(edit plan.crops[index], week, today) }) {
+
+  // A sown batch keeps its sowing, though it's then for another sale week.
+  is_saved = app.change((edit plan) => {
+    tally = put_off.apply(edit plan.crops[index], week, today)
+  }, warns: false)
+
+  if is_saved {
     app.notice = :done(tally.message(crop.name))
     move_by(edit app, 1)
   }
