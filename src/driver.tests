@@ -54,8 +54,10 @@ pub fn Driver.plan(self) -> Plan { @app.sheet.plan }
 
 pub fn Driver.shows(self, text: Str) -> Bool { @screen.contains(text) }
 
-// The text may be wrapped onto more rows.
-pub fn Driver.says(self, text: Str) -> Bool { @screen.replace("\n", " ").contains(text) }
+// The text may be wrapped onto more rows, beside a scroll bar.
+pub fn Driver.says(self, text: Str) -> Bool {
+  squeezed(@screen.replace("┃", "")).replace("\n", " ").contains(text)
+}
 
 // Tests shouldn't depend on the widths of columns.
 fn squeezed(text: Str) -> Text {

@@ -147,6 +147,20 @@ test "a long list scrolls, and long names give way to the numbers" {
   expect driver.plan().crops[0].orders.is_empty()
 }
 
+test "two varieties' remedies each have their whole name" {
+  var plan = sample_season()
+  plan.crops[2].name = "Tomato 'Brandywine Pink'"
+  plan.crops.push(Crop { ..plan.crops[2], name: "Tomato 'Brandywine Red'" })
+  var driver = opened(plan)
+  driver.make_room("2027-04-26")
+  rest = "for 10 May from 600 to 0 pots: leaves 116.8 sq ft short"
+  (pink, red) = ("Cut Tomato 'Brandywine Pink' {rest}", "Cut Tomato 'Brandywine Red' {rest}")
+  expect driver.says("{pink} {red}")
+  driver.press("{down}\r")
+  sale = date("2027-05-10")
+  expect driver.plan().crops[2].orders.has(sale) and not driver.plan().crops[5].orders.has(sale)
+}
+
 test "the largest numbers are whole too" {
   var plan = benchless("Tomato 'Brandywine'", [("2027-05-10", 1_000_000), ("2027-05-17", 999_999)])
   plan.crops[0].stages[0].tray_area = 99.99
