@@ -1,8 +1,9 @@
 import system { FakeDisk }
 import /src/driver { Driver, down, escape }
 import /src/jobs
+import /src/model
 import /src/plan { Crop, Greenhouse, Plan }
-import /src/samples { date, held_peppers, ordered, sample_season, stage, week }
+import /src/samples { Some, date, held_peppers, ordered, sample_season, stage, week }
 import /src/storage
 
 with Fs, Disk, FileInfo, FileControl = FakeDisk.new()
@@ -159,6 +160,33 @@ test "two varieties' remedies each have their whole name" {
   driver.press("{down}\r")
   sale = date("2027-05-10")
   expect driver.plan().crops[2].orders.has(sale) and not driver.plan().crops[5].orders.has(sale)
+}
+
+type Columns = Int where 40 <= it <= 120
+
+// A line can be wrapped inside a word.
+fn unwrapped(text: Str) -> Text { text.words().list().join("") }
+
+test "the selected remedy's line is whole, whatever the names and the width" (
+  length: Some,
+  columns: Columns,
+) {
+  word = each("x", "Red ", "堇")
+  var plan = held_peppers(0)
+  plan.greenhouse.heated_area = 0
+  plan.crops = List.filled_by(4, index => {
+    Crop { ..plan.crops[0], name: "{word.repeat(length)}{index}" }
+  })
+
+  var driver = opened(plan)
+  driver.session.resize((columns, 24))
+  driver.make_room("2027-05-03")
+  lines = model.remedies(plan, date("2027-05-03"), driver.app.today)
+  expect lines.size >= 4
+  for line in lines {
+    expect unwrapped(driver.selection) == unwrapped(line)
+    driver.press(down)
+  }
 }
 
 test "the largest numbers are whole too" {
