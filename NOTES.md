@@ -103,9 +103,8 @@
 - A printout replaces an earlier one of the same name, but never the plan.
 - At 80 columns, a week's warnings are shown whole, and so are the selected batch's dates and
   quantities, if it has under ten million plants. A name, a heading or a list of dates that doesn't
-  fit its column ends in an ellipsis. A batch with over eight stages shows its first seven. On a
-  remedy's line, the crop's name gives way to the numbers, down to eight columns, and then the line
-  wraps.
+  fit its column ends in an ellipsis. A batch with over eight stages shows its first seven. A
+  remedy's line always has the crop's whole name, and wraps if it must.
 - Ranges: an order is up to 1,000,000 pots. A stage lasts 1 to 104 weeks and loses a whole 0 to 99%.
   A tray holds 1 to 10,000 plants and takes 0.01 to 100 sq ft. Each kind of bench has up to
   10,000,000 sq ft. A crop can hold 0 to 8 weeks. A batch is refused if it would need over a billion

@@ -141,8 +141,8 @@ the computer's clock and time zone is neither proved nor tested.
 **Remedies**
 - Taking a listed remedy lowers its week's Short to the figure on its line, and raises no week's
   Short. Every other batch stays as it was.
-- A remedy either sows its batch earlier or cuts its pots. Its line says by how many weeks or to how
-  many pots, and what Short it leaves.
+- A remedy either sows its batch earlier or cuts its pots. Its line names the batch, and says by
+  how many weeks or to how many pots, and what Short it leaves.
 - Taking a remedy saves that change and no other, and only if neither the batch's old sowing week nor
   its new one has passed. So a week that has passed keeps its batches and its Short.
 

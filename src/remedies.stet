@@ -50,9 +50,8 @@ fn Remedy.weeks_earlier(self) -> Int {
 // Returns the first week that the remedy changes.
 pub fn Remedy.first_week(self) -> Week { @changed?.sowing().start else @batch.sowing().start }
 
-// The crop's name is passed in, since a screen may have to shorten it.
-pub fn Remedy.line(self, crop: Str) -> Text {
-  spec sale = "{crop} for {calendar.short_name(@batch.ready)} ".bytes
+pub fn Remedy.line(self) -> Text {
+  spec sale = "{@batch.crop} for {calendar.short_name(@batch.ready)} ".bytes
   spec figure = ": leaves {area_text(@short)} sq ft short".bytes
   claim if @changed is some(changed) and is_earlier(changed, @batch) {
     weeks = jobs.counted(changed.weeks_early - @batch.weeks_early, "week")
@@ -69,7 +68,7 @@ pub fn Remedy.line(self, crop: Str) -> Text {
         + figure
   }
 
-  name = jobs.batch_name(crop, @batch.ready)
+  name = jobs.batch_name(@batch.crop, @batch.ready)
   action = if @weeks_earlier() > 0 {
     "Sow {name} {count_text(@weeks_earlier(), "week")} earlier"
   } else {

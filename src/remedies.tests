@@ -6,7 +6,7 @@ import ./samples {
 }
 
 fn lines(plan: Plan, monday: Str, today: Str = "2027-01-07") -> List<Text> {
-  for_week(Sheet.new(plan), week(monday), date(today)).map(remedy => remedy.line(remedy.batch.crop))
+  for_week(Sheet.new(plan), week(monday), date(today)).map(remedy => remedy.line())
 }
 
 fn actions(plan: Plan, monday: Str, today: Str = "2027-01-07") -> List<Text> {
@@ -156,7 +156,7 @@ fn Season.today(self) -> Date {
 test "every week's list matches a plain model" (season: Season) {
   (sheet, today) = (Sheet.new(season.plan()), season.today())
   for row in sheet.weeks {
-    expect for_week(sheet, row.week, today).map(remedy => remedy.line(remedy.batch.crop))
+    expect for_week(sheet, row.week, today).map(remedy => remedy.line())
       == model.remedies(sheet.plan, calendar.monday(row.week), today)
   }
 }

@@ -1,10 +1,8 @@
 // The list of remedies for one week, which takes the place of the table on Benches.
 import extra/term_ui as ui
-import extra/tui
 import /src/app { App }
 import /src/calendar
 import /src/jobs { area_text }
-import /src/remedies { Remedy }
 import /src/styles
 
 pub fn show(edit app: App) {
@@ -12,22 +10,12 @@ pub fn show(edit app: App) {
   short = area_text(app.sheet.shortfall(list.row))
   week = calendar.full_name(list.row.week)
   ui.label("Make room in the week of {week}: {short} sq ft short", style: styles.heading)
-  ui.with_size((width, _) => {
-    app.select_remedy(ui.list("remedies", list.items.size, list.selected, index => {
-      ui.text(fitted_line(list.items[index], width - 1))  // The scroll bar takes a column.
-    }))
-  })
+  app.select_remedy(ui.list("remedies", list.items.size, list.selected, index => {
+    ui.text(list.items[index].line())
+  }))
 
   ui.separator()
   ui.label("With this change: {list.verdict.sentence()}", style: styles.for_verdict(list.verdict))
   if ui.is_pressed(:enter, help: "take this remedy") { app.take_remedy() }
   if ui.is_pressed(:escape, help: "back") { app.close_remedies() }
-}
-
-const least_name_width = 8
-
-// The crop's name gives way to the numbers. If they leave too little of it to tell, the line wraps.
-fn fitted_line(remedy: Remedy, width: Int) -> Text {
-  room = max(width - tui.display_width(remedy.line("")), least_name_width)
-  remedy.line(tui.truncate(remedy.batch.crop, room))
 }

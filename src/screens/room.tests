@@ -131,7 +131,7 @@ test "the only order can be cut to 0" {
   expect driver.shows("Press o to enter") and saved_plan() == benchless("Dill", [])
 }
 
-test "a long list scrolls, and long names give way to the numbers" {
+test "a long list scrolls, and long lines wrap" {
   name = each("Tomato 'Brandywine Sudduth Strain' F1", "三色堇三色堇三色堇三色堇三色堇三色堇")
   crops = List.filled_by(40, index => {
     benchless("{name} {index}", [("2027-05-10", 100 + index)]).crops[0]
@@ -139,11 +139,14 @@ test "a long list scrolls, and long names give way to the numbers" {
 
   var driver = opened(Plan { crops })
   driver.press("m")
-  expect driver.listed().size == 17
-  expect driver.listed().all(line => line.contains("… for 10 May from 1"))
+  for index in 32..40 {
+    short = ((14_340 - (100 + index) * 3) / 2).with_commas()
+    expect driver.says("Cut {name} {index} for 10 May from {100 + index} to 0 pots: leaves {short}")
+  }
+
   driver.press(end)
-  expect driver.selection.starts_with("Cut {name.first_bytes(12)}")
-  expect driver.selection.contains("… for 10 May from 100 to 0 pots: leaves 7,020 sq ft short")
+  expect driver.selection.replace("\n", " ")
+    == "Cut {name} 0 for 10 May from 100 to 0 pots: leaves 7,020 sq ft short"
   driver.press("\r")
   expect driver.plan().crops[0].orders.is_empty()
 }
@@ -194,7 +197,9 @@ test "the largest numbers are whole too" {
   plan.crops[0].stages[0].tray_area = 99.99
   var driver = opened(plan)
   driver.make_room("2027-05-03")
-  expect driver.says("… for 10 May from 1,000,000 to 0 pots: leaves 99,989,900.01 sq ft short")
+  expect driver.says(
+    "Cut Tomato 'Brandywine' for 10 May from 1,000,000 to 0 pots: leaves 99,989,900.01 sq ft short"
+  )
 }
 
 test "the list closes when the plan changes, or on another screen" {
