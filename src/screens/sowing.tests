@@ -97,6 +97,31 @@ test "the cursor stays with a batch as its row changes" {
   expect driver.app.batch_row == row and driver.plan() == sample_season()
 }
 
+test "the cursor stays with its batch when w is undone" {
+  var driver = Driver.new(sample_season())
+  driver.select("Petunia", "2027-04-05")
+  driver.press("w")
+  driver.select_batch("Petunia", "2027-05-24")
+  expect driver.shows("Petunia: 400 pots ready on 24 May 2027")
+  driver.press("u")
+  expect driver.shows("Petunia: 400 pots ready on 17 May 2027")
+  driver.press("e")
+  expect driver.selection.starts_with("1 Mar 2027 Petunia")
+  expect driver.shows("Petunia: 400 pots ready on 17 May 2027, 1 week early")
+}
+
+test "the cursor stays with its batch when another copy puts it off, and undoes that" {
+  var driver = Driver.new(sample_season()), other = Driver.new(sample_season())
+  driver.select_batch("Tomato", "2027-05-03")
+  other.select("Tomato", "2027-05-03")
+  other.press("w")
+  driver.wait(1s)
+  expect driver.shows("Tomato: 300 pots ready on 10 May 2027")
+  other.press("u")
+  driver.wait(1s)
+  expect driver.shows("Tomato: 300 pots ready on 3 May 2027")
+}
+
 test "e can enter a sowing that's already been made, but not one before the calendar" {
   var driver = Driver.new(held_peppers(0), "2027-04-19")
   driver.press("se")
