@@ -1,8 +1,10 @@
 import system { FakeDisk }
-import /src/driver { Driver, down }
+import /src/calendar { Week }
+import /src/driver { Driver, clear, down }
 import /src/plan { Crop, Plan }
 import /src/samples {
-  held_peppers, moved_peppers, old_sample_file, ordered, sample_season, spring, stage, tomato,
+  CropDraw, PlanDraw, Some, date, week, held_peppers, moved_peppers, old_sample_file, ordered,
+  sample_season, spring, stage, tomato,
 }
 import /src/storage
 
@@ -120,6 +122,85 @@ test "the cursor stays with its batch when another copy puts it off, and undoes 
   other.press("u")
   driver.wait(1s)
   expect driver.shows("Tomato: 300 pots ready on 3 May 2027")
+}
+
+// Each is a change to one crop. `week` counts from 5 April, when generated plans' sales begin.
+type Kind = put_off | order | lengthen | rename
+data Change { kind: Kind, is_second_crop: Bool, week: Some }
+
+// Makes the changes, and returns the crop and sale week that the first crop's batch for `ready` has
+// before them and after each one that's accepted.
+fn Driver.make(edit self, changes: [Change], ready: Week) -> List<(Text, Week)> {
+  var places: List<(Text, Week)> = [(@plan().crops[0].name, ready)]
+  for index, change in changes {
+    before = @plan()
+    var sale = places[places.size - 1].1
+    crop = if change.is_second_crop { 1 } else { 0 }
+    from: Week = week("2027-04-05") + change.week % 10
+    @select(before.crops[crop].name, "{calendar.monday(from)}")
+    heading = "c\x1b[H{down.repeat(crop * (1 + before.crops[0].stages.size))}"
+    @press(match change.kind {
+      :put_off => "w"
+      :order => "100\r"
+      :lengthen => "{heading}{down}\r\t{clear}9\r"
+      :rename => "{heading}\r{clear}Kale {index}\r"
+    })
+
+    if @plan() == before { continue }
+    if change.kind is :put_off and crop == 0 and from <= sale { sale += 1 }
+    places.push((@plan().crops[0].name, sale))
+  }
+
+  places
+}
+
+fn Driver.selected(self) -> (Text, Week) {
+  batch = @app.sheet.batches[@app.batch_row]
+  (batch.crop, batch.ready)
+}
+
+// The first crop has an order for 3 May. If `is_alike`, all its orders have the same pots.
+data Season { crops: (CropDraw, CropDraw), is_alike: Bool, day: Some }
+
+fn Season.opened(self) -> Driver {
+  var plan =
+    PlanDraw { heated: 0, unheated: 0, frost_day: none, crops: [@crops.0, @crops.1] }.to_plan()
+  plan.crops[0].orders[date("2027-05-03")] = 100
+  if @is_alike {
+    plan.crops[0].orders = Map.of(plan.crops[0].orders.keys(), monday => (monday, 100))
+  }
+
+  Driver.new(plan, "{date("2027-01-07").plus_days(@day) else panic("it's near")}")
+}
+
+test "the cursor stays with its batch as any changes are undone, here or in another copy" (
+  season: Season,
+  changes: List<Change>,
+) {
+  var driver = season.opened()
+  places = driver.make(changes.first_items(6), week("2027-05-03"))
+  var other = Driver.new(driver.plan())
+  (crop, ready) = places[places.size - 1]
+  driver.select_batch(crop, "{calendar.monday(ready)}")
+  other.select_batch(crop, "{calendar.monday(ready)}")
+  for place in reverse places[..places.size - 1] {
+    driver.press("u")
+    other.wait(1s)
+    expect driver.selected() == place and other.selected() == place
+  }
+}
+
+test "the cursor stays with its batch however often another copy puts off before it catches up" (
+  season: Season,
+  put_offs: List<(Bool, Some)>,
+) {
+  var driver = season.opened(), other = season.opened()
+  driver.select_batch("Crop 0", "2027-05-03")
+  changes = put_offs.first_items(6)
+    .map(((is_second_crop, week)) => Change { kind: :put_off, is_second_crop, week })
+  places = other.make(changes, week("2027-05-03"))
+  driver.wait(1s)
+  expect driver.selected() == places.last()
 }
 
 test "e can enter a sowing that's already been made, but not one before the calendar" {
