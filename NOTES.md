@@ -74,7 +74,8 @@
   the same kind of bench and in the same trays, with no extra loss or job.
 - `e` is refused past the crop's limit, and `l` on a batch that isn't early. Neither looks at today's
   date, so I can enter a sowing that I've already made.
-- While Sowing is open, the cursor stays with its batch through any change, including an undo.
+- While Sowing is open, the cursor stays with its batch through any change, including an undo or
+  another copy's, within the limit that README.md gives.
 - A crop's limit can't be lowered below a batch's weeks. The refusal names the batch that's the most
   weeks early, and of those the first to be sold. A blank limit is 0.
 - A batch stays early when its pots or its crop are changed. Deleting its order forgets that.
@@ -96,7 +97,7 @@
   whole and stays as early as it was, even if it's to be sown this week.
 - Putting off is refused if the selected week has passed, if the crop has no order from then on, or
   if it has one in the calendar's last week.
-- The cursor moves on a week when orders are put off, and an undo doesn't move it back.
+- The cursor on Orders moves on a week when orders are put off, and an undo doesn't move it back.
 - Putting off can change which batch is counted as outside in a week that has passed, since the
   choice depends on sale weeks.
 - A plan in the current folder can't be a link that leads out of it. Name the file itself.

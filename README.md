@@ -83,6 +83,14 @@ Nothing moves if the selected week has passed, if the crop has no order from the
 would leave the calendar. Nor does it if a sown batch would wait longer than its crop can hold. Raise
 that limit on Crops, or put off from a later week.
 
+On Sowing, the cursor stays with its batch when a `w` is undone, and when another copy makes or undoes
+one. There's a limit, since the file doesn't say which batch is which. If a crop has the same pots in
+the same order as before, its orders are taken to have been put off or brought back. Otherwise the
+cursor goes to the batch with the same crop's name and sale week, or keeps its row if there's none. So
+it can land on another batch if its own is deleted, or if another copy makes several changes before
+this one catches up, as when a `w` comes with a new order or a new name for that crop, or one order is
+deleted and another added with the same pots.
+
 ## Changing what's already sown
 
 The plan keeps no record of what you really sowed. It works every sowing out from the orders and
@@ -202,6 +210,7 @@ batches that are put off and the warning after each kind of change.
   second, even with crops that take eight years.
 - The counts in the message for `w`, the reason that it gives for a refusal, and that the cursor moves
   on a week.
+- That the cursor on Sowing stays with its batch.
 - The count, the batch and the numbers in the warning about past sowings, and that it's also given
   when a save fails after it has reached the file.
 - How dates and square feet are written, a page's line of totals, the words and numbers of warnings,

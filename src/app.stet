@@ -6,6 +6,7 @@ import ./forms { Form, Refusal }
 import ./jobs
 import ./past_sowings
 import ./plan { Plan }
+import ./put_off
 import ./remedies { Remedy }
 import ./sheet { BenchWeek, Sheet }
 import ./storage
@@ -278,7 +279,8 @@ fn App.show_sheet(edit self, take sheet: Sheet) {
 
   // A batch's row changes with its sowing, and the next key must still be for the same batch.
   if @screen is :sowing and @sheet.batches.get(@batch_row) is some(batch) {
-    found = sheet.batches.find_where(each => each.crop == batch.crop and each.ready == batch.ready)
+    ready = put_off.sale_week_after(batch, @sheet, sheet)
+    found = sheet.batches.find_where(each => each.crop == batch.crop and each.ready == ready)
     @batch_row = found else @batch_row
   }
 

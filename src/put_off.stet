@@ -148,6 +148,21 @@ fn held_longer(crop: Crop, ready: Week) -> HoldWeeks {
   fail Refusal { message: "{batch} is already sown and would wait {wait}, but can hold {limit}." }
 }
 
+// Returns the week in which one of `before`'s batches is sold in `after`. Putting off keeps a
+// crop's pots in the same order, however often it's done or undone. If they differ, something else
+// has changed, and the week is taken to be the same.
+pub fn sale_week_after(each: Batch, before: Sheet, after: Sheet) -> Week {
+  (was, now) = (sales(before, each.crop), sales(after, each.crop))
+  if was.map(sale => sale.pots) != now.map(sale => sale.pots) { return each.ready }
+  position = was.find_where(sale => sale.ready == each.ready) else panic("it's in that sheet")
+  now[position].ready
+}
+
+// Returns that crop's batches, in the order that they're sold.
+fn sales(sheet: Sheet, crop: Str) -> List<Batch> {
+  sheet.batches.filter(each => each.crop == crop).sorted_by(each => each.ready)
+}
+
 spec fn is_moved(each: Batch, crop: Str, from: Week) -> Bool {
   each.crop == crop and each.ready >= from
 }
