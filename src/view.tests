@@ -3,8 +3,8 @@ import ./calendar
 import ./driver { Driver, clear, down, escape, left, right, up }
 import ./jobs
 import ./model
-import ./plan { Crop, Plan, Pots }
-import ./samples { PlanDraw, spring }
+import ./plan { Crop, Greenhouse, Plan, Pots, Stage }
+import ./samples { PlanDraw, date, ordered, sample_season, spring, stage }
 import ./storage
 
 with Fs, Disk, FileInfo, FileControl = FakeDisk.new()
@@ -17,6 +17,57 @@ test "the verdict says whether the plan fits" {
   plan.greenhouse.unheated_area = 33
   expect Driver.new(plan).shows("Everything fits on the benches.")
   expect Driver.new(Plan {}).shows("No pots are ordered yet.")
+}
+
+// The frost date is for 2027.
+fn zinnias(sales: [Str]) -> Plan {
+  stages = [stage("Plug", 2, 128, 0, :heated), stage("Pot", 4, 18, 0, :unheated)]
+  zinnia = Crop {
+    name: "Zinnia",
+    hardiness: :tender,
+    stages: stages.map(each => Stage { ..each, tray_area: 1.6 }),
+  }
+
+  Plan {
+    greenhouse: Greenhouse { heated_area: 260, unheated_area: 140, frost_date: date("2027-05-08") },
+    crops: [ordered(zinnia, sales.map(sale => (sale, 1800)))],
+  }
+}
+
+test "a second season isn't judged by the first, which keeps its rows" {
+  var driver = Driver.new(zinnias(["2026-06-08", "2027-06-07"]))
+  expect driver.shows("It fits only if plants move outside, first on 10 May 2027.")
+  short = driver.screen.lines().filter(line => line.ends_with(" 20.00"))
+  expect short.map(line => "{line.cut_text(" 2026 ").0}") == ["11 May", "18 May", "25 May", "1 Jun"]
+  driver.press("o")
+  expect driver.shows("Zinnia: 1,800 pots ready on 7 Jun 2027")
+}
+
+test "with only last season's orders, everything fits, and Orders opens as it does with none" {
+  var driver = Driver.new(zinnias(["2026-06-08"]))
+  driver.press("o")
+  expect driver.shows("Everything fits on the benches.")
+  expect driver.shows("Zinnia: type the pots wanted for 29 Mar 2027.")
+}
+
+test "a week leaves the verdict and Orders' opening once its Sunday is over, but keeps its page" {
+  (today, verdict, opening) = each(
+    ("2027-04-18", "Short of bench space in 3 weeks, first on 12 Apr 2027.", "12 Apr"),
+    ("2027-04-19", "Short of bench space in 2 weeks, first on 19 Apr 2027.", "19 Apr"),
+    ("2027-05-10", "Everything fits on the benches.", "10 May"),
+  )
+  var driver = Driver.new(sample_season(), today)
+  driver.press("o")
+  expect driver.shows(verdict) and driver.shows("Pots ready on {opening}")
+  driver.press("jP")
+  expect Fs.files["jobs-all.txt"] == jobs.all_pages(Driver.new(sample_season()).app.sheet).bytes
+}
+
+test "plants have to be outside this week, even if their move was suggested earlier" {
+  var plan = spring()
+  plan.greenhouse.heated_area = 7.5
+  var driver = Driver.new(plan, "2027-04-21")
+  expect driver.shows("It fits only if plants move outside, first on 19 Apr 2027.")
 }
 
 fn model_verdict(plan: Plan) -> Text {

@@ -231,6 +231,19 @@ test "a remedy that can't be saved isn't taken, and can be tried again" {
   expect saved_plan()?.crops[0].orders.values() == [108]
 }
 
+test "the verdict below the list leaves out weeks that have passed, even while it's open" {
+  var driver = opened(benchless("Dill", [("2027-03-15", 1), ("2027-05-10", 1)]), "2027-03-07")
+  driver.make_room("2027-05-03")
+  expect driver.shows("With this change: Short of bench space in 2 weeks, first on 1 Mar 2027.")
+  (today, verdict) = each(
+    ("2027-03-08", "Short of bench space in 1 week, first on 8 Mar 2027."),
+    ("2027-03-15", "Everything fits on the benches."),
+  )
+  driver.app.today = date(today)
+  if each(true, false) { driver.wait(1s) } else { driver.make_room("2027-05-03") }
+  expect driver.shows("With this change: {verdict}")
+}
+
 test "a list that's left open into the next week can't change the week that has passed" {
   var driver = opened(sample_season(), "2027-03-14")
   driver.make_room("2027-04-19")
