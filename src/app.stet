@@ -125,7 +125,7 @@ pub fn App.list_remedies(edit self, row: BenchWeek) {
     return
   }
 
-  verdict = verdict_after(items[0], @sheet.plan)
+  verdict = verdict_after(items[0], @sheet.plan, @today)
   @remedy_list = RemedyList { row, items: Frozen.of(items), selected: 0, verdict }
 }
 
@@ -133,12 +133,12 @@ pub fn App.select_remedy(edit self, index: Size) {
   edit list = @remedy_list else return
   if index == list.selected { return }
   list.selected = index
-  list.verdict = verdict_after(list.items[index], @sheet.plan)
+  list.verdict = verdict_after(list.items[index], @sheet.plan, @today)
 }
 
-fn verdict_after(remedy: Remedy, take plan: Plan) -> Verdict {
+fn verdict_after(remedy: Remedy, take plan: Plan, today: Date) -> Verdict {
   remedy.apply(edit plan)
-  Verdict.of(Sheet.new(plan) catch _ { panic("a remedy's batch has been planned") })
+  Verdict.of(Sheet.new(plan) catch _ { panic("a remedy's batch has been planned") }, today)
 }
 
 pub fn App.close_remedies(edit self) { @remedy_list = none }

@@ -2,12 +2,14 @@ import time { Date }
 import ./model { ModelBatch, ModelWeek, Stay }
 import ./plan { Crop, Greenhouse, Plan, Stage }
 import ./samples {
-  PlanDraw, five_stage_peppers, held_peppers, moved_peppers, ordered, pansy, sample_season, spring,
-  stage, week,
+  PlanDraw, date, five_stage_peppers, held_peppers, moved_peppers, ordered, pansy, sample_season,
+  spring, stage, week,
 }
 import ./verdict { Verdict }
 
 expect area_text(1200) == "1,200" and area_text(10.5) == "10.5" and area_text(0) == "0"
+
+fn verdict(sheet: Sheet) -> Text { Verdict.of(sheet, date("2027-01-07")).sentence() }
 
 test "a page has the week's space, warnings and jobs" {
   sheet = Sheet.new(spring())
@@ -282,7 +284,7 @@ test "a Move takes every tray along, whatever was lost" {
     "  ! Unheated benches are 6 sq ft short. Nothing can go outside.",
     "  [ ] Move    Pepper for 26 Apr: 750 plants in 20 trays of 50 (Grow on, unheated)",
   ]
-  expect Verdict.of(sheet).sentence() == "Short of bench space in 2 weeks, first on 12 Apr 2027."
+  expect verdict(sheet) == "Short of bench space in 2 weeks, first on 12 Apr 2027."
 }
 
 test "a Repot takes the fewest trays for its plants" {
@@ -293,7 +295,7 @@ test "a Repot takes the fewest trays for its plants" {
     "  Heated 0 of 100 sq ft, unheated 24 of 24 sq ft",
     "  [ ] Repot   Pepper for 26 Apr: 750 plants in 15 trays of 50 (Grow on, unheated)",
   ]
-  expect Verdict.of(sheet).sentence() == "Everything fits on the benches."
+  expect verdict(sheet) == "Everything fits on the benches."
 }
 
 test "trays are kept through several Moves, and through a Move after a Repot" {
@@ -375,5 +377,5 @@ test "an early batch starts each stage sooner, and waits in its trays with no mo
     ["Ready   Pepper: 180 pots"],
   ]
   expect sheet.weeks.map(row => row.unheated) == [0, 0, 15, 15, 15, 15, 0]
-  expect Verdict.of(sheet).sentence() == "Short of bench space in 3 weeks, first on 19 Apr 2027."
+  expect verdict(sheet) == "Short of bench space in 3 weeks, first on 19 Apr 2027."
 }

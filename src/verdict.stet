@@ -1,6 +1,7 @@
 // The answer that the grower acts on: whether the whole plan fits on her benches.
+import time { Date }
 import ./batch
-import ./calendar { Week }
+import ./calendar { Week, has_passed }
 import ./jobs { count_text }
 import ./outdoors
 import ./plan { Plan }
@@ -12,22 +13,29 @@ spec fn has_orders(plan: Plan) -> Bool {
   any crop in plan.crops { crop.orders.size > 0 }
 }
 
-// These claims are about every week of the calendar, and not only those that have a row.
-pub fn Verdict.of(sheet: Sheet) -> Verdict {
+spec fn is_still_short(sheet: Sheet, week: Week, today: Date) -> Bool {
+  not has_passed(week, today) and space_lacking(sheet, week) > 0
+}
+
+// These claims are about this week and every later one, and not only those that have a row.
+pub fn Verdict.of(sheet: Sheet, today: Date) -> Verdict {
   claim (result is :no_orders) == not has_orders(sheet.plan)
-  claim (result is :no_orders | :fits) == every week: Week { not is_crowded(sheet, week) }
-  claim (result is :short(_, _)) == any week: Week { space_lacking(sheet, week) > 0 }
-  claim if result is :fits { sheet.moves.is_empty() }
+  claim (result is :no_orders | :fits)
+    == every week: Week { has_passed(week, today) or not is_crowded(sheet, week) }
+
+  claim (result is :short(_, _)) == any week: Week { is_still_short(sheet, week, today) }
+  claim if result is :fits { sheet.moves.all(move => has_passed(move.week, today)) }
   claim if result is :fits_with_moves(first) {
-    is_crowded(sheet, first)
-      and sheet.moves.any(move => move.week == first)
-      and every week in 0..first { not is_crowded(sheet, week) }
+    not has_passed(first, today)
+      and batch.total_space(sheet.batches, first, :unheated) > sheet.plan.greenhouse.unheated_area
+      and sheet.moves.any(move => move.week == first or has_passed(move.week, today))
+      and every week in 0..first { has_passed(week, today) or not is_crowded(sheet, week) }
   }
 
   claim if result is :short(weeks, first) {
-    weeks == sheet.weeks.count(row => space_lacking(sheet, row.week) > 0)
-      and space_lacking(sheet, first) > 0
-      and every week in 0..first { space_lacking(sheet, week) == 0 }
+    weeks == sheet.weeks.count(row => is_still_short(sheet, row.week, today))
+      and is_still_short(sheet, first, today)
+      and every week in 0..first { not is_still_short(sheet, week, today) }
   }
 
   prove every week: Week {

@@ -35,7 +35,7 @@ pub fn show(edit app: App) {
     }
   })
 
-  verdict = Verdict.of(app.sheet)
+  verdict = Verdict.of(app.sheet, app.today)
   ui.label(verdict.sentence(), style: styles.for_verdict(verdict))
   ui.separator()
   ui.column(height: :fill, () => match app.screen {

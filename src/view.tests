@@ -1,10 +1,11 @@
 import system { FakeDisk }
+import time { Date }
 import ./calendar
 import ./driver { Driver, clear, down, escape, left, right, up }
 import ./jobs
 import ./model
 import ./plan { Crop, Greenhouse, Plan, Pots, Stage }
-import ./samples { PlanDraw, date, ordered, sample_season, spring, stage }
+import ./samples { PlanDraw, Some, date, ordered, sample_season, spring, stage }
 import ./storage
 
 with Fs, Disk, FileInfo, FileControl = FakeDisk.new()
@@ -70,24 +71,48 @@ test "plants have to be outside this week, even if their move was suggested earl
   expect driver.shows("It fits only if plants move outside, first on 19 Apr 2027.")
 }
 
-fn model_verdict(plan: Plan) -> Text {
-  rows = model.weeks(plan)
+fn has_passed(monday: Date, today: Date) -> Bool { monday.day_number() + 7 <= today.day_number() }
+
+fn model_verdict(plan: Plan, today: Date) -> Text {
+  all = model.weeks(plan)
+  rows = all.filter(row => not has_passed(row.monday, today))
   short = rows.filter(row => row.short > 0)
   if short.first() is some(first) {
     return "in {model.counted(short.size, "week")}, first on {model.date_text(first.monday)}."
   }
 
-  if rows.first_where(row => row.outside > 0) is some(first) {
+  if rows.first_where(row => row.unheated > plan.greenhouse.unheated_area) is some(first) {
     return "only if plants move outside, first on {model.date_text(first.monday)}."
   }
 
-  if rows.is_empty() { "No pots are ordered yet." } else { "Everything fits on the benches." }
+  if all.is_empty() { "No pots are ordered yet." } else { "Everything fits on the benches." }
 }
 
-test "the verdict on the screen matches a plain model" (draw: PlanDraw, is_heat_ample: Bool) {
+// Generated plans are sold from 5 April to 24 May. With no day, it's before anything is sown.
+fn drawn_date(day: Some?) -> Date {
+  date("2027-03-01").plus_days(day else -365) else panic("it's near")
+}
+
+test "the verdict on the screen matches a plain model" (
+  draw: PlanDraw,
+  is_heat_ample: Bool,
+  day: Some?,
+) {
   var plan = draw.to_plan()
   if is_heat_ample { plan.greenhouse.heated_area = 10_000_000 }
-  expect Driver.new(plan).shows(model_verdict(plan))
+  today = drawn_date(day)
+  expect Driver.new(plan, "{today}").shows(model_verdict(plan, today))
+}
+
+test "Orders opens on the first sale to come, or as it does with no orders" (
+  draw: PlanDraw,
+  day: Some?,
+) {
+  (plan, today) = (draw.to_plan(), drawn_date(day))
+  sales = plan.crops.flat_map(crop => crop.orders.keys())
+  first = sales.filter(monday => not has_passed(monday, today)).min()
+  expect calendar.monday(Driver.new(plan, "{today}").app.sale_week)
+    == (first else calendar.monday(Driver.new(Plan {}, "{today}").app.sale_week))
 }
 
 type Scale = Int where 1 <= it <= 1000
