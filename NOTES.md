@@ -30,6 +30,7 @@
 13. Putting off never changes the heated or unheated total of a week that has passed.
 14. No change that I make to an order or a stage rewrites a past sowing of unsold plants without
     telling me.
+15. The verdict says "Short" exactly when this week or a later one is short.
 
 ## Other rules
 
@@ -49,7 +50,10 @@
 - A hardy batch's move outside stays, even if a later move would have been enough alone.
 - Tender plants may go out from the frost date on, if they're sold within 120 days of it. Until a
   frost date is entered, none is suggested for outdoors.
-- Weeks that have passed still count in the verdict, and can have moves outside.
+- Weeks that have passed can have moves outside. The verdict, and the one below the list of remedies,
+  leave those weeks out, from the moment that they pass.
+- The week that Orders opens on is chosen when the program starts. With no sale to come, it's 12 weeks
+  from this one.
 - A change that can't be saved isn't made. If something else has changed the file, the change is
   refused, the file's plan is shown in its place, and there's nothing left to undo.
 - The file is read every second, unless a form is open, and before each printout. If something else

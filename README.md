@@ -18,6 +18,10 @@ Week of       Heated of 260 sq ft      Unheated of 140 sq ft      Outside Short
 
 Outside is the space that the suggested moves free, and Short is what's still lacking after them.
 
+The top line is the *verdict*. It's about this week and later ones, though weeks that have passed keep
+their rows, moves and pages. A plan has one frost date, for all its years. So if you keep it for a
+second season and enter the new date, last spring's rows may show as short, but they don't count.
+
 The sheet never assumes that you pack seedlings together. If a stage's trays hold as many plants and
 take as much space as those of the stage before, its job is a *Move*, and every tray goes along, gaps
 and all. Otherwise it's a *Repot*, into the fewest trays for the plants that are needed.
@@ -44,7 +48,7 @@ quits. If the plan is open twice, each copy shows the other's changes.
 |-|-|-|
 | `g` | Greenhouse | Enter your heated and unheated space, and your last frost date. |
 | `c` | Crops | `n` adds a crop with two typical stages to adjust. `a` adds a stage below the cursor, Enter edits and `d` deletes. A crop's form has the weeks that it can hold. |
-| `o` | Orders | Go to a crop and a week with the arrows, or four weeks at a time with `<` and `>`, and type the pots. `r` repeats them in the next week, and `d` deletes them. `w` puts off that week's order and the crop's later ones by a week. |
+| `o` | Orders | It opens on the first sale whose week hasn't passed. Go to a crop and a week with the arrows, or four weeks at a time with `<` and `>`, and type the pots. `r` repeats them in the next week, and `d` deletes them. `w` puts off that week's order and the crop's later ones by a week. |
 | `s` | Sowing | See each batch's sowing date, trays, seeds and repotting dates. `e` sows it a week earlier, and `l` takes a week of that back. |
 | `b` | Benches | See each week's space. Enter opens that week's jobs, and `m` lists ways to make room. |
 | `j` | Jobs | Left and Right change the week. `p` prints it to jobs-DATE.txt in the current folder, and `P` prints all weeks to jobs-all.txt. |
@@ -134,9 +138,11 @@ the computer's clock and time zone is neither proved nor tested.
 - A row's heated and unheated totals are the space of all the trays on those benches, once each.
 - Outside is the space of the unheated trays that have been moved out by then, and is never more than
   the unheated total. Short is what the two kinds of bench lack for the trays that stay in.
-- The verdict is "Everything fits" exactly when there are orders and no week overfills either kind of
-  bench. It's "Short" exactly when some week is short after the moves, and otherwise it says that
-  plants must move outside. Its first week and its count of weeks are right.
+- The verdict leaves out weeks that have passed. It's "Everything fits" exactly when there are orders
+  and neither this week nor a later one overfills either kind of bench. It's "Short" exactly when one
+  of those weeks is short after the moves, and then has their count and the first of them. Otherwise,
+  if there are orders, it says that plants must move outside, and gives the first of those weeks whose
+  unheated benches are too full.
 - A week has a warning exactly when one kind of bench is too full before any moves.
 
 **Moving outside**
@@ -210,7 +216,7 @@ batches that are put off and the warning after each kind of change.
   second, even with crops that take eight years.
 - The counts in the message for `w`, the reason that it gives for a refusal, and that the cursor moves
   on a week.
-- That the cursor on Sowing stays with its batch.
+- That the cursor on Sowing stays with its batch, and the week that Orders opens on.
 - The count, the batch and the numbers in the warning about past sowings, and that it's also given
   when a save fails after it has reached the file.
 - How dates and square feet are written, a page's line of totals, the words and numbers of warnings,

@@ -10,7 +10,6 @@ import ./put_off
 import ./remedies { Remedy }
 import ./sheet { BenchWeek, Sheet }
 import ./storage
-import ./verdict { Verdict }
 
 pub table Screen | title: Str | key: Char {
   crops          | "Crops"    | 'c'
@@ -23,12 +22,12 @@ pub table Screen | title: Str | key: Char {
 // The outcome of the last key, which is shown until the next.
 pub type Notice = done(Text) | warned(Text) | refused(Text)
 
-// The remedies for one week, and the verdict that the selected one would give.
+// The remedies for one week, and the sheet that the selected one would give.
 pub data RemedyList {
   row: BenchWeek,
   items: Frozen<List<Remedy>>,
   selected: Size,
-  verdict: Verdict,
+  outcome: Frozen<Sheet>,
 }
 
 pub type App {
@@ -70,7 +69,9 @@ pub type App {
 
 pub fn App.new(path: Path, take sheet: Sheet, today: Date) -> App {
   screen: Screen = if sheet.weeks.is_empty() { :crops } else { :benches }
-  sale_week = sheet.batches.map(batch => batch.ready).min() else likely_sale_week(today)
+  sales = sheet.batches.map(batch => batch.ready)
+  sale_week =
+    sales.filter(week => not calendar.has_passed(week, today)).min() else likely_sale_week(today)
   week_row = row_near(sheet, today)
   App {
     path,
@@ -83,7 +84,7 @@ pub fn App.new(path: Path, take sheet: Sheet, today: Date) -> App {
   }
 }
 
-// With no orders yet, the cursor starts far enough ahead for most crops to be grown in time.
+// With no sales to come, the cursor starts far enough ahead for most crops to be grown in time.
 fn likely_sale_week(today: Date) -> Week {
   this_week = calendar.week_of(today) else return 0
   Week.of(this_week + 12) else this_week
@@ -125,20 +126,20 @@ pub fn App.list_remedies(edit self, row: BenchWeek) {
     return
   }
 
-  verdict = verdict_after(items[0], @sheet.plan, @today)
-  @remedy_list = RemedyList { row, items: Frozen.of(items), selected: 0, verdict }
+  outcome = sheet_after(items[0], @sheet.plan)
+  @remedy_list = RemedyList { row, items: Frozen.of(items), selected: 0, outcome }
 }
 
 pub fn App.select_remedy(edit self, index: Size) {
   edit list = @remedy_list else return
   if index == list.selected { return }
   list.selected = index
-  list.verdict = verdict_after(list.items[index], @sheet.plan, @today)
+  list.outcome = sheet_after(list.items[index], @sheet.plan)
 }
 
-fn verdict_after(remedy: Remedy, take plan: Plan, today: Date) -> Verdict {
+fn sheet_after(remedy: Remedy, take plan: Plan) -> Frozen<Sheet> {
   remedy.apply(edit plan)
-  Verdict.of(Sheet.new(plan) catch _ { panic("a remedy's batch has been planned") }, today)
+  Frozen.of(Sheet.new(plan) catch _ { panic("a remedy's batch has been planned") })
 }
 
 pub fn App.close_remedies(edit self) { @remedy_list = none }

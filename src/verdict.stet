@@ -1,4 +1,4 @@
-// The answer that the grower acts on: whether the whole plan fits on her benches.
+// The answer that the grower acts on: whether the plan fits on her benches from this week on.
 import time { Date }
 import ./batch
 import ./calendar { Week, has_passed }
@@ -45,12 +45,16 @@ pub fn Verdict.of(sheet: Sheet, today: Date) -> Verdict {
     empty_week_fits(sheet, week)
   }
 
-  proof first_move_is_in_first_full_week(sheet)
+  proof moves_are_in_crowded_weeks(sheet)
   proof has_rows_if_ordered(sheet)
   if sheet.weeks.is_empty() { return :no_orders }
-  short = sheet.weeks.filter(row => sheet.shortfall(row) > 0)
+  short = sheet.weeks.filter(row => not has_passed(row.week, today) and sheet.shortfall(row) > 0)
   if short.first() is some(row) { return :short(short.size, row.week) }
-  if sheet.moves.first() is some(move) { :fits_with_moves(move.week) } else { :fits }
+  full = sheet.weeks.first_where(row => {
+    not has_passed(row.week, today) and sheet.unheated_excess(row) > 0
+  })
+
+  if full is some(row) { :fits_with_moves(row.week) } else { :fits }
 }
 
 pub fn Verdict.sentence(self) -> Text {
@@ -97,8 +101,8 @@ proof fn empty_week_fits(sheet: Sheet, week: Week) {
   has_every_crowded_week(sheet, week, :unheated)
 }
 
-proof fn first_move_is_in_first_full_week(sheet: Sheet) {
-  claim if sheet.moves.first() is some(move) { is_crowded(sheet, move.week) }
+proof fn moves_are_in_crowded_weeks(sheet: Sheet) {
+  claim every move in sheet.moves { is_crowded(sheet, move.week) }
   claim every week: Week {
     if sheet.moves.size == 0 or week < sheet.moves[0].week {
       outdoors.space_outside(sheet.batches, sheet.moves, week) == 0

@@ -4,6 +4,7 @@ import /src/app { App }
 import /src/calendar
 import /src/jobs { area_text }
 import /src/styles
+import /src/verdict { Verdict }
 
 pub fn show(edit app: App) {
   list = copy (app.remedy_list else return)
@@ -15,7 +16,8 @@ pub fn show(edit app: App) {
   }))
 
   ui.separator()
-  ui.label("With this change: {list.verdict.sentence()}", style: styles.for_verdict(list.verdict))
+  verdict = Verdict.of(list.outcome, app.today)
+  ui.label("With this change: {verdict.sentence()}", style: styles.for_verdict(verdict))
   if ui.is_pressed(:enter, help: "take this remedy") { app.take_remedy() }
   if ui.is_pressed(:escape, help: "back") { app.close_remedies() }
 }

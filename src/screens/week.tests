@@ -59,7 +59,7 @@ test "a printout names a batch that a change has put outside in a week that's pa
   plan = Plan { greenhouse, crops: [ordered(crop, [("2027-01-25", 600)])] }
   var driver = Driver.new(plan, "2027-01-07")
   driver.press("g\t{clear}10\r")
-  expect driver.shows("It fits only if plants move outside, first on 30 Nov 2026.")
+  expect driver.shows("It fits only if plants move outside, first on 4 Jan 2027.")
 
   driver.press("jp")
   expect Fs.files["jobs-2027-01-04.txt"].utf8_lossy().lines()[2..] == [
