@@ -2,10 +2,7 @@
 
 ## Open questions about the spec
 
-- What should `w` do with a batch that's already sown and is as early as its crop can hold, such as
-  any sown Basil in the sample season? The ticket has it wait one more week, and rule 11 forbids
-  that. For now rule 11 wins: the whole change is refused, and names the first such batch to be sold.
-  I can raise the crop's limit on Crops, or put off from a later week.
+None.
 
 ## Rules that must always hold
 
@@ -100,7 +97,8 @@
   A batch whose sowing week has passed keeps its dates, and is one more week early. Any other moves
   whole and stays as early as it was, even if it's to be sown this week.
 - Putting off is refused if the selected week has passed, if the crop has no order from then on, or
-  if it has one in the calendar's last week.
+  if it has one in the calendar's last week. So it is if a sown batch would wait longer than its crop
+  can hold, and the refusal names the first such batch to be sold.
 - The cursor on Orders moves on a week when orders are put off, and an undo doesn't move it back.
 - Putting off can change which batch is counted as outside in a week that has passed, since the
   choice depends on sale weeks.
