@@ -92,12 +92,25 @@ test "an order gives a warning until its sale week has passed" {
   expect driver.plan() != sample_season() and driver.warns() == is_unsold
 }
 
-test "e gives a warning when it moves a sowing into the past" {
+test "r gives a warning when it replaces a sown order's pots" {
+  var driver = opened(sample_season(), "2027-04-08")
+  driver.select("Tomato", "2027-05-03")
+  driver.press("r")
+  expect driver.says(
+    "Changed 1 past sowing. Tomato for 10 May: was 768 seeds on 22 Mar, now 384 seeds on 22 Mar."
+  )
+}
+
+test "e gives a warning when it moves a sowing into the past, and l when it moves it back" {
   var driver = opened(sample_season(), "2027-04-08")
   driver.select_batch("Tomato", "2027-05-24")
   driver.press("e")
   expect driver.says(
     "Changed 1 past sowing. Tomato for 24 May: was 512 seeds on 5 Apr, now 512 seeds on 29 Mar."
+  )
+  driver.press("l")
+  expect driver.says(
+    "Changed 1 past sowing. Tomato for 24 May: was 512 seeds on 29 Mar, now 512 seeds on 5 Apr."
   )
 }
 
