@@ -58,8 +58,8 @@ None.
 - If the file has been damaged meanwhile, the screen says so, changes and printouts are refused, and
   it's left alone. If it has been deleted, the next change writes it again.
 - If the disk fails after a change has reached the file, it's reported as not saved, and the file's
-  plan is shown if it can be read. The change can then be undone like any other. If it rewrote a
-  past sowing, the warning follows that report.
+  plan is shown if it can be read. The change can then be undone like any other. If it's shown,
+  and rewrote a past sowing, the warning follows that report.
 - When deleting a stage rewrites a past sowing, the warning takes the place of "Deleted".
 - A week's jobs that free space are listed before those that take it.
 - A page's "Counted as outside" lines come after its totals and any warnings, and before its jobs.

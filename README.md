@@ -175,8 +175,9 @@ the computer's clock and time zone is neither proved nor tested.
 
 **Past sowings**
 - Comparing two plans gives a warning exactly when some batch counts, by the rule above.
-- A change that's saved and has such a batch leaves a warning to be shown, unless it's exempt. That
-  just a crop's form, `w` and deleting a crop are exempt is only tested.
+- A change that's accepted and has such a batch leaves a warning to be shown, unless it's exempt. It's
+  only tested that the warning reaches the screen, and that nothing is exempt but a crop's form, `w`
+  and deleting a crop.
 
 **Jobs**
 - A week's jobs are the sowings, repottings, moves, sales and suggested moves outside of that week,
