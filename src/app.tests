@@ -1,13 +1,11 @@
 import io
 import json
 import system { FakeDisk }
-import ./driver { Driver, clear, down, escape }
+import ./driver { DiskStep, Driver, clear, down, escape, opened, right, saved_plan }
 import ./plan { Greenhouse }
 import ./samples { date, spring, tomato }
 
 with Fs, Disk, FileInfo, FileControl = FakeDisk.new()
-
-fn saved_plan() -> Plan? { storage.load("plan.json")?.plan }
 
 test "the greenhouse's form changes the plan, the file and the verdict" {
   var driver = Driver.new(spring())
@@ -57,7 +55,7 @@ test "a change that can't be saved isn't made, and can be tried again" {
 
 test "a plan that was changed elsewhere is shown, and not overwritten" {
   var driver = Driver.new(spring())
-  driver.press("g0\rj\x1b[C")
+  driver.press("g0\rj{right}")
   other = Plan { crops: [tomato()] }
   Fs.files["plan.json"] = json.encode(other).into_bytes()
   driver.press(each("g0\r", "u"))
@@ -94,8 +92,7 @@ test "a file that was deleted meanwhile is written again by the next change" {
 }
 
 test "whichever step of a save fails, the screen shows what the file holds" {
-  storage.save("plan.json", Plan {}, spring())
-  var driver = Driver.new(spring())
+  var driver = opened(spring())
   driver.press("g0\r")
   Fs.failing_changes = [each(0..12)]
   driver.press(each("g0\r", "u"))
@@ -104,8 +101,7 @@ test "whichever step of a save fails, the screen shows what the file holds" {
 }
 
 test "a save that's written but can't be synced is reported, and shown as it is in the file" {
-  storage.save("plan.json", Plan {}, spring())
-  var driver = Driver.new(spring())
+  var driver = opened(spring())
   Fs.syncs_before_failure = 1
   driver.press("g0\r")
   expect driver.shows("Not saved: ")
@@ -117,8 +113,7 @@ test "a save that's written but can't be synced is reported, and shown as it is 
 fn copy_with_old_frost_date() -> Driver {
   var plan = spring()
   plan.greenhouse.unheated_area = 0
-  storage.save("plan.json", Plan {}, plan)
-  var driver = Driver.new(plan, "2027-05-03"), other = Driver.new(plan)
+  var driver = opened(plan, "2027-05-03"), other = Driver.new(plan)
   driver.press("j")
   expect driver.shows("Outside Tomato")
   other.press("g\t\t{clear}2027-05-30\r")
@@ -189,8 +184,7 @@ test "a form isn't taken as saved when the file holds something else" {
 }
 
 test "a crop that's deleted by a save that then fails comes back with undo" {
-  storage.save("plan.json", Plan {}, spring())
-  var driver = Driver.new(spring())
+  var driver = opened(spring())
   Fs.syncs_before_failure = 1
   driver.press("cd")
   expect driver.shows("Not saved: ") and driver.plan().crops.size == 1
@@ -200,14 +194,12 @@ test "a crop that's deleted by a save that then fails comes back with undo" {
 }
 
 type Attempt = add_crop | delete_crop | save_as_it_is | undo
-type DiskStep = Int where 0 <= it <= 11
 
 // If an attempt has a number, the disk fails once, after that many steps of its save.
 test "undo retraces every plan that was shown, whichever saves failed" (
   attempts: List<(Attempt, DiskStep?)>,
 ) {
-  storage.save("plan.json", Plan {}, spring())
-  var driver = Driver.new(spring()), earlier = List<Plan>()
+  var driver = opened(spring()), earlier = List<Plan>()
   for index, (attempt, fails_after) in attempts.first_items(20) {
     before = driver.plan()
     Fs.failing_changes = if fails_after is some(steps) { [steps] } else { [] }

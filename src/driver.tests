@@ -2,16 +2,22 @@
 import extra/term_ui as ui
 import ./app { App }
 import ./plan { Plan }
-import ./samples { date, week }
+import ./samples { date, row_index, week }
 import ./sheet { Sheet }
+import ./storage
 import ./view
 
 pub const up = "\x1b[A"
 pub const down = "\x1b[B"
 pub const right = "\x1b[C"
 pub const left = "\x1b[D"
+pub const home = "\x1b[H"
+pub const end = "\x1b[F"
 pub const escape = "\x1b"
 pub const clear = "\x15"
+
+// How many steps of a save go through before the disk fails.
+pub type DiskStep = Int where 0 <= it <= 11
 
 pub data Driver { app: App, session: ui.Session, screen: Text = "", selection: Text = "" }
 
@@ -21,6 +27,14 @@ pub fn Driver.new(plan: Plan, today: Str = "2027-01-07", path: Path = "plan.json
   driver.press("")
   driver
 }
+
+// Like `Driver.new`, but the plan is already in its file.
+pub fn opened(plan: Plan, today: Str = "2027-01-07") -> Driver {
+  storage.save("plan.json", Plan {}, plan)
+  Driver.new(plan, today)
+}
+
+pub fn saved_plan() -> Plan? { storage.load("plan.json")?.plan }
 
 pub fn Driver.press(edit self, keys: Str) {
   @session.send_keys(keys)
@@ -37,17 +51,28 @@ pub fn Driver.wait(edit self, time: Duration) {
   @press("")
 }
 
+// Goes to a crop on Crops, or to one of its stages, counted from 1.
+pub fn Driver.select_stage(edit self, crop: Str, stage: Size) {
+  above = @plan().crops[..@plan().crop_index(crop)].sum(each => 1 + each.stages.size)
+  @press("c{home}{down.repeat(above + stage)}")
+}
+
 // Goes to that crop and week on Orders.
 pub fn Driver.select(edit self, crop: Str, monday: Str) {
   weeks = week(monday) - @app.sale_week
   across = if weeks < 0 { left.repeat(-weeks) } else { right.repeat(weeks) }
-  @press("o\x1b[H{down.repeat(@plan().crop_index(crop))}{across}")
+  @press("o{home}{down.repeat(@plan().crop_index(crop))}{across}")
 }
 
 // Goes to that crop's batch for that week on Sowing.
 pub fn Driver.select_batch(edit self, crop: Str, monday: Str) {
   row = @app.sheet.batches.find_where(each => each.crop == crop and each.ready == week(monday))
-  @press("s\x1b[H{down.repeat(row else panic("there's no such batch"))}")
+  @press("s{home}{down.repeat(row else panic("there's no such batch"))}")
+}
+
+// Goes to that week on Benches.
+pub fn Driver.select_week(edit self, monday: Str) {
+  @press("b{home}{down.repeat(row_index(@app.sheet, monday))}")
 }
 
 pub fn Driver.plan(self) -> Plan { @app.sheet.plan }

@@ -2,8 +2,8 @@ import time { Date }
 import ./model { ModelBatch, ModelWeek, Stay }
 import ./plan { Crop, Greenhouse, Plan, Stage }
 import ./samples {
-  PlanDraw, date, five_stage_peppers, held_peppers, moved_peppers, ordered, pansy, sample_season,
-  spring, stage, week,
+  PlanDraw, date, five_stage_peppers, held_peppers, moved_peppers, ordered, pansy, row_on,
+  sample_season, spring, stage, week,
 }
 import ./verdict { Verdict }
 
@@ -271,8 +271,7 @@ test "a page counts the earlier pages' Outside jobs in order, until they're sold
 }
 
 fn page_lines(sheet: Sheet, monday: Str) -> List<Text> {
-  row = sheet.weeks.first_where(each => each.week == week(monday)) else panic("it has no row")
-  page(sheet, row).lines().map(line => "{line}")
+  page(sheet, row_on(sheet, monday)).lines().map(line => "{line}")
 }
 
 test "a Move takes every tray along, whatever was lost" {

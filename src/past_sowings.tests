@@ -1,23 +1,10 @@
 import system { FakeDisk }
 import ./calendar
-import ./driver { Driver, clear, down, escape }
+import ./driver { DiskStep, Driver, clear, down, escape, home, opened, saved_plan }
 import ./model
-import ./plan { Plan }
 import ./samples { CropDraw, PlanDraw, Some, date, sample_season, week }
-import ./storage
 
 with Fs, Disk, FileInfo, FileControl = FakeDisk.new()
-
-fn opened(plan: Plan, today: Str) -> Driver {
-  storage.save("plan.json", Plan {}, plan)
-  Driver.new(plan, today)
-}
-
-// Goes to a crop on Crops, or to one of its stages, counted from 1.
-fn Driver.select_stage(edit self, crop: Str, stage: Size) {
-  above = @plan().crops[..@plan().crop_index(crop)].sum(each => 1 + each.stages.size)
-  @press("c\x1b[H{down.repeat(above + stage)}")
-}
 
 fn Driver.warns(self) -> Bool { @says("past sowing") }
 
@@ -30,7 +17,7 @@ test "a stage that's changed in mid-season is saved, with a warning" {
   driver.select_stage("Tomato", 1)
   driver.press("\r\t{clear}{weeks}\r")
   expect driver.says("Changed {count} past sowings. {batch}")
-  expect storage.load("plan.json")?.plan.crops[2].stages[0].weeks == weeks
+  expect saved_plan()?.crops[2].stages[0].weeks == weeks
   driver.press("u")
   expect driver.shows("Undid the last change.") and not driver.warns()
 }
@@ -169,8 +156,6 @@ table Kind     | can_rewrite: Bool {
   undo         | false
 }
 
-type DiskStep = Int where 0 <= it <= 11
-
 // `place` chooses a week, a stage or a row. With `fails_after`, the disk fails once, after that
 // many steps of the save.
 data Change { place: Some, number: Some, fails_after: DiskStep? }
@@ -186,8 +171,8 @@ fn Driver.make(edit self, kind: Kind, change: Change) {
       @select_stage(crop.name, 1 + place % crop.stages.size)
     }
     :rename | :delete_crop => @select_stage(crop.name, 0)
-    :sow_earlier | :sow_later => @press("s\x1b[H{down.repeat(place % 8)}")
-    :take_remedy => @press("b\x1b[H{down.repeat(place % 20)}m")
+    :sow_earlier | :sow_later => @press("s{home}{down.repeat(place % 8)}")
+    :take_remedy => @press("b{home}{down.repeat(place % 20)}m")
     :change_space | :undo => {}
   }
 

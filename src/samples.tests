@@ -6,12 +6,19 @@ import ./plan {
   Bench, Cells, Crop, Greenhouse, Hardiness, HoldWeeks, LossPercent, Plan, Pots, Stage, StageWeeks,
   Stages, TrayArea,
 }
+import ./sheet { BenchWeek, Sheet }
 
 pub fn date(text: Str) -> Date { Date.parse(text) else panic("{text} isn't a date") }
 
 pub fn week(text: Str) -> Week {
   calendar.week_of(date(text)) else panic("{text} has no week")
 }
+
+pub fn row_index(sheet: Sheet, monday: Str) -> Size {
+  sheet.weeks.find_where(row => row.week == week(monday)) else panic("{monday} has no row")
+}
+
+pub fn row_on(sheet: Sheet, monday: Str) -> BenchWeek { sheet.weeks[row_index(sheet, monday)] }
 
 // Every tray takes 1.5 square feet.
 pub fn stage(name: Str, weeks: StageWeeks, cells: Cells, loss: LossPercent, bench: Bench) -> Stage {
@@ -79,7 +86,7 @@ pub fn held_peppers(weeks_early: HoldWeeks) -> Plan {
   }
 }
 
-const sample_file: [u8] = embed "../examples/spring.json"
+pub const sample_file: [u8] = embed "../examples/spring.json"
 
 pub fn sample_season() -> Plan { json.decode<Plan>(sample_file) }
 

@@ -2,13 +2,12 @@ import codec
 import sha256
 import system { FakeDisk }
 import tasks
+import ./driver { saved_plan }
 import ./jobs
 import ./plan { Crop, Greenhouse, Name, Stage }
-import ./samples { PlanDraw, held_peppers, old_sample_file, pansy, spring, tomato }
+import ./samples { PlanDraw, held_peppers, old_sample_file, pansy, sample_file, spring, tomato }
 
 with Fs, Disk, FileInfo, FileControl = FakeDisk.new()
-
-fn saved_plan() -> Plan? { load("plan.json")?.plan }
 
 test "a plan reads back as it was saved" (draw: PlanDraw) {
   expect saved_plan() is none
@@ -78,10 +77,8 @@ test "of two saves at once, one wins and the other is told" {
   })
 }
 
-const example: [u8] = embed "../examples/spring.json"
-
 test "the example in the README reads" {
-  Fs.files["plan.json"] = copy example
+  Fs.files["plan.json"] = copy sample_file
   expect load("plan.json")?.batches.size == 22
 }
 

@@ -1,7 +1,7 @@
 import system { FakeDisk }
 import time { Date }
 import ./calendar
-import ./driver { Driver, clear, down, escape, left, right, up }
+import ./driver { Driver, clear, down, end, escape, left, opened, right, saved_plan, up }
 import ./jobs
 import ./model
 import ./plan { Crop, Greenhouse, Plan, Pots, Stage }
@@ -205,7 +205,7 @@ const key_groups: List<Text> = [
   "250\r",
   "nKale\r",
   "aCell\t2\t36\t1.5\t90\r",
-  "\x1b[F",
+  end,
   "\x1b[6~",
 ]
 
@@ -217,12 +217,11 @@ test "whatever is typed at any size, the plan that's shown is the one that's sav
   columns: Columns,
   rows: Rows,
 ) {
-  storage.save("plan.json", Plan {}, spring())
-  var driver = Driver.new(spring())
+  var driver = opened(spring())
   driver.session.resize((columns, rows))
   for choice in choices.first_items(60) {
     driver.press(key_groups[choice % key_groups.size])
-    expect storage.load("plan.json")?.plan == driver.plan()
+    expect saved_plan() == driver.plan()
   }
 }
 
@@ -240,8 +239,7 @@ table Act      | keys: Str {
 }
 
 test "each of two copies prints only the saved plan, and soon shows it" (acts: List<(Bool, Act)>) {
-  storage.save("plan.json", Plan {}, spring())
-  var copies = [Driver.new(spring()), Driver.new(spring())]
+  var copies = [opened(spring()), Driver.new(spring())]
   for (is_second, act) in acts.first_items(30) {
     edit driver = copies[if is_second { 1 } else { 0 }]
     Fs.files.retain((name, _) => name == "plan.json")

@@ -1,10 +1,11 @@
 import system { FakeDisk }
-import /src/driver { Driver, clear, down, left, right }
+import /src/driver { Driver, clear, down, left, opened, right, saved_plan }
 import /src/jobs
 import /src/plan { Plan }
-import /src/samples { date, held_peppers, ordered, sample_season, spring, stage, tomato, week }
+import /src/samples {
+  date, held_peppers, ordered, row_on, sample_season, spring, stage, tomato, week,
+}
 import /src/sheet { BenchWeek }
-import /src/storage
 
 with Fs, Disk, FileInfo, FileControl = FakeDisk.new()
 
@@ -89,13 +90,6 @@ test "the line of keys is whole at 80 columns" {
     == "> 4 weeks on < back enter edit r repeat w put off d delete u undo q quit"
 }
 
-fn saved_plan() -> Plan? { storage.load("plan.json")?.plan }
-
-fn opened(plan: Plan, today: Str = "2027-01-07") -> Driver {
-  storage.save("plan.json", Plan {}, plan)
-  Driver.new(plan, today)
-}
-
 fn Driver.batches(self, crop: Str) -> List<Text> {
   @app.sheet.batches.filter(each => each.crop == crop).map(each => {
     (sale, sowing) = (calendar.short_name(each.ready), calendar.short_name(each.sowing().start))
@@ -108,9 +102,7 @@ fn Driver.short_weeks(self) -> List<Text> {
   short.map(row => "{calendar.short_name(row.week)} {jobs.area_text(@app.sheet.shortfall(row))}")
 }
 
-fn Driver.row(self, monday: Str) -> BenchWeek {
-  @app.sheet.weeks.first_where(row => row.week == week(monday)) else panic("it has no row")
-}
+fn Driver.row(self, monday: Str) -> BenchWeek { row_on(@app.sheet, monday) }
 
 fn Driver.page(self, monday: Str) -> Text { jobs.page(@app.sheet, @row(monday)) }
 
@@ -158,8 +150,8 @@ test "batches that are already sown keep their dates, and do when the plan is op
 
 test "a batch that isn't sown stays as early as it was, and the selected week needs no order" {
   var driver = opened(sample_season())
-  driver.press("s")
-  while not driver.shows("Tomato: 300 pots ready on 3 May") { driver.press(down) }
+  driver.select_batch("Tomato", "2027-05-03")
+  expect driver.shows("Tomato: 300 pots ready on 3 May")
   driver.press("ee")
   driver.select("Tomato", "2027-04-26")
   driver.press("w")

@@ -1,27 +1,16 @@
 import system { FakeDisk }
-import /src/driver { Driver, down, escape }
+import /src/driver { Driver, down, end, escape, opened, saved_plan }
 import /src/jobs
 import /src/model
 import /src/plan { Crop, Greenhouse, Plan }
 import /src/samples { Some, date, held_peppers, ordered, sample_season, stage, week }
-import /src/storage
 
 with Fs, Disk, FileInfo, FileControl = FakeDisk.new()
 
-const home = "\x1b[H"
-const end = "\x1b[F"
-
-fn saved_plan() -> Plan? { storage.load("plan.json")?.plan }
-
-fn opened(plan: Plan, today: Str = "2027-01-07") -> Driver {
-  storage.save("plan.json", Plan {}, plan)
-  Driver.new(plan, today)
-}
-
 // Selects that week on Benches, and presses m.
 fn Driver.make_room(edit self, monday: Str) {
-  row = @app.sheet.weeks.find_where(each => each.week == week(monday)) else panic("it has no row")
-  @press("b{home}{down.repeat(row)}m")
+  @select_week(monday)
+  @press("m")
 }
 
 fn Driver.listed(self) -> List<Text> {
@@ -85,8 +74,8 @@ test "a batch that's cut stays early" {
 
 test "a sowing that isn't listed can still be made by hand" {
   var driver = opened(sample_season())
-  driver.press("s")
-  while not driver.shows("Tomato: 600 pots ready on 10 May") { driver.press(down) }
+  driver.select_batch("Tomato", "2027-05-10")
+  expect driver.shows("Tomato: 600 pots ready on 10 May")
   driver.press("ee")
   driver.make_room("2027-04-19")
   expect driver.shows("This week isn't short of space.")

@@ -1,16 +1,13 @@
 import system { FakeDisk }
 import /src/calendar { Week }
-import /src/driver { Driver, clear, down }
+import /src/driver { Driver, clear, down, saved_plan }
 import /src/plan { Crop, Plan }
 import /src/samples {
   CropDraw, PlanDraw, Some, date, week, held_peppers, moved_peppers, old_sample_file, ordered,
   sample_season, spring, stage, tomato,
 }
-import /src/storage
 
 with Fs, Disk, FileInfo, FileControl = FakeDisk.new()
-
-fn saved_plan() -> Plan? { storage.load("plan.json")?.plan }
 
 test "each batch has a row, and the selected one shows its stages" {
   var driver = Driver.new(spring())
@@ -89,8 +86,8 @@ test "l takes a week back, as far as normal, and each is one step of undo" {
 
 test "the cursor stays with a batch as its row changes" {
   var driver = Driver.new(sample_season())
-  driver.press("s")
-  while not driver.shows("Tomato: 600 pots ready on 10 May") { driver.press(down) }
+  driver.select_batch("Tomato", "2027-05-10")
+  expect driver.shows("Tomato: 600 pots ready on 10 May")
   row = driver.app.batch_row
   driver.press("ee")
   expect driver.selection.starts_with("8 Mar 2027 Tomato") and driver.app.batch_row < row
@@ -137,13 +134,18 @@ fn Driver.make(edit self, changes: [Change], ready: Week) -> List<(Text, Week)> 
     var sale = places[places.size - 1].1
     crop = if change.is_second_crop { 1 } else { 0 }
     from: Week = week("2027-04-05") + change.week % 10
-    @select(before.crops[crop].name, "{calendar.monday(from)}")
-    heading = "c\x1b[H{down.repeat(crop * (1 + before.crops[0].stages.size))}"
+    name = before.crops[crop].name
+    match change.kind {
+      :put_off | :order => @select(name, "{calendar.monday(from)}")
+      :lengthen => @select_stage(name, 1)
+      :rename => @select_stage(name, 0)
+    }
+
     @press(match change.kind {
       :put_off => "w"
       :order => "100\r"
-      :lengthen => "{heading}{down}\r\t{clear}9\r"
-      :rename => "{heading}\r{clear}Kale {index}\r"
+      :lengthen => "\r\t{clear}9\r"
+      :rename => "\r{clear}Kale {index}\r"
     })
 
     if @plan() == before { continue }
