@@ -1,5 +1,5 @@
 import time { Date }
-import ./model { ModelBatch, ModelWeek, Stay }
+import ./model
 import ./plan { Crop, Greenhouse, Plan, Stage }
 import ./samples {
   PlanDraw, date, five_stage_peppers, held_peppers, moved_peppers, ordered, pansy, row_on,
@@ -73,76 +73,6 @@ test "every stage, sale and move is listed once" (draw: PlanDraw) {
     == sheet.plan.crops.sum(crop => crop.orders.size * (crop.stages.size - 1))
 }
 
-// Returns the job that the model's batch has on that Monday, other than going outside.
-fn model_job(each: ModelBatch, monday: Date, is_out: Bool) -> Text? {
-  if monday == each.sale {
-    return "Ready   {each.crop}: {model.counted(each.pots, "pot")}"
-  }
-
-  index = try each.stays.find_where(stay => stay.monday == monday)
-  Stay { stage: now, plants, trays, .. } = each.stays[index]
-  name = "{each.crop} for {model.day_text(each.sale)}"
-  bench = if is_out { "unheated or outside" } else { now.bench.name }
-  place = "in {model.counted(trays, "tray")} of {now.cells_per_tray} ({now.name}, {bench})"
-  if index == 0 {
-    early = if each.early > 0 { ", {model.counted(each.early, "week")} early" } else { "" }
-    return "Sow     {name}: {model.counted(trays * now.cells_per_tray, "seed")} {place}{early}"
-  }
-
-  // The stages of a drawn crop have different names.
-  before = each.stays[index - 1].stage
-  if before.name == now.name { return none }
-  is_same_tray = (before.cells_per_tray, before.tray_area) == (now.cells_per_tray, now.tray_area)
-  "{if is_same_tray { "Move   " } else { "Repot  " }} {name}: {model.counted(plants, "plant")} {place}"
-}
-
-// `moved` has the batches that have gone outside, in this week or an earlier one.
-fn model_jobs(batches: [ModelBatch], moved: [ModelBatch], row: ModelWeek) -> List<Text> {
-  batches.filter_map(each => model_job(each, row.monday, moved.has(each))) + row.moved.map(each => {
-    freed = model.area_text(each.space(row.monday, :unheated))
-    "Outside {each.crop} for {model.day_text(each.sale)}: suggested, to free {freed} sq ft"
-  })
-}
-
-fn model_heading(greenhouse: Greenhouse, row: ModelWeek) -> List<Text> {
-  heated = "{model.area_text(row.heated)} of {model.area_text(greenhouse.heated_area)}"
-  unheated = "{model.area_text(row.unheated)} of {model.area_text(greenhouse.unheated_area)}"
-  var lines: List<Text> = [
-    "Week of Monday {model.date_text(row.monday)}",
-    "  Heated {heated} sq ft, unheated {unheated} sq ft",
-  ]
-
-  if row.heated > greenhouse.heated_area {
-    over = model.area_text(row.heated - greenhouse.heated_area)
-    lines.push("  ! Heated benches are {over} sq ft short.")
-  }
-
-  if row.unheated > greenhouse.unheated_area {
-    left = row.unheated - row.outside
-    remedy = if left <= greenhouse.unheated_area {
-      "Moving plants outside makes room."
-    } else if left < row.unheated {
-      "Moving plants outside leaves them {model.area_text(left - greenhouse.unheated_area)} short."
-    } else {
-      "Nothing can go outside."
-    }
-
-    over = model.area_text(row.unheated - greenhouse.unheated_area)
-    lines.push("  ! Unheated benches are {over} sq ft short. {remedy}")
-  }
-
-  lines
-}
-
-// `earlier` has the weeks before this Monday's.
-fn model_counted(earlier: [ModelWeek], monday: Date) -> List<Text> {
-  earlier.flat_map(row => row.moved.filter(each => each.sale > monday).map(each => {
-    name = "{each.crop} for {model.day_text(each.sale)}"
-    space = model.area_text(each.space(monday, :unheated))
-    "  Counted as outside since {model.day_text(row.monday)}: {name}, {space} sq ft"
-  }))
-}
-
 test "every printed line matches a plain model" (draw: PlanDraw) {
   plan = draw.to_plan()
   printed = all_pages(Sheet.new(plan))
@@ -156,9 +86,10 @@ test "every printed line matches a plain model" (draw: PlanDraw) {
   expect pages.size == rows.size
   for index, row in rows {
     lines = pages[index].lines().map(line => "{line}")
-    heading = model_heading(plan.greenhouse, row) + model_counted(rows[..index], row.monday)
+    heading =
+      model.heading_lines(plan.greenhouse, row) + model.counted_lines(rows[..index], row.monday)
     moved = rows[..index + 1].flat_map(each => each.moved)
-    jobs = model_jobs(batches, moved, row).map(job => "  [ ] {job}").sorted()
+    jobs = model.job_lines(batches, moved, row).map(job => "  [ ] {job}").sorted()
     expect lines.first_items(heading.size) == heading
     expect lines[heading.size..].sorted() == if jobs.is_empty() { ["  No jobs."] } else { jobs }
   }

@@ -1,7 +1,7 @@
 // A slow, plain planner for the tests to compare with. It's written from NOTES.md, and works in
 // dates. It mustn't call the program's own rules, or a mistake in one would be in both.
 import time { Date }
-import ./plan { Area, Bench, Crop, Hardiness, Name, Plan, Stage }
+import ./plan { Area, Bench, Crop, Greenhouse, Hardiness, Name, Plan, Stage }
 
 // What a batch has on the benches in the week of that Monday.
 pub data Stay { monday: Date, stage: Stage, plants: Int, trays: Int }
@@ -118,6 +118,89 @@ fn space(present: [ModelBatch], monday: Date, bench: Bench) -> Area {
   present.sum(batch => batch.space(monday, bench))
 }
 
+// Returns the job that the batch has on that Monday, other than going outside.
+fn job_line(each: ModelBatch, monday: Date, is_out: Bool) -> Text? {
+  if monday == each.sale { return "Ready   {each.crop}: {counted(each.pots, "pot")}" }
+
+  index = try each.stays.find_where(stay => stay.monday == monday)
+  Stay { stage: now, plants, trays, .. } = each.stays[index]
+  name = "{each.crop} for {day_text(each.sale)}"
+  bench = if is_out { "unheated or outside" } else { now.bench.name }
+  place = "in {counted(trays, "tray")} of {now.cells_per_tray} ({now.name}, {bench})"
+  if index == 0 {
+    early = if each.early > 0 { ", {counted(each.early, "week")} early" } else { "" }
+    return "Sow     {name}: {counted(trays * now.cells_per_tray, "seed")} {place}{early}"
+  }
+
+  // The stages of a drawn crop have different names.
+  before = each.stays[index - 1].stage
+  if before.name == now.name { return none }
+  is_same_tray = (before.cells_per_tray, before.tray_area) == (now.cells_per_tray, now.tray_area)
+  "{if is_same_tray { "Move   " } else { "Repot  " }} {name}: {counted(plants, "plant")} {place}"
+}
+
+// `moved` has the batches that have gone outside, in this week or an earlier one.
+pub fn job_lines(batches: [ModelBatch], moved: [ModelBatch], row: ModelWeek) -> List<Text> {
+  batches.filter_map(each => job_line(each, row.monday, moved.has(each))) + row.moved.map(each => {
+    freed = area_text(each.space(row.monday, :unheated))
+    "Outside {each.crop} for {day_text(each.sale)}: suggested, to free {freed} sq ft"
+  })
+}
+
+pub fn heading_lines(greenhouse: Greenhouse, row: ModelWeek) -> List<Text> {
+  heated = "{area_text(row.heated)} of {area_text(greenhouse.heated_area)}"
+  unheated = "{area_text(row.unheated)} of {area_text(greenhouse.unheated_area)}"
+  var lines: List<Text> = [
+    "Week of Monday {date_text(row.monday)}",
+    "  Heated {heated} sq ft, unheated {unheated} sq ft",
+  ]
+
+  if row.heated > greenhouse.heated_area {
+    over = area_text(row.heated - greenhouse.heated_area)
+    lines.push("  ! Heated benches are {over} sq ft short.")
+  }
+
+  if row.unheated > greenhouse.unheated_area {
+    left = row.unheated - row.outside
+    remedy = if left <= greenhouse.unheated_area {
+      "Moving plants outside makes room."
+    } else if left < row.unheated {
+      "Moving plants outside leaves them {area_text(left - greenhouse.unheated_area)} short."
+    } else {
+      "Nothing can go outside."
+    }
+
+    over = area_text(row.unheated - greenhouse.unheated_area)
+    lines.push("  ! Unheated benches are {over} sq ft short. {remedy}")
+  }
+
+  lines
+}
+
+// `earlier` has the weeks before this Monday's.
+pub fn counted_lines(earlier: [ModelWeek], monday: Date) -> List<Text> {
+  earlier.flat_map(row => row.moved.filter(each => each.sale > monday).map(each => {
+    name = "{each.crop} for {day_text(each.sale)}"
+    space = area_text(each.space(monday, :unheated))
+    "  Counted as outside since {day_text(row.monday)}: {name}, {space} sq ft"
+  }))
+}
+
+pub fn verdict(plan: Plan, today: Date) -> Text {
+  all = weeks(plan)
+  rows = all.filter(row => not has_passed(row.monday, today))
+  short = rows.filter(row => row.short > 0)
+  if short.first() is some(first) {
+    return "in {counted(short.size, "week")}, first on {date_text(first.monday)}."
+  }
+
+  if rows.first_where(row => row.unheated > plan.greenhouse.unheated_area) is some(first) {
+    return "only if plants move outside, first on {date_text(first.monday)}."
+  }
+
+  if all.is_empty() { "No pots are ordered yet." } else { "Everything fits on the benches." }
+}
+
 // Its line is listed in the order of its rank.
 data ModelRemedy { line: Text, rank: (Bool, Area, Int, Area, Int, Date, Text) }
 
@@ -191,12 +274,12 @@ fn with_order(crop: Crop, sale: Date, pots: Int, early: Int) -> Crop {
 // Returns the plan's batches once that crop is put off from that Monday, or none if it's refused.
 pub fn put_off(plan: Plan, crop: Crop, from: Date, today: Date) -> List<ModelBatch>? {
   var all = batches(plan)
-  if week_on(from) <= today { return none }
+  if has_passed(from, today) { return none }
   if not all.any(batch => batch.crop == crop.name and batch.sale >= from) { return none }
 
   for edit batch in all {
     if batch.crop != crop.name or batch.sale < from { continue }
-    if week_on(batch.stays[0].monday) <= today {
+    if has_passed(batch.stays[0].monday, today) {
       batch.stays.push(Stay { ..batch.stays[batch.stays.size - 1], monday: batch.sale })
       batch.early += 1
     } else {
@@ -215,9 +298,9 @@ pub fn warning(before: Plan, after: Plan, today: Date) -> Text? {
   (was, now) = (batches(before), batches(after))
   var counted_sales = Set<(Date, Text)>()
   for batch in was + now {
-    is_sown = week_on(batch.stays[0].monday) <= today
+    is_sown = has_passed(batch.stays[0].monday, today)
     is_altered = sowing(was, batch.crop, batch.sale) != sowing(now, batch.crop, batch.sale)
-    if today < week_on(batch.sale) and is_sown and is_altered {
+    if not has_passed(batch.sale, today) and is_sown and is_altered {
       counted_sales.add((batch.sale, batch.crop))
     }
   }
@@ -239,6 +322,8 @@ fn sowing_text(found: (Int, Date)?) -> Text {
   (seeds, monday) = found else return "none"
   "{counted(seeds, "seed")} on {day_text(monday)}"
 }
+
+pub fn has_passed(monday: Date, today: Date) -> Bool { week_on(monday) <= today }
 
 fn week_on(monday: Date) -> Date { monday.plus_days(7) else panic("it's near") }
 

@@ -108,7 +108,7 @@ fn quantities(sheet: Sheet) -> List<(Text, Int, List<(Int, Int)>)> {
 }
 
 fn past_totals(sheet: Sheet, today: Date) -> List<(Week, plan.Area, plan.Area)> {
-  past = sheet.weeks.filter(row => calendar.monday(row.week).day_number() + 7 <= today.day_number())
+  past = sheet.weeks.filter(row => model.has_passed(calendar.monday(row.week), today))
   past.map(row => (row.week, row.heated, row.unheated))
 }
 

@@ -166,7 +166,7 @@ fn short_in(sheet: Sheet, week: Week) -> Area {
 }
 
 fn past_pages(sheet: Sheet, today: Date) -> List<Text> {
-  past = sheet.weeks.filter(row => calendar.monday(row.week).day_number() + 7 <= today.day_number())
+  past = sheet.weeks.filter(row => model.has_passed(calendar.monday(row.week), today))
   past.map(row => jobs.page(sheet, row))
 }
 

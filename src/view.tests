@@ -71,23 +71,6 @@ test "plants have to be outside this week, even if their move was suggested earl
   expect driver.shows("It fits only if plants move outside, first on 19 Apr 2027.")
 }
 
-fn has_passed(monday: Date, today: Date) -> Bool { monday.day_number() + 7 <= today.day_number() }
-
-fn model_verdict(plan: Plan, today: Date) -> Text {
-  all = model.weeks(plan)
-  rows = all.filter(row => not has_passed(row.monday, today))
-  short = rows.filter(row => row.short > 0)
-  if short.first() is some(first) {
-    return "in {model.counted(short.size, "week")}, first on {model.date_text(first.monday)}."
-  }
-
-  if rows.first_where(row => row.unheated > plan.greenhouse.unheated_area) is some(first) {
-    return "only if plants move outside, first on {model.date_text(first.monday)}."
-  }
-
-  if all.is_empty() { "No pots are ordered yet." } else { "Everything fits on the benches." }
-}
-
 // Generated plans are sold from 5 April to 24 May. With no day, it's before anything is sown.
 fn drawn_date(day: Some?) -> Date {
   date("2027-03-01").plus_days(day else -365) else panic("it's near")
@@ -101,7 +84,7 @@ test "the verdict on the screen matches a plain model" (
   var plan = draw.to_plan()
   if is_heat_ample { plan.greenhouse.heated_area = 10_000_000 }
   today = drawn_date(day)
-  expect Driver.new(plan, "{today}").shows(model_verdict(plan, today))
+  expect Driver.new(plan, "{today}").shows(model.verdict(plan, today))
 }
 
 test "Orders opens on the first sale to come, or as it does with no orders" (
@@ -110,7 +93,7 @@ test "Orders opens on the first sale to come, or as it does with no orders" (
 ) {
   (plan, today) = (draw.to_plan(), drawn_date(day))
   sales = plan.crops.flat_map(crop => crop.orders.keys())
-  first = sales.filter(monday => not has_passed(monday, today)).min()
+  first = sales.filter(monday => not model.has_passed(monday, today)).min()
   expect calendar.monday(Driver.new(plan, "{today}").app.sale_week)
     == (first else calendar.monday(Driver.new(Plan {}, "{today}").app.sale_week))
 }
