@@ -108,6 +108,57 @@ test "renaming a crop gives no warning" {
   expect driver.plan().crops[2].name == "Roma" and not driver.warns()
 }
 
+test "a crop or a stage that's changed gives a warning only if its seeds or its dates change" {
+  var driver = opened(sample_season(), "2027-04-08")
+  driver.select_stage("Tomato", 0)
+  driver.press("\r\t \t{clear}3\r")
+  tomato = copy driver.plan().crops[2]
+  expect tomato.hardiness is :hardy and tomato.can_hold_weeks == 3
+  expect saved_plan() == driver.plan() and not driver.warns()
+
+  driver.select_stage("Tomato", 1)
+  driver.press("\r{clear}Seedling\t\t\t{clear}2\r")
+  expect driver.selection == "Seedling 3 128 2 15% heated"
+  expect saved_plan() == driver.plan() and not driver.warns()
+}
+
+test "a higher loss gives a warning" {
+  var driver = opened(sample_season(), "2027-04-08")
+  driver.select_stage("Tomato", 1)
+  driver.press("\r\t\t\t\t{clear}30\r")
+  expect driver.says(
+    "Changed 3 past sowings. Tomato for 17 May: was 768 seeds on 29 Mar, now 1,024 seeds on 29 Mar."
+  )
+}
+
+test "a new stage gives a warning, until the next key" {
+  var driver = opened(sample_season(), "2027-04-08")
+  driver.select_stage("Tomato", 3)
+  driver.press("aCool\t1\t18\t1.6\t0\r")
+  expect driver.says(
+    "Changed 4 past sowings. Tomato for 24 May: was 512 seeds on 5 Apr, now 512 seeds on 29 Mar."
+  )
+  expect not driver.shows("q quit")
+  driver.press(down)
+  expect not driver.warns() and driver.shows("d delete u undo q quit")
+}
+
+test "typing a sown order's own pots gives no warning, and nothing to undo" {
+  var driver = opened(sample_season(), "2027-04-08")
+  driver.select("Tomato", "2027-05-03")
+  driver.press("300\r")
+  expect driver.app.form is none and not driver.warns()
+  driver.press("u")
+  expect driver.shows("There's nothing to undo.")
+}
+
+test "r from a sown order gives no warning if the next is yet to be sown" {
+  var driver = opened(sample_season(), "2027-04-08")
+  driver.select("Tomato", "2027-05-17")
+  driver.press("r")
+  expect driver.shows("Tomato: 600 pots ready on 24 May 2027") and not driver.warns()
+}
+
 test "w and deleting a crop keep their own messages" {
   (keys, message) = each(
     ("w", "Put off Tomato: 5 orders, 3 already sown."),

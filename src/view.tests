@@ -20,6 +20,22 @@ test "the verdict says whether the plan fits" {
   expect Driver.new(Plan {}).shows("No pots are ordered yet.")
 }
 
+test "with nothing ordered, each screen says what to do next, and its keys do nothing" {
+  var driver = Driver.new(Plan {})
+  driver.press("o")
+  expect driver.shows("Add a crop first: press c, and then n.")
+
+  driver.press("cnBasil\r")
+  saved = copy Fs.files["plan.json"]
+  (tab, key) = each(("s", "e"), ("s", "l"), ("b", "m"), ("b", "\r"), ("j", "p"), ("j", "P"))
+  driver.press(tab)
+  expect driver.shows("Press o to enter the pots that you want each week.")
+  (screen, text) = (driver.app.screen, copy driver.screen)
+  driver.press(key)
+  expect driver.app.screen == screen and driver.screen == text
+  expect Fs.files.keys() == ["plan.json"] and Fs.files["plan.json"] == saved
+}
+
 // The frost date is for 2027.
 fn zinnias(sales: [Str]) -> Plan {
   stages = [stage("Plug", 2, 128, 0, :heated), stage("Pot", 4, 18, 0, :unheated)]

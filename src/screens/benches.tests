@@ -1,6 +1,9 @@
+import system { FakeDisk }
 import /src/driver { Driver, down }
 import /src/plan { Crop, Greenhouse }
-import /src/samples { ordered, spring, tomato }
+import /src/samples { ordered, sample_season, spring, tomato }
+
+with Fs, Disk, FileInfo, FileControl = FakeDisk.new()
 
 test "each week shows its space, and the selected one says what's short" {
   var driver = Driver.new(spring())
@@ -25,6 +28,17 @@ test "Short is what both kinds of bench lack after the moves" {
 
 test "it opens at this week, which is marked" {
   expect Driver.new(spring(), "2027-04-18").selection.contains("▸12 Apr 2027")
+}
+
+test "the selected week stays selected when an order adds a row above it" {
+  var driver = Driver.new(sample_season())
+  driver.select_week("2027-04-12")
+  driver.select("Pansy", "2027-03-29")
+  driver.press("100\rb")
+  expect calendar.full_name(driver.app.sheet.weeks[0].week) == "11 Jan 2027"
+  expect driver.selection.starts_with("12 Apr 2027")
+  driver.press("j")
+  expect driver.shows("Week of Monday 12 Apr 2027")
 }
 
 test "a warning's last number isn't cut off" {

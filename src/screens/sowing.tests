@@ -121,6 +121,31 @@ test "the cursor stays with its batch when another copy puts it off, and undoes 
   expect driver.shows("Tomato: 300 pots ready on 3 May 2027")
 }
 
+test "the cursor goes to the new last row when the last batch is undone" {
+  var driver = Driver.new(sample_season())
+  driver.select("Basil", "2027-06-07")
+  driver.press("100\r")
+  driver.select_batch("Basil", "2027-06-07")
+  expect driver.app.batch_row == driver.app.sheet.batches.size - 1
+  driver.press("u")
+  expect driver.shows("Basil: 200 pots ready on 31 May 2027")
+  driver.press("e")
+  expect driver.shows("Basil can hold 0 weeks, so it can't be sown any earlier.")
+}
+
+test "the cursor keeps its row when another copy deletes its batch" {
+  var driver = Driver.new(sample_season()), other = Driver.new(sample_season())
+  driver.select_batch("Tomato", "2027-05-03")
+  row = driver.app.batch_row
+  other.select("Tomato", "2027-05-03")
+  other.press("d")
+  driver.wait(1s)
+  expect driver.app.batch_row == row and driver.shows("Lettuce: 480 pots ready on 26 Apr 2027")
+  expect driver.says(
+    "The file was changed by something else. The plan now shown is the one in the file."
+  )
+}
+
 // Each is a change to one crop. `week` counts from 5 April, when generated plans' sales begin.
 type Kind = put_off | order | lengthen | rename
 data Change { kind: Kind, is_second_crop: Bool, week: Some }
