@@ -2,8 +2,10 @@
 import io
 import time { Date }
 import ./calendar { Week }
-import ./forms { Form, Refusal }
+import ./changes { Change, Outcome }
+import ./forms { Form }
 import ./jobs
+import ./notice { Notice, Refusal }
 import ./past_sowings
 import ./plan { Plan }
 import ./put_off
@@ -18,9 +20,6 @@ pub table Screen | title: Str | key: Char {
   benches        | "Benches"  | 'b'
   jobs           | "Jobs"     | 'j'
 }
-
-// The outcome of the last key, which is shown until the next.
-pub type Notice = done(Text) | warned(Text) | refused(Text)
 
 // The remedies for one week, and the sheet that the selected one would give.
 pub data RemedyList {
@@ -101,9 +100,7 @@ pub fn App.is_past(self, week: Week) -> Bool { calendar.has_passed(week, @today)
 // A form that's refused stays open, to be corrected.
 pub fn App.submit_form(edit self) {
   form = @form else return
-
-  // A crop's own form changes no sowing, though a new name would make them all look different.
-  if not @change((edit plan) => form.apply(edit plan), warns: form is not :crop(_)) { return }
+  if not @change(:form(form)) { return }
 
   @form = none
   match form {
@@ -163,47 +160,50 @@ pub fn App.take_remedy(edit self) {
     return
   }
 
-  _ = @change((edit plan) => remedy.apply(edit plan))
+  _ = @change(:remedy(remedy))
   @week_row = @sheet.weeks.find_min_by(row => (row.week - list.row.week).abs()) else 0
 }
 
-// Returns false, and says why in the notice, if the change is refused. One that rewrites a past
-// sowing is made, with a warning.
-pub fn App.change(edit self, edit_plan: fn(edit Plan) fails Refusal, warns: Bool = true) -> Bool {
+// Makes the change and says how it went. Returns false if it's refused.
+pub fn App.change(edit self, change: Change) -> Bool {
   // Whatever is accepted has just been saved, and is shown.
   claim if result {
     any storage.save(path, _, saved) returned _ { path == @path and identical(@sheet.plan, saved) }
   }
 
+  claim before storage.save(_, _, saved) {
+    changes.keeps_promise(change, old @sheet.plan, saved, old @today)
+  }
+
   // An accepted change to a past sowing of unsold plants is never silent.
-  claim if result and warns and past_sowings.are_rewritten(old @sheet.value, @sheet.value, @today) {
+  claim if result
+      and change.warns()
+      and past_sowings.are_rewritten(old @sheet.value, @sheet.value, @today) {
     @notice is some(:warned(_))
   }
 
   before = copy @sheet
   var after = copy @sheet.plan
-  is_saved = {
-    edit_plan(edit after)
+  outcome = {
+    message = change.apply(edit after, @today)
     @replace_plan(after)
-    true
+    Outcome.saved(message)
   } catch refusal {
-    @notice = :refused(refusal.message)
-    false
+    :refused(refusal.message)
   }
 
-  if @sheet.plan == after {
-    if after != before.plan { @history.push(Frozen.of(before.plan)) }
-    if warns and past_sowings.warning(before, @sheet, @today) is some(warning) {
-      // A save that failed may still have reached the file, and then both have to be said.
-      @notice = if not is_saved and @notice is some(:refused(reason)) {
-        :refused("{reason} {warning}")
-      } else {
-        :warned(warning)
-      }
-    }
+  // Even a save that failed may have reached the file.
+  is_shown = @sheet.plan == after
+  if is_shown and after != before.plan { @history.push(Frozen.of(before.plan)) }
+
+  warning = if is_shown and change.warns() {
+    past_sowings.warning(before, @sheet, @today)
+  } else {
+    none
   }
 
-  is_saved
+  if outcome.notice(warning) is some(notice) { @notice = notice }
+  outcome is :saved(_)
 }
 
 pub fn App.undo(edit self) {

@@ -3,12 +3,10 @@ import time { Date }
 import unicode
 import ./calendar { Week }
 import ./jobs { count_text }
+import ./notice { Refusal }
 import ./plan {
   Area, Bench, BenchArea, Crop, Greenhouse, Hardiness, HoldWeeks, Name, Plan, Pots, Stage,
 }
-
-// Why a change wasn't made, in words for the grower.
-pub data Refusal { message: Text }
 
 pub type Form = greenhouse(GreenhouseForm) | crop(CropForm) | stage(StageForm) | order(OrderForm)
 
@@ -147,7 +145,7 @@ pub data OrderForm { crop: Size, week: Week, pots: Text }
 
 // A blank or a 0 removes the order.
 // allow(slow-guard): it runs once for each change, and so does working out the whole sheet
-pub fn OrderForm.apply(self, edit plan: Plan) {
+fn OrderForm.apply(self, edit plan: Plan) {
   pots = if @pots.is_blank() { 0 } else { read_number(@pots, "Pots", 0, 1_000_000) }
   plan.crops[@crop].set_pots(@week, Pots.of(pots))
 }

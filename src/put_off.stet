@@ -2,8 +2,8 @@
 import time { Date }
 import ./batch { Batch, total_space, tray_space }
 import ./calendar { Week }
-import ./forms { Refusal }
 import ./jobs { count_text }
+import ./notice { Refusal }
 import ./plan { Bench, Crop, HoldWeeks, Plan }
 import ./sheet { Sheet }
 

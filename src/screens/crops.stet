@@ -1,7 +1,7 @@
 // The table of crops, each followed by its stages.
 import extra/term_ui as ui
 import /src/app { App }
-import /src/forms { CropForm, Refusal, StageForm }
+import /src/forms { CropForm, StageForm }
 import /src/jobs { area_text }
 import /src/plan { Crop, Plan, Stage }
 import /src/styles
@@ -73,27 +73,10 @@ fn handle_keys(edit app: App, crop: Crop, row: Row) {
     app.form = :stage(StageForm { crop: row.crop, position, is_new: true })
   }
 
-  if ui.is_pressed(:char('d'), help: "delete")
-      and app.change((edit plan) => delete(edit plan, row), warns: row.stage is not none)
-      and app.notice is not some(:warned(_)) {
-    what = if row.stage is some(stage) {
-      crop.stages[stage].name
-    } else {
-      "{crop.name} and its orders"
-    }
-
-    app.notice = :done("Deleted {what}. Press u to undo.")
-  }
-}
-
-// allow(slow-guard): it runs once for each change, and so does working out the whole sheet
-fn delete(edit plan: Plan, row: Row) {
-  if row.stage is some(stage) {
-    edit stages = plan.crops[row.crop].stages
-    if stages.size == 1 { fail Refusal { message: "A crop needs at least one stage." } }
-    _ = stages.remove(stage)
-  } else {
-    _ = plan.crops.remove(row.crop)
+  if ui.is_pressed(:char('d'), help: "delete") {
+    _ = app.change(
+      if row.stage is some(stage) { :delete_stage(row.crop, stage) } else { :delete_crop(row.crop) }
+    )
   }
 }
 

@@ -4,7 +4,7 @@ import /src/app { App }
 import /src/calendar { Week }
 import /src/forms { OrderForm }
 import /src/plan { Crop }
-import /src/put_off { Tally }
+import /src/put_off
 import /src/storage
 import /src/styles
 import ./sowing
@@ -78,40 +78,26 @@ fn handle_keys(edit app: App, crop: Crop) {
   }
 
   if ui.is_pressed(:char('r'), help: "repeat") { repeat(edit app, order) }
-  if ui.is_pressed(:char('w'), help: "put off") { put_off_orders(edit app, crop) }
+  if ui.is_pressed(:char('w'), help: "put off") { put_off_orders(edit app) }
   if ui.is_pressed(:char('d'), help: "delete") or ui.is_pressed(:delete) {
-    _ = app.change((edit plan) => OrderForm { ..order, pots: "" }.apply(edit plan))
+    _ = app.change(:form(:order(OrderForm { ..order, pots: "" })))
   }
 }
 
 fn repeat(edit app: App, order: OrderForm) {
   if order.pots.is_empty() { return }
   week = Week.of(order.week + 1) else return
-  if app.change((edit plan) => OrderForm { ..order, week }.apply(edit plan)) {
-    app.sale_week = week
-  }
+  if app.change(:form(:order(OrderForm { ..order, week }))) { app.sale_week = week }
 }
 
-// allow(slow-guard): it runs once for each change, and so does working out the whole sheet
-fn put_off_orders(edit app: App, crop: Crop) {
+fn put_off_orders(edit app: App) {
   // All that's saved is the selected crop put off from the selected week, which hasn't passed.
   claim before storage.save(_, _, saved) {
     put_off.is_applied(old app.sheet.plan, saved, old app.crop, old app.sale_week, old app.today)
       and not calendar.has_passed(old app.sale_week, old app.today)
   }
 
-  (index, week, today) = (app.crop, app.sale_week, app.today)
-  var tally = Tally {}
-
-  // A sown batch keeps its sowing, though it's then for another sale week.
-  is_saved = app.change((edit plan) => {
-    tally = put_off.apply(edit plan.crops[index], week, today)
-  }, warns: false)
-
-  if is_saved {
-    app.notice = :done(tally.message(crop.name))
-    move_by(edit app, 1)
-  }
+  if app.change(:put_off(app.crop, app.sale_week)) { move_by(edit app, 1) }
 }
 
 fn move_by(edit app: App, weeks: Int) {

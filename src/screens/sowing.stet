@@ -4,9 +4,7 @@ import extra/tui { Run }
 import /src/app { App }
 import /src/batch { Batch, Step }
 import /src/calendar
-import /src/forms { Refusal }
 import /src/jobs { area_text, count_text }
-import /src/plan { Plan }
 import /src/styles
 
 const columns = [
@@ -32,36 +30,10 @@ pub fn show(edit app: App) {
   })
 
   batch = batches[app.batch_row]
-  if ui.is_pressed(:char('e'), help: "sow earlier") {
-    _ = app.change((edit plan) => sow_earlier(edit plan, batch))
-  }
-
-  if ui.is_pressed(:char('l'), help: "later") {
-    _ = app.change((edit plan) => sow_later(edit plan, batch))
-  }
-
+  if ui.is_pressed(:char('e'), help: "sow earlier") { _ = app.change(:sow_earlier(batch)) }
+  if ui.is_pressed(:char('l'), help: "later") { _ = app.change(:sow_later(batch)) }
   ui.separator()
   ui.column(height: :fixed(details_height(app)), () => details(app, batch))
-}
-
-// allow(slow-guard): it runs once for each change, and so does working out the whole sheet
-fn sow_earlier(edit plan: Plan, batch: Batch) {
-  edit crop = plan.crops[plan.crop_index(batch.crop)]
-  if batch.weeks_early >= crop.can_hold_weeks {
-    limit = count_text(crop.can_hold_weeks, "week")
-    fail Refusal { message: "{crop.name} can hold {limit}, so it can't be sown any earlier." }
-  }
-
-  crop.set_weeks_early(batch.ready, batch.weeks_early + 1)
-}
-
-// allow(slow-guard): it runs once for each change, and so does working out the whole sheet
-fn sow_later(edit plan: Plan, batch: Batch) {
-  if batch.weeks_early == 0 {
-    fail Refusal { message: "It can't be sown later than normal, or it wouldn't be ready in time." }
-  }
-
-  plan.crops[plan.crop_index(batch.crop)].set_weeks_early(batch.ready, batch.weeks_early - 1)
 }
 
 fn cell_text(batch: Batch, column: Size) -> Text {
