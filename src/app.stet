@@ -306,22 +306,24 @@ fn App.print(edit self, name: Str, text: Str) {
 
   file: Path = "./{name}"
   @notice = {
-    if io.is_same_file(file, @path) {
-      Notice.refused("Not printed: the plan itself is in {name}.")
-    } else {
-      is_reloaded = @reload() catch e {
-        @notice = :refused("Not printed: can't read the plan's file: {e}")
-        return
-      }
-
-      if is_reloaded {
-        Notice.refused("Not printed: {storage.Conflict {}}. {now_shown}")
-      } else {
-        io.save(file, text)
-        Notice.done("Printed to {name}.")
-      }
-    }
+    @check_printout(file, name)
+    io.save(file, text)
+    Notice.done("Printed to {name}.")
   } catch e {
-    :refused("Not printed: {e}")
+    reason = match e {
+      Refusal(refusal) => refusal.message
+      io.Error(error) => "{error}"
+    }
+
+    :refused("Not printed: {reason}")
+  }
+}
+
+// Refuses a printout that would replace the plan, or be of a plan that's no longer in the file.
+fn App.check_printout(edit self, file: Path, name: Str) {
+  if io.is_same_file(file, @path) { fail Refusal { message: "the plan itself is in {name}." } }
+  is_reloaded = @reload() catch e { fail Refusal { message: "can't read the plan's file: {e}" } }
+  if is_reloaded {
+    fail Refusal { message: "{storage.Conflict {}}. {now_shown}" }
   }
 }
