@@ -3,12 +3,12 @@ import io
 import time { Date }
 import ./calendar { Week }
 import ./changes { Change, Outcome }
+import ./cursors
 import ./forms { Form }
 import ./jobs
 import ./notice { Notice, Refusal }
 import ./past_sowings
 import ./plan { Plan }
-import ./put_off
 import ./remedies { Remedy }
 import ./sheet { BenchWeek, Sheet }
 import ./storage
@@ -68,10 +68,8 @@ pub type App {
 
 pub fn App.new(path: Path, take sheet: Sheet, today: Date) -> App {
   screen: Screen = if sheet.weeks.is_empty() { :crops } else { :benches }
-  sales = sheet.batches.map(batch => batch.ready)
-  sale_week =
-    sales.filter(week => not calendar.has_passed(week, today)).min() else likely_sale_week(today)
-  week_row = row_near(sheet, today)
+  sale_week = cursors.opening_sale_week(sheet, today)
+  week_row = cursors.week_row_near(sheet, today)
   App {
     path,
     sheet: Frozen.of(sheet),
@@ -81,16 +79,6 @@ pub fn App.new(path: Path, take sheet: Sheet, today: Date) -> App {
     first_sale_week: sale_week,
     week_row,
   }
-}
-
-// With no sales to come, the cursor starts far enough ahead for most crops to be grown in time.
-fn likely_sale_week(today: Date) -> Week {
-  this_week = calendar.week_of(today) else return 0
-  Week.of(this_week + 12) else this_week
-}
-
-fn row_near(sheet: Sheet, date: Date) -> Size {
-  sheet.weeks.find_last_where(row => calendar.monday(row.week) <= date) else 0
 }
 
 pub fn App.is_this_week(self, week: Week) -> Bool { calendar.week_of(@today) == week }
@@ -270,19 +258,9 @@ fn App.reload(edit self, own_plan: Plan? = none) -> Bool {
 }
 
 fn App.show_sheet(edit self, take sheet: Sheet) {
-  selected = if @sheet.weeks.get(@week_row) is some(row) {
-    calendar.monday(row.week)
-  } else {
-    @today
-  }
-
-  @week_row = row_near(sheet, selected)
-
-  // A batch's row changes with its sowing, and the next key must still be for the same batch.
-  if @screen is :sowing and @sheet.batches.get(@batch_row) is some(batch) {
-    ready = put_off.sale_week_after(batch, @sheet, sheet)
-    found = sheet.batches.find_where(each => each.crop == batch.crop and each.ready == ready)
-    @batch_row = found else @batch_row
+  @week_row = cursors.week_row_after(@week_row, @sheet, sheet, @today)
+  if @screen is :sowing {
+    @batch_row = cursors.batch_row_after(@batch_row, @sheet, sheet)
   }
 
   @remedy_list = none

@@ -3,11 +3,11 @@ import time { Date }
 import ./batch { Batch }
 import ./calendar { Week }
 import ./forms { Form }
-import ./jobs { count_text }
 import ./notice { Notice, Refusal }
 import ./plan { Crop, Plan, Stage }
 import ./put_off
 import ./remedies { Remedy }
+import ./wording { count_text }
 
 // A crop or a stage is given by its position.
 pub type Change =

@@ -2,11 +2,11 @@
 import time { Date }
 import unicode
 import ./calendar { Week }
-import ./jobs { count_text }
 import ./notice { Refusal }
 import ./plan {
   Area, Bench, BenchArea, Crop, Greenhouse, Hardiness, HoldWeeks, Name, Plan, Pots, Stage,
 }
+import ./wording { count_text }
 
 pub type Form = greenhouse(GreenhouseForm) | crop(CropForm) | stage(StageForm) | order(OrderForm)
 
@@ -80,7 +80,7 @@ fn check_early_batches(crop: Crop, can_hold_weeks: HoldWeeks) {
   longest = crop.weeks_early.entry_list().min_by(entry => (-entry.value, entry.key)) else return
   if longest.value <= can_hold_weeks { return }
   ready = calendar.week_of(longest.key) else panic("orders are within the calendar")
-  batch = "{jobs.batch_name(crop.name, ready)} is {count_text(longest.value, "week")} early"
+  batch = "{wording.batch_name(crop.name, ready)} is {count_text(longest.value, "week")} early"
   fail Refusal { message: "{batch}, so the crop has to hold that long." }
 }
 

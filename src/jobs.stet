@@ -2,8 +2,11 @@
 import ./batch { Batch, Step }
 import ./calendar { Week }
 import ./outdoors { Move }
-import ./plan { Area, Bench, HoldWeeks, Name, Pots }
+import ./plan { Area, HoldWeeks, Name, Pots }
 import ./sheet { BenchWeek, Sheet, grows_outside, is_crowded }
+import ./wording {
+  area_text, batch_name, count_text, counted, early_suffix, how_early, place_text, trays_text,
+}
 
 // Jobs that free space come before those that take it.
 pub type Kind = ready | outside | move | repot | sow
@@ -62,10 +65,6 @@ pub fn Job.line(self) -> Text {
   }
 }
 
-pub spec fn counted(count: Int, noun: Str) -> [u8] {
-  decimal_with_commas(count) + if count == 1 { " {noun}".bytes } else { " {noun}s".bytes }
-}
-
 spec fn in_trays(step: Step, noun: Str, is_outside: Bool) -> [u8] {
   counted(step.plants, noun)
     + " in ".bytes
@@ -80,35 +79,6 @@ fn step_text(step: Step, noun: Str, is_outside: Bool) -> Text {
   place = "{step.stage.name}, {place_text(step.stage.bench, is_outside)}"
   "{count_text(step.plants, noun)} in {trays_text(step)} ({place})"
 }
-
-spec fn how_early(weeks: Int) -> [u8] {
-  if weeks == 0 { "".bytes } else { ", ".bytes + counted(weeks, "week") + " early".bytes }
-}
-
-pub fn early_suffix(weeks: HoldWeeks) -> Text {
-  claim result == how_early(weeks)
-
-  if weeks == 0 { "" } else { ", {count_text(weeks, "week")} early" }
-}
-
-// A move outside is only a suggestion, so the bench is named too.
-pub fn place_text(bench: Bench, is_outside: Bool) -> Text {
-  "{bench.name}{if is_outside { " or outside" } else { "" }}"
-}
-
-pub fn area_text(area: Area) -> Text { area.text().without_trailing_zeros().with_commas() }
-
-pub fn count_text(count: Int, noun: Str) -> Text {
-  claim result == counted(count, noun)
-
-  "{count.with_commas()} {noun}{if count == 1 { "" } else { "s" }}"
-}
-
-pub fn trays_text(step: Step) -> Text {
-  "{count_text(step.trays, "tray")} of {step.stage.cells_per_tray}"
-}
-
-pub fn batch_name(crop: Str, ready: Week) -> Text { "{crop} for {calendar.short_name(ready)}" }
 
 // The job belongs on that week's list, and its numbers are those of the batch that it names.
 pub spec fn is_due(job: Job, sheet: Sheet, week: Int) -> Bool {

@@ -1,13 +1,11 @@
 import time { Date }
 import ./model
-import ./plan { Crop, Greenhouse, Plan, Stage }
+import ./plan { Bench, Crop, Greenhouse, Plan, Stage }
 import ./samples {
   PlanDraw, date, five_stage_peppers, held_peppers, moved_peppers, ordered, pansy, row_on,
   sample_season, spring, stage, week,
 }
 import ./verdict { Verdict }
-
-expect area_text(1200) == "1,200" and area_text(10.5) == "10.5" and area_text(0) == "0"
 
 fn verdict(sheet: Sheet) -> Text { Verdict.of(sheet, date("2027-01-07")).sentence() }
 

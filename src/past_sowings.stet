@@ -3,9 +3,9 @@
 import time { Date }
 import ./batch { Batch, Count }
 import ./calendar { Week }
-import ./jobs { count_text }
 import ./plan { Name }
 import ./sheet { Sheet }
+import ./wording { count_text }
 
 data Sowing { crop: Name, ready: Week, week: Week, seeds: Count }
 
@@ -38,7 +38,7 @@ pub fn warning(before: Sheet, after: Sheet, today: Date) -> Text? {
   // A batch can be in the list twice, as it was and as it is.
   count = count_text(Set.of(changed.map(each => (each.crop, each.ready))).size, "past sowing")
   change = "was {sowing_text(before, last)}, now {sowing_text(after, last)}"
-  "Changed {count}. {jobs.batch_name(last.crop, last.ready)}: {change}."
+  "Changed {count}. {wording.batch_name(last.crop, last.ready)}: {change}."
 }
 
 // Returns the sheet's batches that are sown and not yet sold, unless the other sows them alike.

@@ -2,10 +2,10 @@
 import time { Date }
 import ./batch { Batch, total_space, tray_space }
 import ./calendar { Week }
-import ./jobs { count_text }
 import ./notice { Refusal }
 import ./plan { Bench, Crop, HoldWeeks, Plan }
 import ./sheet { Sheet }
+import ./wording { count_text }
 
 // How many orders were put off, and how many of those were already sown.
 pub data Tally { orders: Size = 0, sown: Size = 0 }
@@ -143,24 +143,9 @@ fn held_longer(crop: Crop, ready: Week) -> HoldWeeks {
   weeks = crop.weeks_early_for(calendar.monday(ready)) + 1
   if weeks <= crop.can_hold_weeks { return weeks }
 
-  batch = jobs.batch_name(crop.name, ready)
+  batch = wording.batch_name(crop.name, ready)
   (wait, limit) = (count_text(weeks, "week"), count_text(crop.can_hold_weeks, "week"))
   fail Refusal { message: "{batch} is already sown and would wait {wait}, but can hold {limit}." }
-}
-
-// Returns the week in which one of `before`'s batches is sold in `after`. Putting off keeps a
-// crop's pots in the same order, however often it's done or undone. If they differ, something else
-// has changed, and the week is taken to be the same.
-pub fn sale_week_after(each: Batch, before: Sheet, after: Sheet) -> Week {
-  (was, now) = (sales(before, each.crop), sales(after, each.crop))
-  if was.map(sale => sale.pots) != now.map(sale => sale.pots) { return each.ready }
-  position = was.find_where(sale => sale.ready == each.ready) else panic("it's in that sheet")
-  now[position].ready
-}
-
-// Returns that crop's batches, in the order that they're sold.
-fn sales(sheet: Sheet, crop: Str) -> List<Batch> {
-  sheet.batches.filter(each => each.crop == crop).sorted_by(each => each.ready)
 }
 
 spec fn is_moved(each: Batch, crop: Str, from: Week) -> Bool {

@@ -3,9 +3,9 @@ import time { Date }
 import ./batch { Batch }
 import ./calendar { Week }
 import ./forecast { Forecast, is_unchanged, lacking_with }
-import ./jobs { area_text, count_text }
 import ./plan { Area, Crop, HoldWeeks, Plan, Pots }
 import ./sheet { Sheet, space_lacking }
+import ./wording { area_text, count_text }
 
 pub type Remedy {
   pub readonly batch: Batch,
@@ -54,10 +54,10 @@ pub fn Remedy.line(self) -> Text {
   spec sale = "{@batch.crop} for {calendar.short_name(@batch.ready)} ".bytes
   spec figure = ": leaves {area_text(@short)} sq ft short".bytes
   claim if @changed is some(changed) and is_earlier(changed, @batch) {
-    weeks = jobs.counted(changed.weeks_early - @batch.weeks_early, "week")
+    weeks = wording.counted(changed.weeks_early - @batch.weeks_early, "week")
     result == "Sow ".bytes + sale + weeks + " earlier".bytes + figure
   } else {
-    left = jobs.counted(@changed?.pots else 0, "pot")
+    left = wording.counted(@changed?.pots else 0, "pot")
     result
       == "Cut ".bytes
         + sale
@@ -68,7 +68,7 @@ pub fn Remedy.line(self) -> Text {
         + figure
   }
 
-  name = jobs.batch_name(@batch.crop, @batch.ready)
+  name = wording.batch_name(@batch.crop, @batch.ready)
   action = if @weeks_earlier() > 0 {
     "Sow {name} {count_text(@weeks_earlier(), "week")} earlier"
   } else {

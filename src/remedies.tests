@@ -1,4 +1,5 @@
 import json
+import ./jobs
 import ./model
 import ./plan { Greenhouse }
 import ./samples {

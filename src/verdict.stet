@@ -2,10 +2,10 @@
 import time { Date }
 import ./batch
 import ./calendar { Week, has_passed }
-import ./jobs { count_text }
 import ./outdoors
 import ./plan { Plan }
 import ./sheet { Sheet, has_every_crowded_week, is_crowded, space_lacking }
+import ./wording { count_text }
 
 pub type Verdict = no_orders | fits | fits_with_moves(first: Week) | short(weeks: Size, first: Week)
 
@@ -66,7 +66,7 @@ pub fn Verdict.sentence(self) -> Text {
   claim if self is :short(weeks, first) {
     result
       == "Short of bench space in ".bytes
-        + jobs.counted(weeks, "week")
+        + wording.counted(weeks, "week")
         + ", first on {calendar.full_name(first)}.".bytes
   }
 

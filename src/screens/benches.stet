@@ -3,10 +3,11 @@ import extra/term_ui as ui
 import extra/tui { Run, Style }
 import /src/app { App }
 import /src/calendar
-import /src/jobs { area_text }
+import /src/jobs
 import /src/plan { Area }
 import /src/sheet { BenchWeek, Sheet }
 import /src/styles
+import /src/wording { area_text }
 
 pub fn show(edit app: App) {
   sheet = copy app.sheet

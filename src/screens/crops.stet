@@ -2,9 +2,9 @@
 import extra/term_ui as ui
 import /src/app { App }
 import /src/forms { CropForm, StageForm }
-import /src/jobs { area_text }
 import /src/plan { Crop, Plan, Stage }
 import /src/styles
+import /src/wording { area_text }
 
 const columns = [
   ui.TableColumn { title: "Crop and stages" },

@@ -6,6 +6,7 @@ import /src/samples {
   date, held_peppers, ordered, row_on, sample_season, spring, stage, tomato, week,
 }
 import /src/sheet { BenchWeek }
+import /src/wording
 
 with Fs, Disk, FileInfo, FileControl = FakeDisk.new()
 
@@ -93,13 +94,13 @@ test "the line of keys is whole at 80 columns" {
 fn Driver.batches(self, crop: Str) -> List<Text> {
   @app.sheet.batches.filter(each => each.crop == crop).map(each => {
     (sale, sowing) = (calendar.short_name(each.ready), calendar.short_name(each.sowing().start))
-    "{each.pots} for {sale}, sown {sowing}{jobs.early_suffix(each.weeks_early)}"
+    "{each.pots} for {sale}, sown {sowing}{wording.early_suffix(each.weeks_early)}"
   })
 }
 
 fn Driver.short_weeks(self) -> List<Text> {
   short = @app.sheet.weeks.filter(row => @app.sheet.shortfall(row) > 0)
-  short.map(row => "{calendar.short_name(row.week)} {jobs.area_text(@app.sheet.shortfall(row))}")
+  short.map(row => "{calendar.short_name(row.week)} {wording.area_text(@app.sheet.shortfall(row))}")
 }
 
 fn Driver.row(self, monday: Str) -> BenchWeek { row_on(@app.sheet, monday) }

@@ -2,9 +2,9 @@
 import extra/term_ui as ui
 import /src/app { App }
 import /src/calendar
-import /src/jobs { area_text }
 import /src/styles
 import /src/verdict { Verdict }
+import /src/wording { area_text }
 
 pub fn show(edit app: App) {
   list = copy (app.remedy_list else return)

@@ -4,8 +4,8 @@ import extra/tui { Run }
 import /src/app { App }
 import /src/batch { Batch, Step }
 import /src/calendar
-import /src/jobs { area_text, count_text }
 import /src/styles
+import /src/wording { area_text, count_text }
 
 const columns = [
   ui.TableColumn { title: "Sow", width: :fixed(11), align: :right },
@@ -62,7 +62,7 @@ pub fn details(app: App, batch: Batch) {
   warning = if app.is_past(batch.sowing().start) { " (its sowing week has passed)" } else { "" }
   ui.styled_text([
     Run {
-      text: "{batch.crop}: {target}{jobs.early_suffix(batch.weeks_early)}",
+      text: "{batch.crop}: {target}{wording.early_suffix(batch.weeks_early)}",
       style: styles.heading,
     },
     Run { text: warning, style: styles.caution },
@@ -77,7 +77,7 @@ pub fn details(app: App, batch: Batch) {
 
 // A stage's name gives way to its numbers.
 fn stage_rows(steps: [Step]) {
-  plants = steps.map(step => "{step.plants.with_commas()} in {jobs.trays_text(step)}")
+  plants = steps.map(step => "{step.plants.with_commas()} in {wording.trays_text(step)}")
   spaces = steps.map(step => "{area_text(step.area())} sq ft {step.stage.bench.name}")
   for index, step in steps {
     ui.row(gap: 1, () => {

@@ -3,9 +3,10 @@ import extra/term_ui as ui
 import extra/tui { Run }
 import /src/app { App }
 import /src/calendar { Week }
-import /src/jobs { area_text }
+import /src/jobs
 import /src/sheet { BenchWeek, Sheet }
 import /src/styles
+import /src/wording { area_text }
 
 pub fn show(edit app: App) {
   sheet = app.sheet
@@ -48,10 +49,10 @@ fn growing_lines(sheet: Sheet, week: Week) -> List<Run> {
   var lines = List<Run>()
   for batch in sheet.batches {
     step = batch.steps.first_where(each => each.covers(week)) else continue
-    place = jobs.place_text(step.stage.bench, outside.has((batch.crop, batch.ready)))
-    space = "{jobs.trays_text(step)}, {area_text(step.area())} sq ft {place}"
+    place = wording.place_text(step.stage.bench, outside.has((batch.crop, batch.ready)))
+    space = "{wording.trays_text(step)}, {area_text(step.area())} sq ft {place}"
     lines.push(Run {
-      text: "{jobs.batch_name(batch.crop, batch.ready)}: {step.stage.name}, {space}",
+      text: "{wording.batch_name(batch.crop, batch.ready)}: {step.stage.name}, {space}",
     })
   }
 
