@@ -19,6 +19,9 @@ pub fn Step.covers(self, week: Int) -> Bool { @start <= week < @end() }
 
 pub fn Step.area(self) -> Area { @stage.tray_area * @trays }
 
+// Says which batch is meant. No two of a sheet's have the same crop and sale week.
+pub data BatchId { crop: Name, ready: Week }
+
 // The pots of one crop that are wanted in one week.
 pub type Batch {
   pub readonly crop: Name,
@@ -143,10 +146,7 @@ pub spec fn fills_order(batch: Batch, crop: Crop, monday: Date, pots: Int) -> Bo
     and batch.weeks_early == (crop.weeks_early.get(monday) else 0)
 }
 
-// No two batches have the same name, which is their crop's and their sale week.
-pub spec fn are_distinct(batches: [Batch]) -> Bool {
-  batches.all_distinct(each => (each.crop, each.ready))
-}
+pub spec fn are_distinct(batches: [Batch]) -> Bool { batches.all_distinct(each => each.id()) }
 
 pub fn Batch.new(crop: Crop, ready: Week, pots: Pots, weeks_early: HoldWeeks = 0) -> Batch {
   require weeks_early <= crop.can_hold_weeks
@@ -265,6 +265,12 @@ proof fn losses_only_shrink(stages: [Stage], from: Int, plants: Int) {
 proof fn more_plants_leave_more(stages: [Stage], fewer: Int, more: Int) {
   require fewer <= more
   claim harvest(stages, fewer) <= harvest(stages, more)
+}
+
+pub fn Batch.id(self) -> BatchId {
+  claim result.crop == @crop and result.ready == @ready
+
+  BatchId { crop: @crop, ready: @ready }
 }
 
 pub fn Batch.sowing(self) -> read Step { @steps[0] }

@@ -1,6 +1,6 @@
 // Where the screens' cursors start, and where they go when the sheet changes.
 import time { Date }
-import ./batch { Batch }
+import ./batch { Batch, BatchId }
 import ./calendar { Week }
 import ./sheet { Sheet }
 
@@ -30,8 +30,8 @@ pub fn week_row_after(row: Size, before: Sheet, after: Sheet, today: Date) -> Si
 // that's gone, the cursor keeps its row.
 pub fn batch_row_after(row: Size, before: Sheet, after: Sheet) -> Size {
   batch = before.batches.get(row) else return row
-  ready = sale_week_after(batch, before, after)
-  after.batches.find_where(each => each.crop == batch.crop and each.ready == ready) else row
+  id = BatchId { crop: batch.crop, ready: sale_week_after(batch, before, after) }
+  after.find_batch(id) else row
 }
 
 // Returns the week in which one of `before`'s batches is sold in `after`. Putting off keeps a

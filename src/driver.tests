@@ -1,6 +1,7 @@
 // Runs the view with no terminal, for the tests of each screen.
 import extra/term_ui as ui
 import ./app { App }
+import ./batch { BatchId }
 import ./plan { Plan }
 import ./samples { date, row_index, week }
 import ./sheet { Sheet }
@@ -66,7 +67,7 @@ pub fn Driver.select(edit self, crop: Str, monday: Str) {
 
 // Goes to that crop's batch for that week on Sowing.
 pub fn Driver.select_batch(edit self, crop: Str, monday: Str) {
-  row = @app.sheet.batches.find_where(each => each.crop == crop and each.ready == week(monday))
+  row = @app.sheet.find_batch(BatchId { crop, ready: week(monday) })
   @press("s{home}{down.repeat(row else panic("there's no such batch"))}")
 }
 

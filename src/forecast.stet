@@ -219,13 +219,13 @@ proof fn total_comes_true(
   greenhouse = before.plan.greenhouse
   if before.batches.find(each) is some(at) {
     kept = before.batches.without(at)
-    distinct_without(before.batches, at, other => (other.crop, other.ready))
+    distinct_without(before.batches, at, other => other.id())
     sum_without(before.batches, at, other => kept_in(other, week, bench, greenhouse).units)
     prove every other in before.batches { other == each or kept.has(other) }
     if changed is some(added) {
       if after.batches.find(added) is some(place) {
         rest = after.batches.without(place)
-        distinct_without(after.batches, place, other => (other.crop, other.ready))
+        distinct_without(after.batches, place, other => other.id())
         sum_without(after.batches, place, other => kept_in(other, week, bench, greenhouse).units)
         prove every other in after.batches { other == added or rest.has(other) }
         order_is_ignored(kept, rest, other => kept_in(other, week, bench, greenhouse).units)
@@ -243,8 +243,8 @@ proof fn order_is_ignored(a: [Batch], b: [Batch], amount: fn(Batch) -> Int) {
   decreases a.size
 
   if a.size > 0 and b.find(a[0]) is some(at) {
-    distinct_without(a, 0, each => (each.crop, each.ready))
-    distinct_without(b, at, each => (each.crop, each.ready))
+    distinct_without(a, 0, each => each.id())
+    distinct_without(b, at, each => each.id())
     sum_without(b, at, amount)
     prove every each in a { each == a[0] or a.without(0).has(each) }
     prove every each in b { each == a[0] or b.without(at).has(each) }

@@ -1,6 +1,7 @@
 // What's typed into each dialog, and how it changes the plan. Ranges are checked here.
 import time { Date }
 import unicode
+import ./batch { BatchId }
 import ./calendar { Week }
 import ./notice { Refusal }
 import ./plan {
@@ -80,8 +81,9 @@ fn check_early_batches(crop: Crop, can_hold_weeks: HoldWeeks) {
   longest = crop.weeks_early.entry_list().min_by(entry => (-entry.value, entry.key)) else return
   if longest.value <= can_hold_weeks { return }
   ready = calendar.week_of(longest.key) else panic("orders are within the calendar")
-  batch = "{wording.batch_name(crop.name, ready)} is {count_text(longest.value, "week")} early"
-  fail Refusal { message: "{batch}, so the crop has to hold that long." }
+  batch = wording.batch_name(BatchId { crop: crop.name, ready })
+  weeks = count_text(longest.value, "week")
+  fail Refusal { message: "{batch} is {weeks} early, so the crop has to hold that long." }
 }
 
 // A new crop starts with these, for the grower to adjust.

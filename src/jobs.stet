@@ -1,8 +1,8 @@
 // Each week's jobs and warnings, in words for the screen and for paper.
-import ./batch { Batch, Step }
+import ./batch { Batch, BatchId, Step }
 import ./calendar { Week }
 import ./outdoors { Move }
-import ./plan { Area, HoldWeeks, Name, Pots }
+import ./plan { Area, HoldWeeks, Pots }
 import ./sheet { BenchWeek, Sheet, grows_outside, is_crowded }
 import ./wording {
   area_text, batch_name, count_text, counted, early_suffix, how_early, place_text, trays_text,
@@ -19,9 +19,9 @@ pub type Task =
   | repot(Step)
   | sow(Step, weeks_early: HoldWeeks)
 
-// Something to do to the batch of this crop that's ready in this week. `is_outside` says whether
-// the suggested moves have that batch growing outside in the week of the job.
-pub data Job { crop: Name, ready: Week, task: Task, is_outside: Bool }
+// Something to do to a batch. `is_outside` says whether the suggested moves have that batch growing
+// outside in the week of the job.
+pub data Job { batch: BatchId, task: Task, is_outside: Bool }
 
 pub fn Job.kind(self) -> Kind {
   match @task {
@@ -35,8 +35,11 @@ pub fn Job.kind(self) -> Kind {
 
 pub fn Job.line(self) -> Text {
   // Each number is printed beside the word for what it counts.
-  spec name = "{@crop} for {calendar.short_name(@ready)}: ".bytes
-  claim if @task is :ready(pots) { result == "Ready   {@crop}: ".bytes + counted(pots, "pot") }
+  spec name = "{@batch.crop} for {calendar.short_name(@batch.ready)}: ".bytes
+  claim if @task is :ready(pots) {
+    result == "Ready   {@batch.crop}: ".bytes + counted(pots, "pot")
+  }
+
   claim if @task is :outside(freed) {
     result == "Outside ".bytes + name + "suggested, to free {area_text(freed)} sq ft".bytes
   }
@@ -53,9 +56,9 @@ pub fn Job.line(self) -> Text {
     result == "Sow     ".bytes + name + in_trays(step, "seed", @is_outside) + how_early(weeks)
   }
 
-  batch = batch_name(@crop, @ready)
+  batch = batch_name(@batch)
   match @task {
-    :ready(pots) => "Ready   {@crop}: {count_text(pots, "pot")}"
+    :ready(pots) => "Ready   {@batch.crop}: {count_text(pots, "pot")}"
     :outside(freed) => "Outside {batch}: suggested, to free {area_text(freed)} sq ft"
     :move(step) => "Move    {batch}: {step_text(step, "plant", @is_outside)}"
     :repot(step) => "Repot   {batch}: {step_text(step, "plant", @is_outside)}"
@@ -87,7 +90,7 @@ pub spec fn is_due(job: Job, sheet: Sheet, week: Int) -> Bool {
 }
 
 spec fn is_for_move(job: Job, move: Move, week: Int) -> Bool {
-  names(job, move.batch)
+  job.batch == move.batch.id()
     and move.week == week
     and job.is_outside
     and job.task is :outside(freed)
@@ -95,7 +98,7 @@ spec fn is_for_move(job: Job, move: Move, week: Int) -> Bool {
 }
 
 spec fn is_for_batch(job: Job, each: Batch, moves: [Move], week: Int) -> Bool {
-  names(job, each)
+  job.batch == each.id()
     and job.is_outside == grows_outside(each, moves, week)
     and is_task_of(each, job.task, week)
 }
@@ -109,8 +112,6 @@ spec fn is_task_of(each: Batch, task: Task, week: Int) -> Bool {
     :sow(step, weeks) => step.start == week and step == each.steps[0] and weeks == each.weeks_early
   }
 }
-
-spec fn names(job: Job, each: Batch) -> Bool { job.crop == each.crop and job.ready == each.ready }
 
 // The step comes after another, whose trays are or aren't the same as its own.
 spec fn follows(steps: [Step], step: Step, in_same_trays: Bool) -> Bool {
@@ -137,7 +138,8 @@ pub fn due(sheet: Sheet, week: Week) -> List<Job> {
       == sheet.moves[..index].sum(done => space_suggested(done, week))
 
     if move.week == week {
-      jobs.push(job_for(move.batch, :outside(move.area_freed(week)), is_outside: true))
+      task = Task.outside(move.area_freed(week))
+      jobs.push(Job { batch: move.batch.id(), task, is_outside: true })
     }
   }
 
@@ -153,16 +155,12 @@ pub fn due(sheet: Sheet, week: Week) -> List<Job> {
     invariant jobs.sum(job => space_to_free(job)) == move_jobs.sum(job => space_to_free(job))
 
     if batch_task(each, week) is some(task) {
-      jobs.push(job_for(each, task, outside.has((each.crop, each.ready))))
+      jobs.push(Job { batch: each.id(), task, is_outside: outside.has(each.id()) })
     }
   }
 
   jobs.sort_by(job => Int(job.kind()))
   jobs
-}
-
-fn job_for(each: Batch, task: Task, is_outside: Bool) -> Job {
-  Job { crop: each.crop, ready: each.ready, task, is_outside }
 }
 
 // Apart from going outside, a batch has one job in a week at most.
@@ -263,7 +261,7 @@ fn counted_line(move: Move, week: Week) -> Text {
       + "{area_text(outdoors.space_freed(move, week))} sq ft\n".bytes
 
   since = calendar.short_name(move.week)
-  name = batch_name(move.batch.crop, move.batch.ready)
+  name = batch_name(move.batch.id())
   "  Counted as outside since {since}: {name}, {area_text(move.area_freed(week))} sq ft\n"
 }
 

@@ -41,8 +41,7 @@ pub spec fn space_inside(batches: [Batch], moves: [Move], week: Int) -> Area {
 
 // Only these batches go outside, and each goes once at most.
 pub spec fn go_out_once(batches: [Batch], moves: [Move]) -> Bool {
-  moves.all(move => batches.has(move.batch))
-    and moves.all_distinct(move => (move.batch.crop, move.batch.ready))
+  moves.all(move => batches.has(move.batch)) and moves.all_distinct(move => move.batch.id())
 }
 
 // The harm that a suggestion must never do. It's stated apart from the rule that picks them.

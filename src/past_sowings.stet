@@ -1,13 +1,12 @@
 // Finds what a change does to sowings whose week has passed. The plan keeps no record of what was
 // really sown, so all that it can do is warn.
 import time { Date }
-import ./batch { Batch, Count }
+import ./batch { Batch, BatchId, Count }
 import ./calendar { Week }
-import ./plan { Name }
 import ./sheet { Sheet }
 import ./wording { count_text }
 
-data Sowing { crop: Name, ready: Week, week: Week, seeds: Count }
+data Sowing { batch: BatchId, week: Week, seeds: Count }
 
 // One sheet has a past sowing of unsold plants that the other doesn't, in that week and with those
 // seeds.
@@ -33,12 +32,12 @@ pub fn warning(before: Sheet, after: Sheet, today: Date) -> Text? {
   claim (result is not none) == are_rewritten(before, after, today)
 
   changed = other_past(before, after, today) + other_past(after, before, today)
-  last = changed.max_by(each => each.ready) else return none
+  last = changed.max_by(each => each.ready)?.id() else return none
 
   // A batch can be in the list twice, as it was and as it is.
-  count = count_text(Set.of(changed.map(each => (each.crop, each.ready))).size, "past sowing")
+  count = count_text(Set.of(changed.map(each => each.id())).size, "past sowing")
   change = "was {sowing_text(before, last)}, now {sowing_text(after, last)}"
-  "Changed {count}. {wording.batch_name(last.crop, last.ready)}: {change}."
+  "Changed {count}. {wording.batch_name(last)}: {change}."
 }
 
 // Returns the sheet's batches that are sown and not yet sold, unless the other sows them alike.
@@ -62,17 +61,12 @@ fn sowings(sheet: Sheet) -> Set<Sowing> {
 }
 
 fn sowing_of(each: Batch) -> Sowing {
-  Sowing {
-    crop: each.crop,
-    ready: each.ready,
-    week: each.sowing().start,
-    seeds: each.sowing().plants,
-  }
+  Sowing { batch: each.id(), week: each.sowing().start, seeds: each.sowing().plants }
 }
 
-// Says how the sheet sows that batch's order.
-fn sowing_text(sheet: Sheet, batch: Batch) -> Text {
-  found = sheet.batches.first_where(each => each.crop == batch.crop and each.ready == batch.ready)
-    else return "none"
-  "{count_text(found.sowing().plants, "seed")} on {calendar.short_name(found.sowing().start)}"
+// Says how the sheet sows that batch.
+fn sowing_text(sheet: Sheet, id: BatchId) -> Text {
+  row = sheet.find_batch(id) else return "none"
+  step = sheet.batches[row].sowing()
+  "{count_text(step.plants, "seed")} on {calendar.short_name(step.start)}"
 }

@@ -1,6 +1,6 @@
 // Puts off a crop's sales by a week.
 import time { Date }
-import ./batch { Batch, total_space, tray_space }
+import ./batch { Batch, BatchId, total_space, tray_space }
 import ./calendar { Week }
 import ./notice { Refusal }
 import ./plan { Bench, Crop, HoldWeeks, Plan }
@@ -143,7 +143,7 @@ fn held_longer(crop: Crop, ready: Week) -> HoldWeeks {
   weeks = crop.weeks_early_for(calendar.monday(ready)) + 1
   if weeks <= crop.can_hold_weeks { return weeks }
 
-  batch = wording.batch_name(crop.name, ready)
+  batch = wording.batch_name(BatchId { crop: crop.name, ready })
   (wait, limit) = (count_text(weeks, "week"), count_text(crop.can_hold_weeks, "week"))
   fail Refusal { message: "{batch} is already sown and would wait {wait}, but can hold {limit}." }
 }
@@ -327,8 +327,8 @@ proof fn have_same_total(
 
   // The first batch takes the same space as the one that it becomes, and the rest pair off too.
   if a.size > 0 and b.find_where(other => becomes(a[0], other, crop, from, today)) is some(at) {
-    distinct_without(a, 0, each => (each.crop, each.ready))
-    distinct_without(b, at, each => (each.crop, each.ready))
+    distinct_without(a, 0, each => each.id())
+    distinct_without(b, at, each => each.id())
     if is_moved(a[0], crop, from) { takes_same_space(b[at], a[0], today, week, bench) }
     have_same_total(a.without(0), b.without(at), crop, from, today, week, bench)
   }

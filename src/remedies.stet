@@ -68,7 +68,7 @@ pub fn Remedy.line(self) -> Text {
         + figure
   }
 
-  name = wording.batch_name(@batch.crop, @batch.ready)
+  name = wording.batch_name(@batch.id())
   action = if @weeks_earlier() > 0 {
     "Sow {name} {count_text(@weeks_earlier(), "week")} earlier"
   } else {
@@ -117,7 +117,7 @@ pub fn for_week(sheet: Sheet, week: Week, today: Date) -> List<Remedy> {
   var found = List<Remedy>()
   for each in sheet.batches {
     if calendar.has_passed(each.sowing().start, today) { continue }
-    if outside.has((each.crop, each.ready)) { continue }
+    if outside.has(each.id()) { continue }
     step = each.steps.first_where(step => step.covers(week)) else continue
     lack = forecast.lack_on(step.stage.bench, week)
     if lack == 0 { continue }
@@ -275,10 +275,20 @@ proof fn changes_one_batch(remedy: Remedy, before: Sheet, after: Sheet) {
     is_not_new(remedy, before, after, each)
   }
 
-  if remedy.changed is some(changed) {
-    at = sheet.crop_position(before, remedy.batch)
-    sheet.has_batch(after, at, changed)
-  }
+  if remedy.changed is some(changed) { has_changed_batch(remedy, before, after, changed) }
+}
+
+proof fn has_changed_batch(remedy: Remedy, before: Sheet, after: Sheet, changed: Batch) {
+  require before.batches.has(remedy.batch) and is_applied(remedy, before.plan, after.plan)
+  require remedy.changed == changed
+  claim after.batches.has(changed)
+
+  at = sheet.crop_position(before, remedy.batch)
+  prove has_changed_order(remedy, before.plan.crops[at], after.plan.crops[at])
+  prove changed.ready == remedy.batch.ready
+  prove after.plan.crops[at].weeks_early_for(calendar.monday(changed.ready)) == changed.weeks_early
+  prove sheet.is_in_plan(changed, after.plan.crops[at])
+  sheet.has_batch(after, at, changed)
 }
 
 proof fn is_kept(remedy: Remedy, before: Sheet, after: Sheet, each: Batch) {
@@ -286,7 +296,7 @@ proof fn is_kept(remedy: Remedy, before: Sheet, after: Sheet, each: Batch) {
   require before.batches.has(each) and each != remedy.batch
   claim after.batches.has(each)
 
-  prove each.crop != remedy.batch.crop or each.ready != remedy.batch.ready
+  prove each.id() != remedy.batch.id()
 
   sheet.has_batch(after, sheet.crop_position(before, each), each)
 }
@@ -297,7 +307,7 @@ proof fn is_not_new(remedy: Remedy, before: Sheet, after: Sheet, each: Batch) {
   claim each == remedy.changed or (each != remedy.batch and before.batches.has(each))
 
   at = sheet.crop_position(after, each)
-  if each.crop != remedy.batch.crop or each.ready != remedy.batch.ready {
+  if each.id() != remedy.batch.id() {
     sheet.has_batch(before, at, each)
   } else if remedy.changed is some(changed) {
     prove sheet.crop_position(before, remedy.batch) == at

@@ -1,9 +1,9 @@
 // Works out every batch of a plan, and the bench space that they take each week.
 import time { Date }
-import ./batch { Batch, total_space }
+import ./batch { Batch, BatchId, total_space }
 import ./calendar { Week }
 import ./outdoors { Move }
-import ./plan { Area, Bench, Crop, Crops, Name, Plan, Pots }
+import ./plan { Area, Bench, Crop, Crops, Plan, Pots }
 
 // `outside` is the part of `unheated` that the suggested moves would take off the benches.
 pub data BenchWeek { week: Week, heated: Area, unheated: Area, outside: Area }
@@ -65,11 +65,11 @@ spec fn is_in_season(batches: [Batch], week: Int) -> Bool {
   any each in batches { each.steps[0].start <= week <= each.ready }
 }
 
-pub data Unplannable { crop: Name, ready: Week, problem: batch.Problem }
+pub data Unplannable { batch: BatchId, problem: batch.Problem }
 
 pub Unplannable is Shown {
   fn text(self) -> Text {
-    "{@crop} for {calendar.full_name(@ready)} {@problem.message}"
+    "{@batch.crop} for {calendar.full_name(@batch.ready)} {@problem.message}"
   }
 }
 
@@ -129,7 +129,7 @@ fn batch_for(crop: Crop, monday: Date, pots: Pots) -> Batch {
 
   ready = calendar.week_of(monday) else panic("orders are within the calendar")
   Batch.new(crop, ready, pots, crop.weeks_early_for(monday)) catch problem {
-    fail Unplannable { crop: crop.name, ready, problem }
+    fail Unplannable { batch: BatchId { crop: crop.name, ready }, problem }
   }
 }
 
@@ -191,22 +191,26 @@ pub spec fn space_lacking(sheet: Sheet, week: Int) -> Area {
     + max(unheated - sheet.plan.greenhouse.unheated_area, 0)
 }
 
-// Returns the crop and sale week of each batch that the moves have growing outside in that week.
-pub fn Sheet.batches_outside(self, week: Week) -> Set<(Name, Week)> {
-  claim every each in @batches {
-    result.has((each.crop, each.ready)) == grows_outside(each, @moves, week)
-  }
+// Returns the batch's position, which is its row on Sowing.
+pub fn Sheet.find_batch(self, id: BatchId) -> Size? {
+  // Comparing with `each.id()` would copy every name.
+  @batches.find_where(each => each.crop == id.crop and each.ready == id.ready)
+}
 
-  var names = Set<(Name, Week)>()
+// Returns the batches that the moves have growing outside in that week.
+pub fn Sheet.batches_outside(self, week: Week) -> Set<BatchId> {
+  claim every each in @batches { result.has(each.id()) == grows_outside(each, @moves, week) }
+
+  var ids = Set<BatchId>()
   for index, move in @moves {
     invariant every each in @batches {
-      names.has((each.crop, each.ready)) == grows_outside(each, @moves[..index], week)
+      ids.has(each.id()) == grows_outside(each, @moves[..index], week)
     }
 
-    if move.week <= week < move.batch.ready { names.add((move.batch.crop, move.batch.ready)) }
+    if move.week <= week < move.batch.ready { ids.add(move.batch.id()) }
   }
 
-  names
+  ids
 }
 
 pub spec fn grows_outside(each: Batch, moves: [Move], week: Int) -> Bool {

@@ -1,6 +1,6 @@
 // How quantities and batches are written, on every screen and on paper.
-import ./batch { Step }
-import ./calendar { Week }
+import ./batch { BatchId, Step }
+import ./calendar
 import ./plan { Area, Bench, HoldWeeks }
 
 pub fn area_text(area: Area) -> Text { area.text().without_trailing_zeros().with_commas() }
@@ -19,7 +19,7 @@ pub fn trays_text(step: Step) -> Text {
   "{count_text(step.trays, "tray")} of {step.stage.cells_per_tray}"
 }
 
-pub fn batch_name(crop: Str, ready: Week) -> Text { "{crop} for {calendar.short_name(ready)}" }
+pub fn batch_name(id: BatchId) -> Text { "{id.crop} for {calendar.short_name(id.ready)}" }
 
 pub spec fn how_early(weeks: Int) -> [u8] {
   if weeks == 0 { "".bytes } else { ", ".bytes + counted(weeks, "week") + " early".bytes }

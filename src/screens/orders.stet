@@ -1,6 +1,7 @@
 // The grid of crops and sale weeks, in which the grower enters how many pots she wants.
 import extra/term_ui as ui
 import /src/app { App }
+import /src/batch { BatchId }
 import /src/calendar { Week }
 import /src/forms { OrderForm }
 import /src/plan { Crop }
@@ -26,10 +27,8 @@ pub fn show(edit app: App) {
   handle_keys(edit app, crop)
   ui.separator()
   ui.column(height: :fixed(sowing.details_height(app)), () => {
-    found =
-      sheet.batches.first_where(each => each.crop == crop.name and each.ready == app.sale_week)
-    if found is some(batch) {
-      sowing.details(app, batch)
+    if sheet.find_batch(BatchId { crop: crop.name, ready: app.sale_week }) is some(row) {
+      sowing.details(app, sheet.batches[row])
     } else {
       ui.label("{crop.name}: type the pots wanted for {calendar.full_name(app.sale_week)}.")
     }

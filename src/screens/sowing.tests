@@ -1,4 +1,5 @@
 import system { FakeDisk }
+import /src/batch { BatchId }
 import /src/calendar { Week }
 import /src/driver { Driver, clear, down, saved_plan }
 import /src/plan { Crop, Plan }
@@ -152,11 +153,11 @@ data Change { kind: Kind, is_second_crop: Bool, week: Some }
 
 // Makes the changes, and returns the crop and sale week that the first crop's batch for `ready` has
 // before them and after each one that's accepted.
-fn Driver.make(edit self, changes: [Change], ready: Week) -> List<(Text, Week)> {
-  var places: List<(Text, Week)> = [(@plan().crops[0].name, ready)]
+fn Driver.make(edit self, changes: [Change], ready: Week) -> List<BatchId> {
+  var places: List<BatchId> = [BatchId { crop: @plan().crops[0].name, ready }]
   for index, change in changes {
     before = @plan()
-    var sale = places[places.size - 1].1
+    var sale = places[places.size - 1].ready
     crop = if change.is_second_crop { 1 } else { 0 }
     from: Week = week("2027-04-05") + change.week % 10
     name = before.crops[crop].name
@@ -175,16 +176,13 @@ fn Driver.make(edit self, changes: [Change], ready: Week) -> List<(Text, Week)> 
 
     if @plan() == before { continue }
     if change.kind is :put_off and crop == 0 and from <= sale { sale += 1 }
-    places.push((@plan().crops[0].name, sale))
+    places.push(BatchId { crop: @plan().crops[0].name, ready: sale })
   }
 
   places
 }
 
-fn Driver.selected(self) -> (Text, Week) {
-  batch = @app.sheet.batches[@app.batch_row]
-  (batch.crop, batch.ready)
-}
+fn Driver.selected(self) -> BatchId { @app.sheet.batches[@app.batch_row].id() }
 
 // The first crop has an order for 3 May. If `is_alike`, all its orders have the same pots.
 data Season { crops: (CropDraw, CropDraw), is_alike: Bool, day: Some }
@@ -207,7 +205,7 @@ test "the cursor stays with its batch as any changes are undone, here or in anot
   var driver = season.opened()
   places = driver.make(changes.first_items(6), week("2027-05-03"))
   var other = Driver.new(driver.plan())
-  (crop, ready) = places[places.size - 1]
+  BatchId { crop, ready } = places[places.size - 1]
   driver.select_batch(crop, "{calendar.monday(ready)}")
   other.select_batch(crop, "{calendar.monday(ready)}")
   for place in reverse places[..places.size - 1] {

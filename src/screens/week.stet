@@ -49,11 +49,9 @@ fn growing_lines(sheet: Sheet, week: Week) -> List<Run> {
   var lines = List<Run>()
   for batch in sheet.batches {
     step = batch.steps.first_where(each => each.covers(week)) else continue
-    place = wording.place_text(step.stage.bench, outside.has((batch.crop, batch.ready)))
+    place = wording.place_text(step.stage.bench, outside.has(batch.id()))
     space = "{wording.trays_text(step)}, {area_text(step.area())} sq ft {place}"
-    lines.push(Run {
-      text: "{wording.batch_name(batch.crop, batch.ready)}: {step.stage.name}, {space}",
-    })
+    lines.push(Run { text: "{wording.batch_name(batch.id())}: {step.stage.name}, {space}" })
   }
 
   if lines.is_empty() { return lines }
