@@ -5,7 +5,7 @@
 // that's a plain sum from which one batch can be taken out.
 import ./batch { Batch }
 import ./calendar { Week }
-import ./outdoors { Move }
+import ./outdoors { Outing }
 import ./plan { Area, Bench, Greenhouse }
 import ./sheet { Sheet, has_every_crowded_week, space_lacking }
 
@@ -22,7 +22,7 @@ spec fn is_load(load: Load, sheet: Sheet, week: Week) -> Bool {
 }
 
 spec fn kept_in(each: Batch, week: Week, bench: Bench, greenhouse: Greenhouse) -> Area {
-  may_go = outdoors.is_allowed(Move { week, batch: each }, greenhouse.frost_date)
+  may_go = outdoors.is_allowed(Outing { week, batch: each }, greenhouse.frost_date)
   if bench is :unheated and may_go { 0 } else { batch.tray_space(each, week, bench) }
 }
 
@@ -94,7 +94,7 @@ fn Load.short(self, greenhouse: Greenhouse) -> Area {
   @lack_on(:heated, greenhouse) + @lack_on(:unheated, greenhouse)
 }
 
-// Returns the space that one kind of bench still lacks after the moves outside.
+// Returns the space that one kind of bench still lacks after the outings.
 pub fn Forecast.lack_on(self, bench: Bench, week: Week) -> Area {
   @load(week).lack_on(bench, @sheet.plan.greenhouse)
 }
@@ -170,13 +170,13 @@ proof fn short_is_of_what_stays_in(sheet: Sheet, week: Week) {
       + max(total_kept_in(sheet, week, :unheated) - sheet.plan.greenhouse.unheated_area, 0)
 
   greenhouse = sheet.plan.greenhouse
-  inside = outdoors.space_inside(sheet.batches, sheet.moves, week)
+  inside = outdoors.space_inside(sheet.batches, sheet.outings, week)
   prove total_kept_in(sheet, week, :heated) == batch.total_space(sheet.batches, week, :heated)
-  prove inside == sheet.batches.sum(each => left_in(each, sheet.moves, week))
+  prove inside == sheet.batches.sum(each => left_in(each, sheet.outings, week))
 
   // What has gone outside was allowed to, and still is.
   prove every each in sheet.batches {
-    kept_in(each, week, :unheated, greenhouse) <= left_in(each, sheet.moves, week)
+    kept_in(each, week, :unheated, greenhouse) <= left_in(each, sheet.outings, week)
   } by {
     batch.takes_space_only_while_growing(each, week, :unheated)
   }
@@ -186,15 +186,15 @@ proof fn short_is_of_what_stays_in(sheet: Sheet, week: Week) {
   // If the benches are still too full, all that's allowed outside has gone.
   if inside > greenhouse.unheated_area {
     has_every_crowded_week(sheet, week, :unheated)
-    prove outdoors.overlooks_none(sheet.batches, sheet.moves, week, greenhouse)
+    prove outdoors.overlooks_none(sheet.batches, sheet.outings, week, greenhouse)
     prove every each in sheet.batches {
-      kept_in(each, week, :unheated, greenhouse) == left_in(each, sheet.moves, week)
+      kept_in(each, week, :unheated, greenhouse) == left_in(each, sheet.outings, week)
     }
   }
 }
 
-spec fn left_in(each: Batch, moves: [Move], week: Int) -> Area {
-  if outdoors.is_outside(each, moves, week) { 0 } else { batch.tray_space(each, week, :unheated) }
+spec fn left_in(each: Batch, outings: [Outing], week: Int) -> Area {
+  if outdoors.is_outside(each, outings, week) { 0 } else { batch.tray_space(each, week, :unheated) }
 }
 
 proof fn has_no_load_without_row(sheet: Sheet, week: Week) {

@@ -1,7 +1,7 @@
 // Each week's jobs and warnings, in words for the screen and for paper.
 import ./batch { Batch, BatchId, Step }
 import ./calendar { Week }
-import ./outdoors { Move }
+import ./outdoors { Outing }
 import ./plan { Area, HoldWeeks, Pots }
 import ./sheet { BenchWeek, Sheet, grows_outside, is_crowded }
 import ./wording {
@@ -19,8 +19,8 @@ pub type Task =
   | repot(Step)
   | sow(Step, weeks_early: HoldWeeks)
 
-// Something to do to a batch. `is_outside` says whether the suggested moves have that batch growing
-// outside in the week of the job.
+// Something to do to a batch. `is_outside` says whether the outings have that batch growing outside
+// in the week of the job.
 pub data Job { batch: BatchId, task: Task, is_outside: Bool }
 
 pub fn Job.kind(self) -> Kind {
@@ -85,21 +85,21 @@ fn step_text(step: Step, noun: Str, is_outside: Bool) -> Text {
 
 // The job belongs on that week's list, and its numbers are those of the batch that it names.
 pub spec fn is_due(job: Job, sheet: Sheet, week: Int) -> Bool {
-  sheet.moves.any(move => is_for_move(job, move, week))
-    or sheet.batches.any(each => is_for_batch(job, each, sheet.moves, week))
+  sheet.outings.any(outing => is_for_outing(job, outing, week))
+    or sheet.batches.any(each => is_for_batch(job, each, sheet.outings, week))
 }
 
-spec fn is_for_move(job: Job, move: Move, week: Int) -> Bool {
-  job.batch == move.batch.id()
-    and move.week == week
+spec fn is_for_outing(job: Job, outing: Outing, week: Int) -> Bool {
+  job.batch == outing.batch.id()
+    and outing.week == week
     and job.is_outside
     and job.task is :outside(freed)
-    and freed == batch.tray_space(move.batch, week, :unheated)
+    and freed == batch.tray_space(outing.batch, week, :unheated)
 }
 
-spec fn is_for_batch(job: Job, each: Batch, moves: [Move], week: Int) -> Bool {
+spec fn is_for_batch(job: Job, each: Batch, outings: [Outing], week: Int) -> Bool {
   job.batch == each.id()
-    and job.is_outside == grows_outside(each, moves, week)
+    and job.is_outside == grows_outside(each, outings, week)
     and is_task_of(each, job.task, week)
 }
 
@@ -125,34 +125,34 @@ pub fn due(sheet: Sheet, week: Week) -> List<Job> {
   claim every job: Job { result.has(job) == is_due(job, sheet, week) }
   claim result.all_distinct(job => job)
   claim result.sum(job => space_to_free(job))
-    == sheet.moves.sum(move => space_suggested(move, week))
+    == sheet.outings.sum(outing => space_suggested(outing, week))
 
   var jobs = List<Job>()
-  for index, move in sheet.moves {
+  for index, outing in sheet.outings {
     invariant every job: Job {
-      jobs.has(job) == sheet.moves[..index].any(done => is_for_move(job, done, week))
+      jobs.has(job) == sheet.outings[..index].any(done => is_for_outing(job, done, week))
     }
 
     invariant jobs.all_distinct(job => job)
     invariant jobs.sum(job => space_to_free(job))
-      == sheet.moves[..index].sum(done => space_suggested(done, week))
+      == sheet.outings[..index].sum(done => space_suggested(done, week))
 
-    if move.week == week {
-      task = Task.outside(move.area_freed(week))
-      jobs.push(Job { batch: move.batch.id(), task, is_outside: true })
+    if outing.week == week {
+      task = Task.outside(outing.area_freed(week))
+      jobs.push(Job { batch: outing.batch.id(), task, is_outside: true })
     }
   }
 
-  spec move_jobs = jobs
+  spec outing_jobs = jobs
   outside = sheet.batches_outside(week)
   for index, each in sheet.batches {
     invariant every job: Job {
       jobs.has(job)
-        == (move_jobs.has(job)
-          or sheet.batches[..index].any(done => is_for_batch(job, done, sheet.moves, week)))
+        == (outing_jobs.has(job)
+          or sheet.batches[..index].any(done => is_for_batch(job, done, sheet.outings, week)))
     }
 
-    invariant jobs.sum(job => space_to_free(job)) == move_jobs.sum(job => space_to_free(job))
+    invariant jobs.sum(job => space_to_free(job)) == outing_jobs.sum(job => space_to_free(job))
 
     if batch_task(each, week) is some(task) {
       jobs.push(Job { batch: each.id(), task, is_outside: outside.has(each.id()) })
@@ -237,56 +237,58 @@ pub fn page(sheet: Sheet, row: BenchWeek) -> Text {
   text + counted_outside(sheet, row.week) + checklist(due(sheet, row.week))
 }
 
-// Names the earlier moves that this week's totals rely on. The plan may have changed since their
+// Names the earlier outings that this week's totals rely on. The plan may have changed since their
 // pages were printed, so the grower may never have seen them.
 fn counted_outside(sheet: Sheet, week: Week) -> Text {
-  claim result == sheet.moves.flat_map(move => {
-    if is_counted(move, week) { counted_line(move, week).bytes } else { "".bytes }
+  claim result == sheet.outings.flat_map(outing => {
+    if is_counted(outing, week) { counted_line(outing, week).bytes } else { "".bytes }
   })
 
   var text = ""
-  for move in sheet.moves {
-    if move.week < week < move.batch.ready { text.add(counted_line(move, week)) }
+  for outing in sheet.outings {
+    if outing.week < week < outing.batch.ready { text.add(counted_line(outing, week)) }
   }
 
   text
 }
 
-spec fn is_counted(move: Move, week: Int) -> Bool { move.week < week and week < move.batch.ready }
+spec fn is_counted(outing: Outing, week: Int) -> Bool {
+  outing.week < week and week < outing.batch.ready
+}
 
-fn counted_line(move: Move, week: Week) -> Text {
+fn counted_line(outing: Outing, week: Week) -> Text {
   claim result
-    == "  Counted as outside since {calendar.short_name(move.week)}: ".bytes
-      + "{move.batch.crop} for {calendar.short_name(move.batch.ready)}, ".bytes
-      + "{area_text(outdoors.space_freed(move, week))} sq ft\n".bytes
+    == "  Counted as outside since {calendar.short_name(outing.week)}: ".bytes
+      + "{outing.batch.crop} for {calendar.short_name(outing.batch.ready)}, ".bytes
+      + "{area_text(outdoors.space_freed(outing, week))} sq ft\n".bytes
 
-  since = calendar.short_name(move.week)
-  name = batch_name(move.batch.id())
-  "  Counted as outside since {since}: {name}, {area_text(move.area_freed(week))} sq ft\n"
+  since = calendar.short_name(outing.week)
+  name = batch_name(outing.batch.id())
+  "  Counted as outside since {since}: {name}, {area_text(outing.area_freed(week))} sq ft\n"
 }
 
 // The space on a page's "Counted" lines and on its Outside jobs adds up to its row's Outside.
 pub proof fn page_accounts_for_outside(sheet: Sheet, row: BenchWeek) {
   require sheet.weeks.has(row)
-  claim sheet.moves.sum(move => space_counted(move, row.week))
+  claim sheet.outings.sum(outing => space_counted(outing, row.week))
       + due(sheet, row.week).sum(job => space_to_free(job))
     == row.outside
 
-  outdoors.frees_each_tray_once(sheet.batches, sheet.moves, row.week)
-  prove every move in sheet.moves {
-    outdoors.space_freed(move, row.week)
-      == space_counted(move, row.week) + space_suggested(move, row.week)
+  outdoors.frees_each_tray_once(sheet.batches, sheet.outings, row.week)
+  prove every outing in sheet.outings {
+    outdoors.space_freed(outing, row.week)
+      == space_counted(outing, row.week) + space_suggested(outing, row.week)
   } by {
-    batch.has_one_stage_a_week(move.batch, row.week)
+    batch.has_one_stage_a_week(outing.batch, row.week)
   }
 }
 
-spec fn space_counted(move: Move, week: Int) -> Area {
-  if is_counted(move, week) { outdoors.space_freed(move, week) } else { 0 }
+spec fn space_counted(outing: Outing, week: Int) -> Area {
+  if is_counted(outing, week) { outdoors.space_freed(outing, week) } else { 0 }
 }
 
-spec fn space_suggested(move: Move, week: Int) -> Area {
-  if move.week == week { outdoors.space_freed(move, week) } else { 0 }
+spec fn space_suggested(outing: Outing, week: Int) -> Area {
+  if outing.week == week { outdoors.space_freed(outing, week) } else { 0 }
 }
 
 spec fn space_to_free(job: Job) -> Area {

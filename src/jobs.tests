@@ -66,7 +66,7 @@ test "every stage, sale and move is listed once" (draw: PlanDraw) {
   orders = sheet.plan.crops.sum(crop => crop.orders.size)
   expect jobs.count(job => job.kind() is :sow) == orders
   expect jobs.count(job => job.kind() is :ready) == orders
-  expect jobs.count(job => job.kind() is :outside) == sheet.moves.size
+  expect jobs.count(job => job.kind() is :outside) == sheet.outings.size
   expect jobs.count(job => job.kind() is :repot | :move)
     == sheet.plan.crops.sum(crop => crop.orders.size * (crop.stages.size - 1))
 }
@@ -86,8 +86,8 @@ test "every printed line matches a plain model" (draw: PlanDraw) {
     lines = pages[index].lines().map(line => "{line}")
     heading =
       model.heading_lines(plan.greenhouse, row) + model.counted_lines(rows[..index], row.monday)
-    moved = rows[..index + 1].flat_map(each => each.moved)
-    jobs = model.job_lines(batches, moved, row).map(job => "  [ ] {job}").sorted()
+    gone_out = rows[..index + 1].flat_map(each => each.gone_out)
+    jobs = model.job_lines(batches, gone_out, row).map(job => "  [ ] {job}").sorted()
     expect lines.first_items(heading.size) == heading
     expect lines[heading.size..].sorted() == if jobs.is_empty() { ["  No jobs."] } else { jobs }
   }

@@ -73,14 +73,14 @@ pub fn ModelBatch.can_go_out(self, monday: Date, frost_date: Date?) -> Bool {
   monday >= frost and @sale.day_number() - frost.day_number() <= 120
 }
 
-// `moved` has the batches that go outside on this Monday, in the order that they're chosen.
+// `gone_out` has the batches that go outside on this Monday, in the order that they're chosen.
 pub data ModelWeek {
   monday: Date,
   heated: Area,
   unheated: Area,
   outside: Area,
   short: Area,
-  moved: List<ModelBatch>,
+  gone_out: List<ModelBatch>,
 }
 
 pub fn weeks(plan: Plan) -> List<ModelWeek> {
@@ -89,7 +89,7 @@ pub fn weeks(plan: Plan) -> List<ModelWeek> {
   mondays = all.flat_map(batch => batch.stays.map(stay => stay.monday) + [batch.sale])
   var inside = copy all, rows = List<ModelWeek>()
   for monday in Set.of(mondays).keys().sorted() {
-    var moved = List<ModelBatch>()
+    var gone_out = List<ModelBatch>()
     while space(inside, monday, :unheated) > greenhouse.unheated_area {
       choices = inside.filter(batch => batch.can_go_out(monday, greenhouse.frost_date))
       best = choices.min_by(batch => {
@@ -97,14 +97,14 @@ pub fn weeks(plan: Plan) -> List<ModelWeek> {
       }) else break
 
       inside.retain(batch => batch != best)
-      moved.push(best)
+      gone_out.push(best)
     }
 
     heated = space(all, monday, :heated)
     unheated = space(all, monday, :unheated)
     left = space(inside, monday, :unheated)
     short = max(heated - greenhouse.heated_area, 0) + max(left - greenhouse.unheated_area, 0)
-    rows.push(ModelWeek { monday, heated, unheated, outside: unheated - left, short, moved })
+    rows.push(ModelWeek { monday, heated, unheated, outside: unheated - left, short, gone_out })
   }
 
   rows
@@ -139,12 +139,13 @@ fn job_line(each: ModelBatch, monday: Date, is_out: Bool) -> Text? {
   "{if is_same_tray { "Move   " } else { "Repot  " }} {name}: {counted(plants, "plant")} {place}"
 }
 
-// `moved` has the batches that have gone outside, in this week or an earlier one.
-pub fn job_lines(batches: [ModelBatch], moved: [ModelBatch], row: ModelWeek) -> List<Text> {
-  batches.filter_map(each => job_line(each, row.monday, moved.has(each))) + row.moved.map(each => {
-    freed = area_text(each.space(row.monday, :unheated))
-    "Outside {each.crop} for {day_text(each.sale)}: suggested, to free {freed} sq ft"
-  })
+// `gone_out` has the batches that have gone outside, in this week or an earlier one.
+pub fn job_lines(batches: [ModelBatch], gone_out: [ModelBatch], row: ModelWeek) -> List<Text> {
+  batches.filter_map(each => job_line(each, row.monday, gone_out.has(each)))
+    + row.gone_out.map(each => {
+      freed = area_text(each.space(row.monday, :unheated))
+      "Outside {each.crop} for {day_text(each.sale)}: suggested, to free {freed} sq ft"
+    })
 }
 
 pub fn heading_lines(greenhouse: Greenhouse, row: ModelWeek) -> List<Text> {
@@ -179,7 +180,7 @@ pub fn heading_lines(greenhouse: Greenhouse, row: ModelWeek) -> List<Text> {
 
 // `earlier` has the weeks before this Monday's.
 pub fn counted_lines(earlier: [ModelWeek], monday: Date) -> List<Text> {
-  earlier.flat_map(row => row.moved.filter(each => each.sale > monday).map(each => {
+  earlier.flat_map(row => row.gone_out.filter(each => each.sale > monday).map(each => {
     name = "{each.crop} for {day_text(each.sale)}"
     space = area_text(each.space(monday, :unheated))
     "  Counted as outside since {day_text(row.monday)}: {name}, {space} sq ft"
@@ -216,7 +217,7 @@ pub fn remedies(plan: Plan, monday: Date, today: Date) -> List<Text> {
       :unheated => row.unheated - row.outside - plan.greenhouse.unheated_area
     }
 
-    is_out = rows.any(each => each.monday <= monday and each.moved.has(batch))
+    is_out = rows.any(each => each.monday <= monday and each.gone_out.has(batch))
     weeks_ahead = (batch.stays[0].monday.day_number() + 6 - today.day_number()).floor_div(7)
     if lack <= 0 or is_out or weeks_ahead < 0 { continue }
 

@@ -2,10 +2,10 @@
 import time { Date }
 import ./batch { Batch, BatchId, total_space }
 import ./calendar { Week }
-import ./outdoors { Move }
+import ./outdoors { Outing }
 import ./plan { Area, Bench, Crop, Crops, Plan, Pots }
 
-// `outside` is the part of `unheated` that the suggested moves would take off the benches.
+// `outside` is the part of `unheated` that the outings would take off the benches.
 pub data BenchWeek { week: Week, heated: Area, unheated: Area, outside: Area }
 
 pub type Sheet {
@@ -13,18 +13,18 @@ pub type Sheet {
   // In the order that they're sown.
   pub readonly batches: List<Batch>,
   pub readonly weeks: List<BenchWeek>,
-  pub readonly moves: List<Move>,
+  pub readonly outings: List<Outing>,
 }
   // Each order has a batch, each batch is for an order, and no order has two.
   claim has_every_order(@batches, @plan.crops)
   claim has_only_orders(@batches, @plan.crops)
   claim batch.are_distinct(@batches)
-  claim every move in @moves { outdoors.is_harmless(move, @plan.greenhouse.frost_date) }
-  claim outdoors.go_out_once(@batches, @moves)
-  // Each move keeps the rules and is needed, and no move that would help is overlooked.
-  claim outdoors.are_called_for(@batches, @moves, @plan.greenhouse)
+  claim every outing in @outings { outdoors.is_harmless(outing, @plan.greenhouse.frost_date) }
+  claim outdoors.go_out_once(@batches, @outings)
+  // Each outing keeps the rules and is needed, and none that would help is overlooked.
+  claim outdoors.are_called_for(@batches, @outings, @plan.greenhouse)
   claim every row in @weeks {
-    outdoors.overlooks_none(@batches, @moves, row.week, @plan.greenhouse)
+    outdoors.overlooks_none(@batches, @outings, row.week, @plan.greenhouse)
   }
   // The rows are the weeks in which anything is growing or ready, once each and in order.
   claim every week: Week {
@@ -35,9 +35,9 @@ pub type Sheet {
     row.heated == total_space(@batches, row.week, :heated)
       and row.unheated == total_space(@batches, row.week, :unheated)
   }
-  // Outside is the space of the unheated trays that have been moved, so it's part of their total.
+  // Outside is the space of the unheated trays that have gone out, so it's part of their total.
   claim every row in @weeks {
-    row.outside == outdoors.space_outside(@batches, @moves, row.week)
+    row.outside == outdoors.space_outside(@batches, @outings, row.week)
   }
   claim every row in @weeks { 0 <= row.outside <= row.unheated }
 
@@ -80,7 +80,7 @@ spec fn can_be_planned(crop: Crop) -> Bool {
   }
 }
 
-pub fn Sheet.empty() -> Sheet { Sheet { plan: Plan {}, batches: [], weeks: [], moves: [] } }
+pub fn Sheet.empty() -> Sheet { Sheet { plan: Plan {}, batches: [], weeks: [], outings: [] } }
 
 pub fn Sheet.new(take plan: Plan) -> Sheet {
   claim if succeeds { identical(result.plan, old plan) }
@@ -88,9 +88,9 @@ pub fn Sheet.new(take plan: Plan) -> Sheet {
 
   batches = batches_of(plan.crops)
   all_weeks = season(batches)
-  moves = outdoors.suggest_moves(batches, all_weeks, plan.greenhouse)
-  weeks = all_weeks.map(week => row_for(batches, moves, week))
-  Sheet { plan, batches, weeks, moves }
+  outings = outdoors.suggest_outings(batches, all_weeks, plan.greenhouse)
+  weeks = all_weeks.map(week => row_for(batches, outings, week))
+  Sheet { plan, batches, weeks, outings }
 }
 
 fn batches_of(crops: Crops) -> List<Batch> {
@@ -133,20 +133,20 @@ fn batch_for(crop: Crop, monday: Date, pots: Pots) -> Batch {
   }
 }
 
-fn row_for(batches: [Batch], moves: [Move], week: Week) -> BenchWeek {
-  proved require batch.are_distinct(batches) and outdoors.go_out_once(batches, moves)
+fn row_for(batches: [Batch], outings: [Outing], week: Week) -> BenchWeek {
+  proved require batch.are_distinct(batches) and outdoors.go_out_once(batches, outings)
   claim result.week == week
   claim result.heated == total_space(batches, week, :heated)
   claim result.unheated == total_space(batches, week, :unheated)
-  claim result.outside == outdoors.space_outside(batches, moves, week)
+  claim result.outside == outdoors.space_outside(batches, outings, week)
   claim 0 <= result.outside <= result.unheated
 
-  proof outdoors.frees_each_tray_once(batches, moves, week)
+  proof outdoors.frees_each_tray_once(batches, outings, week)
   BenchWeek {
     week,
     heated: total_area(batches, week, :heated),
     unheated: total_area(batches, week, :unheated),
-    outside: moves.sum(move => move.area_freed(week)),
+    outside: outings.sum(outing => outing.area_freed(week)),
   }
 }
 
@@ -186,7 +186,7 @@ pub spec fn is_crowded(sheet: Sheet, week: Int) -> Bool {
 // How far the trays that stay indoors overrun each kind of bench, added together.
 pub spec fn space_lacking(sheet: Sheet, week: Int) -> Area {
   heated = total_space(sheet.batches, week, :heated)
-  unheated = outdoors.space_inside(sheet.batches, sheet.moves, week)
+  unheated = outdoors.space_inside(sheet.batches, sheet.outings, week)
   max(heated - sheet.plan.greenhouse.heated_area, 0)
     + max(unheated - sheet.plan.greenhouse.unheated_area, 0)
 }
@@ -197,24 +197,24 @@ pub fn Sheet.find_batch(self, id: BatchId) -> Size? {
   @batches.find_where(each => each.crop == id.crop and each.ready == id.ready)
 }
 
-// Returns the batches that the moves have growing outside in that week.
+// Returns the batches that the outings have growing outside in that week.
 pub fn Sheet.batches_outside(self, week: Week) -> Set<BatchId> {
-  claim every each in @batches { result.has(each.id()) == grows_outside(each, @moves, week) }
+  claim every each in @batches { result.has(each.id()) == grows_outside(each, @outings, week) }
 
   var ids = Set<BatchId>()
-  for index, move in @moves {
+  for index, outing in @outings {
     invariant every each in @batches {
-      ids.has(each.id()) == grows_outside(each, @moves[..index], week)
+      ids.has(each.id()) == grows_outside(each, @outings[..index], week)
     }
 
-    if move.week <= week < move.batch.ready { ids.add(move.batch.id()) }
+    if outing.week <= week < outing.batch.ready { ids.add(outing.batch.id()) }
   }
 
   ids
 }
 
-pub spec fn grows_outside(each: Batch, moves: [Move], week: Int) -> Bool {
-  outdoors.is_outside(each, moves, week) and week < each.ready
+pub spec fn grows_outside(each: Batch, outings: [Outing], week: Int) -> Bool {
+  outdoors.is_outside(each, outings, week) and week < each.ready
 }
 
 // The space that the heated benches lack in that week, or 0.
@@ -226,7 +226,7 @@ pub fn Sheet.unheated_excess(self, row: BenchWeek) -> Area {
   max(row.unheated - @plan.greenhouse.unheated_area, 0)
 }
 
-// The space that both kinds of bench would still lack after the suggested moves.
+// The space that both kinds of bench would still lack after the outings.
 pub fn Sheet.shortfall(self, row: BenchWeek) -> Area {
   claim if @weeks.has(row) { result == space_lacking(self, row.week) }
 

@@ -12,7 +12,7 @@ pub fn for_verdict(verdict: Verdict) -> Style {
   match verdict {
     :no_orders => muted
     :fits => good
-    :fits_with_moves(_) => caution
+    :fits_with_outings(_) => caution
     :short(_, _) => bad
   }
 }

@@ -7,7 +7,11 @@ import ./plan { Plan }
 import ./sheet { Sheet, has_every_crowded_week, is_crowded, space_lacking }
 import ./wording { count_text }
 
-pub type Verdict = no_orders | fits | fits_with_moves(first: Week) | short(weeks: Size, first: Week)
+pub type Verdict =
+  | no_orders
+  | fits
+  | fits_with_outings(first: Week)
+  | short(weeks: Size, first: Week)
 
 spec fn has_orders(plan: Plan) -> Bool {
   any crop in plan.crops { crop.orders.size > 0 }
@@ -24,11 +28,11 @@ pub fn Verdict.of(sheet: Sheet, today: Date) -> Verdict {
     == every week: Week { has_passed(week, today) or not is_crowded(sheet, week) }
 
   claim (result is :short(_, _)) == any week: Week { is_still_short(sheet, week, today) }
-  claim if result is :fits { sheet.moves.all(move => has_passed(move.week, today)) }
-  claim if result is :fits_with_moves(first) {
+  claim if result is :fits { sheet.outings.all(outing => has_passed(outing.week, today)) }
+  claim if result is :fits_with_outings(first) {
     not has_passed(first, today)
       and batch.total_space(sheet.batches, first, :unheated) > sheet.plan.greenhouse.unheated_area
-      and sheet.moves.any(move => move.week == first or has_passed(move.week, today))
+      and sheet.outings.any(outing => outing.week == first or has_passed(outing.week, today))
       and every week in 0..first { has_passed(week, today) or not is_crowded(sheet, week) }
   }
 
@@ -45,7 +49,7 @@ pub fn Verdict.of(sheet: Sheet, today: Date) -> Verdict {
     empty_week_fits(sheet, week)
   }
 
-  proof moves_are_in_crowded_weeks(sheet)
+  proof outings_are_in_crowded_weeks(sheet)
   proof has_rows_if_ordered(sheet)
   if sheet.weeks.is_empty() { return :no_orders }
   short = sheet.weeks.filter(row => not has_passed(row.week, today) and sheet.shortfall(row) > 0)
@@ -54,12 +58,12 @@ pub fn Verdict.of(sheet: Sheet, today: Date) -> Verdict {
     not has_passed(row.week, today) and sheet.unheated_excess(row) > 0
   })
 
-  if full is some(row) { :fits_with_moves(row.week) } else { :fits }
+  if full is some(row) { :fits_with_outings(row.week) } else { :fits }
 }
 
 pub fn Verdict.sentence(self) -> Text {
   claim (result == "Everything fits on the benches.") == (self is :fits)
-  claim if self is :fits_with_moves(first) {
+  claim if self is :fits_with_outings(first) {
     result == "It fits only if plants move outside, first on {calendar.full_name(first)}."
   }
 
@@ -73,7 +77,7 @@ pub fn Verdict.sentence(self) -> Text {
   match self {
     :no_orders => "No pots are ordered yet."
     :fits => "Everything fits on the benches."
-    :fits_with_moves(first) => {
+    :fits_with_outings(first) => {
       "It fits only if plants move outside, first on {calendar.full_name(first)}."
     }
     :short(weeks, first) => {
@@ -101,11 +105,11 @@ proof fn empty_week_fits(sheet: Sheet, week: Week) {
   has_every_crowded_week(sheet, week, :unheated)
 }
 
-proof fn moves_are_in_crowded_weeks(sheet: Sheet) {
-  claim every move in sheet.moves { is_crowded(sheet, move.week) }
+proof fn outings_are_in_crowded_weeks(sheet: Sheet) {
+  claim every outing in sheet.outings { is_crowded(sheet, outing.week) }
   claim every week: Week {
-    if sheet.moves.size == 0 or week < sheet.moves[0].week {
-      outdoors.space_outside(sheet.batches, sheet.moves, week) == 0
+    if sheet.outings.size == 0 or week < sheet.outings[0].week {
+      outdoors.space_outside(sheet.batches, sheet.outings, week) == 0
     }
   }
 }

@@ -27,18 +27,18 @@ test "a crop's name can't be blank or another's" {
 
 test "making a crop tender withdraws its move outside, and keeps its orders" {
   var driver = Driver.new(spring())
-  expect driver.app.sheet.moves.size == 1
+  expect driver.app.sheet.outings.size == 1
   driver.press("c\r\t \r")
   expect driver.plan().crops[0] == Crop { ..spring().crops[0], hardiness: :tender }
-  expect driver.app.sheet.moves.is_empty()
+  expect driver.app.sheet.outings.is_empty()
 }
 
 test "making a stage need heat withdraws its move outside, and the reverse brings it back" {
   var driver = Driver.new(spring())
   driver.press("c{down}{down}\r\t\t\t\t\t \r")
-  expect driver.plan().crops[0].stages[1].bench is :heated and driver.app.sheet.moves.is_empty()
+  expect driver.plan().crops[0].stages[1].bench is :heated and driver.app.sheet.outings.is_empty()
   driver.press("\r\t\t\t\t\t \r")
-  expect driver.plan() == spring() and driver.app.sheet.moves.size == 1
+  expect driver.plan() == spring() and driver.app.sheet.outings.size == 1
 }
 
 test "renaming a crop keeps it as hardy or as tender as it was" {
