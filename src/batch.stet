@@ -87,7 +87,7 @@ spec fn has_fewest_trays(step: Step) -> Bool {
 }
 
 // The step's trays hold as many plants and take as much space as those of the step before.
-pub spec fn is_moved(steps: [Step], i: Int) -> Bool {
+pub spec fn has_same_trays(steps: [Step], i: Int) -> Bool {
   0 < i < steps.size
     and steps[i].stage.cells_per_tray == steps[i - 1].stage.cells_per_tray
     and steps[i].stage.tray_area == steps[i - 1].stage.tray_area
@@ -96,7 +96,11 @@ pub spec fn is_moved(steps: [Step], i: Int) -> Bool {
 spec fn has_right_trays(steps: [Step], i: Int) -> Bool {
   require 0 <= i < steps.size
 
-  if is_moved(steps, i) { steps[i].trays == steps[i - 1].trays } else { has_fewest_trays(steps[i]) }
+  if has_same_trays(steps, i) {
+    steps[i].trays == steps[i - 1].trays
+  } else {
+    has_fewest_trays(steps[i])
+  }
 }
 
 // Grows these plants forward through the stages, and returns how many are left to sell.

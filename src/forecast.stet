@@ -7,7 +7,7 @@ import ./batch { Batch }
 import ./calendar { Week }
 import ./outdoors { Outing }
 import ./plan { Area, Bench, Greenhouse }
-import ./sheet { Sheet, has_every_crowded_week, space_lacking }
+import ./sheet { Sheet, has_no_trays_without_row, space_lacking }
 
 // The space of the trays that can't go outside in some week.
 data Load { heated: Area = 0, unheated: Area = 0 }
@@ -185,7 +185,7 @@ proof fn short_is_of_what_stays_in(sheet: Sheet, week: Week) {
 
   // If the benches are still too full, all that's allowed outside has gone.
   if inside > greenhouse.unheated_area {
-    has_every_crowded_week(sheet, week, :unheated)
+    has_no_trays_without_row(sheet, week, :unheated)
     prove outdoors.overlooks_none(sheet.batches, sheet.outings, week, greenhouse)
     prove every each in sheet.batches {
       kept_in(each, week, :unheated, greenhouse) == left_in(each, sheet.outings, week)
@@ -200,8 +200,8 @@ spec fn left_in(each: Batch, outings: [Outing], week: Int) -> Area {
 proof fn has_no_load_without_row(sheet: Sheet, week: Week) {
   claim sheet.weeks.any(row => row.week == week) or is_load(Load {}, sheet, week)
 
-  has_every_crowded_week(sheet, week, :heated)
-  has_every_crowded_week(sheet, week, :unheated)
+  has_no_trays_without_row(sheet, week, :heated)
+  has_no_trays_without_row(sheet, week, :unheated)
 }
 
 // Without the batch that's changed, both sheets have the same batches in some order.

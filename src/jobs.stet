@@ -5,7 +5,7 @@ import ./outdoors { Outing }
 import ./plan { Area, HoldWeeks, Pots }
 import ./sheet { BenchWeek, Sheet, grows_outside, is_crowded }
 import ./wording {
-  area_text, batch_name, count_text, counted, early_suffix, how_early, place_text, trays_text,
+  area_text, batch_name, count_text, early_suffix, how_early, place_text, trays_text, with_plural,
 }
 
 // Jobs that free space come before those that take it.
@@ -37,7 +37,7 @@ pub fn Job.line(self) -> Text {
   // Each number is printed beside the word for what it counts.
   spec name = "{@batch.crop} for {calendar.short_name(@batch.ready)}: ".bytes
   claim if @task is :ready(pots) {
-    result == "Ready   {@batch.crop}: ".bytes + counted(pots, "pot")
+    result == "Ready   {@batch.crop}: ".bytes + with_plural(pots, "pot")
   }
 
   claim if @task is :outside(freed) {
@@ -69,9 +69,9 @@ pub fn Job.line(self) -> Text {
 }
 
 spec fn in_trays(step: Step, noun: Str, is_outside: Bool) -> [u8] {
-  counted(step.plants, noun)
+  with_plural(step.plants, noun)
     + " in ".bytes
-    + counted(step.trays, "tray")
+    + with_plural(step.trays, "tray")
     + " of {step.stage.cells_per_tray} ({step.stage.name}, {step.stage.bench.name}".bytes
     + if is_outside { " or outside)".bytes } else { ")".bytes }
 }
@@ -116,7 +116,7 @@ spec fn is_task_of(each: Batch, task: Task, week: Int) -> Bool {
 // The step comes after another, whose trays are or aren't the same as its own.
 spec fn follows(steps: [Step], step: Step, in_same_trays: Bool) -> Bool {
   any i in 1..steps.size {
-    steps[i] == step and in_same_trays == batch.is_moved(steps, i)
+    steps[i] == step and in_same_trays == batch.has_same_trays(steps, i)
   }
 }
 
@@ -208,7 +208,7 @@ pub fn warnings(sheet: Sheet, row: BenchWeek) -> List<Text> {
 
   unheated = sheet.unheated_excess(row)
   if unheated > 0 {
-    remedy = if row.outside == 0 {
+    outlook = if row.outside == 0 {
       "Nothing can go outside."
     } else if row.outside < unheated {
       "Moving plants outside leaves them {area_text(unheated - row.outside)} short."
@@ -216,7 +216,7 @@ pub fn warnings(sheet: Sheet, row: BenchWeek) -> List<Text> {
       "Moving plants outside makes room."
     }
 
-    lines.push("Unheated benches are {area_text(unheated)} sq ft short. {remedy}")
+    lines.push("Unheated benches are {area_text(unheated)} sq ft short. {outlook}")
   }
 
   lines

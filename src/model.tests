@@ -120,23 +120,23 @@ fn space(present: [ModelBatch], monday: Date, bench: Bench) -> Area {
 
 // Returns the job that the batch has on that Monday, other than going outside.
 fn job_line(each: ModelBatch, monday: Date, is_out: Bool) -> Text? {
-  if monday == each.sale { return "Ready   {each.crop}: {counted(each.pots, "pot")}" }
+  if monday == each.sale { return "Ready   {each.crop}: {count_text(each.pots, "pot")}" }
 
   index = try each.stays.find_where(stay => stay.monday == monday)
   Stay { stage: now, plants, trays, .. } = each.stays[index]
   name = "{each.crop} for {day_text(each.sale)}"
   bench = if is_out { "unheated or outside" } else { now.bench.name }
-  place = "in {counted(trays, "tray")} of {now.cells_per_tray} ({now.name}, {bench})"
+  place = "in {count_text(trays, "tray")} of {now.cells_per_tray} ({now.name}, {bench})"
   if index == 0 {
-    early = if each.early > 0 { ", {counted(each.early, "week")} early" } else { "" }
-    return "Sow     {name}: {counted(trays * now.cells_per_tray, "seed")} {place}{early}"
+    early = if each.early > 0 { ", {count_text(each.early, "week")} early" } else { "" }
+    return "Sow     {name}: {count_text(trays * now.cells_per_tray, "seed")} {place}{early}"
   }
 
   // The stages of a drawn crop have different names.
   before = each.stays[index - 1].stage
   if before.name == now.name { return none }
   is_same_tray = (before.cells_per_tray, before.tray_area) == (now.cells_per_tray, now.tray_area)
-  "{if is_same_tray { "Move   " } else { "Repot  " }} {name}: {counted(plants, "plant")} {place}"
+  "{if is_same_tray { "Move   " } else { "Repot  " }} {name}: {count_text(plants, "plant")} {place}"
 }
 
 // `gone_out` has the batches that have gone outside, in this week or an earlier one.
@@ -163,7 +163,7 @@ pub fn heading_lines(greenhouse: Greenhouse, row: ModelWeek) -> List<Text> {
 
   if row.unheated > greenhouse.unheated_area {
     left = row.unheated - row.outside
-    remedy = if left <= greenhouse.unheated_area {
+    outlook = if left <= greenhouse.unheated_area {
       "Moving plants outside makes room."
     } else if left < row.unheated {
       "Moving plants outside leaves them {area_text(left - greenhouse.unheated_area)} short."
@@ -172,7 +172,7 @@ pub fn heading_lines(greenhouse: Greenhouse, row: ModelWeek) -> List<Text> {
     }
 
     over = area_text(row.unheated - greenhouse.unheated_area)
-    lines.push("  ! Unheated benches are {over} sq ft short. {remedy}")
+    lines.push("  ! Unheated benches are {over} sq ft short. {outlook}")
   }
 
   lines
@@ -192,7 +192,7 @@ pub fn verdict(plan: Plan, today: Date) -> Text {
   rows = all.filter(row => not has_passed(row.monday, today))
   short = rows.filter(row => row.short > 0)
   if short.first() is some(first) {
-    return "in {counted(short.size, "week")}, first on {date_text(first.monday)}."
+    return "in {count_text(short.size, "week")}, first on {date_text(first.monday)}."
   }
 
   if rows.first_where(row => row.unheated > plan.greenhouse.unheated_area) is some(first) {
@@ -225,11 +225,11 @@ pub fn remedies(plan: Plan, monday: Date, today: Date) -> List<Text> {
     name = "{batch.crop} for {day_text(batch.sale)}"
     var tries = List<(Text, Int, Int)>()
     for sooner in 1..=min(crop.can_hold_weeks - batch.early, weeks_ahead) {
-      tries.push(("Sow {name} {counted(sooner, "week")} earlier", batch.pots, sooner))
+      tries.push(("Sow {name} {count_text(sooner, "week")} earlier", batch.pots, sooner))
     }
 
     left = pots_after_cut(crop, batch, stay, lack)
-    tries.push(("Cut {name} from {batch.pots.with_commas()} to {counted(left, "pot")}", left, 0))
+    tries.push(("Cut {name} from {batch.pots.with_commas()} to {count_text(left, "pot")}", left, 0))
     for (action, pots, sooner) in tries {
       crops = plan.crops.map(each => {
         if each == crop { with_order(crop, batch.sale, pots, batch.early + sooner) } else { each }
@@ -307,7 +307,7 @@ pub fn warning(before: Plan, after: Plan, today: Date) -> Text? {
   }
 
   (sale, crop) = counted_sales.keys().max() else return none
-  count = counted(counted_sales.size, "past sowing")
+  count = count_text(counted_sales.size, "past sowing")
   change = "was {sowing_text(sowing(was, crop, sale))}, now {sowing_text(sowing(now, crop, sale))}"
   "Changed {count}. {crop} for {day_text(sale)}: {change}."
 }
@@ -321,7 +321,7 @@ fn sowing(all: [ModelBatch], crop: Str, sale: Date) -> (Int, Date)? {
 
 fn sowing_text(found: (Int, Date)?) -> Text {
   (seeds, monday) = found else return "none"
-  "{counted(seeds, "seed")} on {day_text(monday)}"
+  "{count_text(seeds, "seed")} on {day_text(monday)}"
 }
 
 pub fn has_passed(monday: Date, today: Date) -> Bool { week_on(monday) <= today }
@@ -334,7 +334,7 @@ pub fn day_text(date: Date) -> Text { "{date.day} {months[date.month - 1]}" }
 
 pub fn date_text(date: Date) -> Text { "{day_text(date)} {date.year}" }
 
-pub fn counted(count: Int, noun: Str) -> Text {
+pub fn count_text(count: Int, noun: Str) -> Text {
   if count == 1 { "1 {noun}" } else { "{count.with_commas()} {noun}s" }
 }
 

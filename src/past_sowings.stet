@@ -11,10 +11,11 @@ data Sowing { batch: BatchId, week: Week, seeds: Count }
 // One sheet has a past sowing of unsold plants that the other doesn't, in that week and with those
 // seeds.
 pub spec fn are_rewritten(before: Sheet, after: Sheet, today: Date) -> Bool {
-  has_other_past(before, after, today) or has_other_past(after, before, today)
+  has_batch_sown_differently(before, after, today)
+    or has_batch_sown_differently(after, before, today)
 }
 
-spec fn has_other_past(sheet: Sheet, other: Sheet, today: Date) -> Bool {
+spec fn has_batch_sown_differently(sheet: Sheet, other: Sheet, today: Date) -> Bool {
   any each in sheet.batches {
     calendar.has_passed(each.steps[0].start, today)
       and not calendar.has_passed(each.ready, today)
@@ -31,7 +32,8 @@ spec fn is_sown_alike(a: Batch, b: Batch) -> Bool {
 pub fn warning(before: Sheet, after: Sheet, today: Date) -> Text? {
   claim (result is not none) == are_rewritten(before, after, today)
 
-  changed = other_past(before, after, today) + other_past(after, before, today)
+  changed =
+    batches_sown_differently(before, after, today) + batches_sown_differently(after, before, today)
   last = changed.max_by(each => each.ready)?.id() else return none
 
   // A batch can be in the list twice, as it was and as it is.
@@ -41,8 +43,8 @@ pub fn warning(before: Sheet, after: Sheet, today: Date) -> Text? {
 }
 
 // Returns the sheet's batches that are sown and not yet sold, unless the other sows them alike.
-fn other_past(sheet: Sheet, other: Sheet, today: Date) -> List<Batch> {
-  claim (result.size > 0) == has_other_past(sheet, other, today)
+fn batches_sown_differently(sheet: Sheet, other: Sheet, today: Date) -> List<Batch> {
+  claim (result.size > 0) == has_batch_sown_differently(sheet, other, today)
 
   others = sowings(other)
   sheet.batches.filter(each => {

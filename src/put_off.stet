@@ -148,7 +148,8 @@ fn held_longer(crop: Crop, ready: Week) -> HoldWeeks {
   fail Refusal { message: "{batch} is already sown and would wait {wait}, but can hold {limit}." }
 }
 
-spec fn is_moved(each: Batch, crop: Str, from: Week) -> Bool {
+// The batch is one of those that are put off.
+spec fn is_affected(each: Batch, crop: Str, from: Week) -> Bool {
   each.crop == crop and each.ready >= from
 }
 
@@ -168,7 +169,7 @@ spec fn is_week_later(later: Batch, each: Batch, today: Date) -> Bool {
 }
 
 spec fn becomes(each: Batch, other: Batch, crop: Str, from: Week, today: Date) -> Bool {
-  if is_moved(each, crop, from) { is_week_later(other, each, today) } else { other == each }
+  if is_affected(each, crop, from) { is_week_later(other, each, today) } else { other == each }
 }
 
 // In a whole new sheet, each batch is as it was or a week later, and none is lost, merged or added.
@@ -204,10 +205,10 @@ proof fn is_kept(before: Sheet, after: Sheet, index: Int, from: Week, today: Dat
   claim any other in after.batches { becomes(each, other, crop, from, today) }
 
   at = sheet.crop_position(before, each)
-  if is_moved(each, crop, from) {
+  if is_affected(each, crop, from) {
     prove at == index and each.ready < calendar.last_week
     later = sheet.batch_of(after, at, each.ready + 1)
-    moves_one_batch(before.plan.crops[at], after.plan.crops[at], from, today, each, later)
+    puts_off_one_batch(before.plan.crops[at], after.plan.crops[at], from, today, each, later)
   } else {
     if at == index {
       keeps_earlier_order(before.plan.crops[at], after.plan.crops[at], from, today, each)
@@ -231,11 +232,11 @@ proof fn is_not_new(
   claim any each in before.batches { becomes(each, other, crop, from, today) }
 
   at = sheet.crop_position(after, other)
-  if is_moved(other, crop, from) {
+  if is_affected(other, crop, from) {
     prove at == index
     prove pots_after(before.plan.crops[at], from, other.ready) == other.pots
     each = sheet.batch_of(before, at, other.ready - 1)
-    moves_one_batch(before.plan.crops[at], after.plan.crops[at], from, today, each, other)
+    puts_off_one_batch(before.plan.crops[at], after.plan.crops[at], from, today, each, other)
   } else {
     if at == index {
       keeps_earlier_order(before.plan.crops[at], after.plan.crops[at], from, today, other)
@@ -254,7 +255,7 @@ proof fn keeps_earlier_order(before: Crop, after: Crop, from: Week, today: Date,
     == early_after(before, from, today, each.ready)
 }
 
-proof fn moves_one_batch(
+proof fn puts_off_one_batch(
   before: Crop,
   after: Crop,
   from: Week,
@@ -329,7 +330,7 @@ proof fn have_same_total(
   if a.size > 0 and b.find_where(other => becomes(a[0], other, crop, from, today)) is some(at) {
     distinct_without(a, 0, each => each.id())
     distinct_without(b, at, each => each.id())
-    if is_moved(a[0], crop, from) { takes_same_space(b[at], a[0], today, week, bench) }
+    if is_affected(a[0], crop, from) { takes_same_space(b[at], a[0], today, week, bench) }
     have_same_total(a.without(0), b.without(at), crop, from, today, week, bench)
   }
 }

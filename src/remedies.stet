@@ -54,10 +54,10 @@ pub fn Remedy.line(self) -> Text {
   spec sale = "{@batch.crop} for {calendar.short_name(@batch.ready)} ".bytes
   spec figure = ": leaves {area_text(@short)} sq ft short".bytes
   claim if @changed is some(changed) and is_earlier(changed, @batch) {
-    weeks = wording.counted(changed.weeks_early - @batch.weeks_early, "week")
+    weeks = wording.with_plural(changed.weeks_early - @batch.weeks_early, "week")
     result == "Sow ".bytes + sale + weeks + " earlier".bytes + figure
   } else {
-    left = wording.counted(@changed?.pots else 0, "pot")
+    left = wording.with_plural(@changed?.pots else 0, "pot")
     result
       == "Cut ".bytes
         + sale

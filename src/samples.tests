@@ -96,14 +96,22 @@ pub fn old_sample_file() -> Text { sample_file.utf8_lossy().replace(`"can_hold_w
 // The parts of a generated plan. The ranges are small so that batches overlap and benches fill.
 type Few = Int where 0 <= it <= 7
 pub type Some = Int where 0 <= it <= 99
-pub data StageDraw { weeks: Few, cells: Some, tray: Few, loss: Few, bench: Bench, is_moved: Bool }
+
+pub data StageDraw {
+  weeks: Few,
+  cells: Some,
+  tray: Few,
+  loss: Few,
+  bench: Bench,
+  keeps_trays: Bool,
+}
 
 const tray_areas: List<TrayArea> = [1.5, 2, 0.33, 1.6, 0.01, 2.75, 1, 100]
 
 // Two stages would seldom draw the same trays by chance.
 fn StageDraw.to_stage(self, name: Str, before: Stage?) -> Stage {
   drawn = stage(name, @weeks + 1, @cells + 1, @loss * 7, @bench)
-  if @is_moved and before is some(kept) {
+  if @keeps_trays and before is some(kept) {
     return Stage { ..drawn, cells_per_tray: kept.cells_per_tray, tray_area: kept.tray_area }
   }
 

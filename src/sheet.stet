@@ -234,7 +234,7 @@ pub fn Sheet.shortfall(self, row: BenchWeek) -> Area {
 }
 
 // A week that has no row has no trays on either kind of bench, so no crowded week is left out.
-pub proof fn has_every_crowded_week(sheet: Sheet, week: Week, bench: Bench) {
+pub proof fn has_no_trays_without_row(sheet: Sheet, week: Week, bench: Bench) {
   claim sheet.weeks.any(row => row.week == week) or total_space(sheet.batches, week, bench) == 0
 
   prove every each in sheet.batches {

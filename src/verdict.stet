@@ -4,7 +4,7 @@ import ./batch
 import ./calendar { Week, has_passed }
 import ./outdoors
 import ./plan { Plan }
-import ./sheet { Sheet, has_every_crowded_week, is_crowded, space_lacking }
+import ./sheet { Sheet, has_no_trays_without_row, is_crowded, space_lacking }
 import ./wording { count_text }
 
 pub type Verdict =
@@ -50,6 +50,7 @@ pub fn Verdict.of(sheet: Sheet, today: Date) -> Verdict {
   }
 
   proof outings_are_in_crowded_weeks(sheet)
+  proof nothing_is_outside_before_first_outing(sheet)
   proof has_rows_if_ordered(sheet)
   if sheet.weeks.is_empty() { return :no_orders }
   short = sheet.weeks.filter(row => not has_passed(row.week, today) and sheet.shortfall(row) > 0)
@@ -70,7 +71,7 @@ pub fn Verdict.sentence(self) -> Text {
   claim if self is :short(weeks, first) {
     result
       == "Short of bench space in ".bytes
-        + wording.counted(weeks, "week")
+        + wording.with_plural(weeks, "week")
         + ", first on {calendar.full_name(first)}.".bytes
   }
 
@@ -99,14 +100,17 @@ proof fn empty_week_fits(sheet: Sheet, week: Week) {
   claim sheet.weeks.any(row => row.week == week)
     or (not is_crowded(sheet, week) and space_lacking(sheet, week) == 0)
 
-  has_every_crowded_week(sheet, week, :heated)
+  has_no_trays_without_row(sheet, week, :heated)
 
   // The same goes for the other kind of bench.
-  has_every_crowded_week(sheet, week, :unheated)
+  has_no_trays_without_row(sheet, week, :unheated)
 }
 
 proof fn outings_are_in_crowded_weeks(sheet: Sheet) {
   claim every outing in sheet.outings { is_crowded(sheet, outing.week) }
+}
+
+proof fn nothing_is_outside_before_first_outing(sheet: Sheet) {
   claim every week: Week {
     if sheet.outings.size == 0 or week < sheet.outings[0].week {
       outdoors.space_outside(sheet.batches, sheet.outings, week) == 0

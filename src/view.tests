@@ -152,12 +152,12 @@ test "each batch's dates and quantities are whole at 80 columns" (draw: PlanDraw
   driver.press("s")
   for batch in copy driver.app.sheet.batches {
     sale = model.date_text(calendar.monday(batch.ready))
-    target = "{batch.crop}: {model.counted(batch.pots, "pot")} ready on {sale}"
-    weeks = model.counted(batch.weeks_early, "week")
+    target = "{batch.crop}: {model.count_text(batch.pots, "pot")} ready on {sale}"
+    weeks = model.count_text(batch.weeks_early, "week")
     early = if batch.weeks_early > 0 { ", {weeks} early" } else { "" }
     expect driver.says("{target}{early} (its sowing week has passed)")
     for step in batch.steps {
-      trays = "{model.counted(step.trays, "tray")} of {step.stage.cells_per_tray}"
+      trays = "{model.count_text(step.trays, "tray")} of {step.stage.cells_per_tray}"
       space = "{model.area_text(step.area())} sq ft {step.stage.bench.name}"
       rest = " {step.plants.with_commas()} in {trays} {space} {step.stage.loss_percent}% lost"
       day = model.day_text(calendar.monday(step.start))

@@ -5,12 +5,12 @@ import ./plan { Area, Bench, HoldWeeks }
 
 pub fn area_text(area: Area) -> Text { area.text().without_trailing_zeros().with_commas() }
 
-pub spec fn counted(count: Int, noun: Str) -> [u8] {
+pub spec fn with_plural(count: Int, noun: Str) -> [u8] {
   decimal_with_commas(count) + if count == 1 { " {noun}".bytes } else { " {noun}s".bytes }
 }
 
 pub fn count_text(count: Int, noun: Str) -> Text {
-  claim result == counted(count, noun)
+  claim result == with_plural(count, noun)
 
   "{count.with_commas()} {noun}{if count == 1 { "" } else { "s" }}"
 }
@@ -22,7 +22,7 @@ pub fn trays_text(step: Step) -> Text {
 pub fn batch_name(id: BatchId) -> Text { "{id.crop} for {calendar.short_name(id.ready)}" }
 
 pub spec fn how_early(weeks: Int) -> [u8] {
-  if weeks == 0 { "".bytes } else { ", ".bytes + counted(weeks, "week") + " early".bytes }
+  if weeks == 0 { "".bytes } else { ", ".bytes + with_plural(weeks, "week") + " early".bytes }
 }
 
 pub fn early_suffix(weeks: HoldWeeks) -> Text {

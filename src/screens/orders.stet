@@ -65,10 +65,10 @@ fn pots_field(crop: Crop, week: Week) -> Text {
 }
 
 fn handle_keys(edit app: App, crop: Crop) {
-  if ui.is_pressed(:left) { move_by(edit app, -1) }
-  if ui.is_pressed(:right) { move_by(edit app, 1) }
-  if ui.is_pressed(:char('>'), help: "4 weeks on") { move_by(edit app, 4) }
-  if ui.is_pressed(:char('<'), help: "back") { move_by(edit app, -4) }
+  if ui.is_pressed(:left) { shift_cursor(edit app, -1) }
+  if ui.is_pressed(:right) { shift_cursor(edit app, 1) }
+  if ui.is_pressed(:char('>'), help: "4 weeks on") { shift_cursor(edit app, 4) }
+  if ui.is_pressed(:char('<'), help: "back") { shift_cursor(edit app, -4) }
 
   order = OrderForm { crop: app.crop, week: app.sale_week, pots: pots_field(crop, app.sale_week) }
   if ui.is_pressed(:enter, help: "edit") { app.form = :order(order) }
@@ -96,9 +96,9 @@ fn put_off_orders(edit app: App) {
       and not calendar.has_passed(old app.sale_week, old app.today)
   }
 
-  if app.change(:put_off(app.crop, app.sale_week)) { move_by(edit app, 1) }
+  if app.change(:put_off(app.crop, app.sale_week)) { shift_cursor(edit app, 1) }
 }
 
-fn move_by(edit app: App, weeks: Int) {
+fn shift_cursor(edit app: App, weeks: Int) {
   if Week.of(app.sale_week + weeks) is some(week) { app.sale_week = week }
 }
