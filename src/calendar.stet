@@ -20,7 +20,7 @@ pub fn monday(week: Week) -> Date {
 // Returns none for a date that's outside the calendar.
 pub fn week_of(date: Date) -> Week? {
   claim if result is some(week) { first_day(week) <= date.day_number() < first_day(week) + 7 }
-  claim (result is none) == not (first_day(0) <= date.day_number() < first_day(5217) + 7)
+  claim (result is none) == not (first_day(0) <= date.day_number() < first_day(last_week) + 7)
   claim if result is some(week) and date.weekday() == 1 { monday(week) == date }
 
   Week.of((date.day_number() - first_monday).floor_div(7))
@@ -38,7 +38,7 @@ pub fn short_name(week: Week) -> Text { zone.format("%-d %b", monday(week).start
 // As in "3 May 2027".
 pub fn full_name(week: Week) -> Text { "{short_name(week)} {monday(week).year}" }
 
-expect full_name(0) == "3 Jan 2000" and full_name(5217) == "28 Dec 2099"
+expect full_name(0) == "3 Jan 2000" and full_name(last_week) == "28 Dec 2099"
 
 test "every day from Monday to Sunday is in the same week" (week: Week) {
   expect monday(week).weekday() == 1

@@ -1,7 +1,9 @@
-// How quantities and batches are written, on every screen and on paper.
+// The wording that the screens and the printed pages share.
 import ./batch { BatchId, Step }
 import ./calendar
 import ./plan { Area, Bench, HoldWeeks }
+
+pub const no_orders_hint = "Press o to enter the pots that you want each week."
 
 pub fn area_text(area: Area) -> Text { area.text().without_trailing_zeros().with_commas() }
 

@@ -11,9 +11,7 @@ import /src/wording { area_text }
 
 pub fn show(edit app: App) {
   sheet = copy app.sheet
-  if sheet.weeks.is_empty() {
-    return ui.text("Press o to enter the pots that you want each week.")
-  }
+  if sheet.weeks.is_empty() { return ui.text(wording.no_orders_hint) }
 
   greenhouse = sheet.plan.greenhouse
   columns = [

@@ -20,9 +20,7 @@ const columns = [
 pub fn show(edit app: App) {
   sheet = copy app.sheet
   batches = sheet.batches
-  if batches.is_empty() {
-    return ui.text("Press o to enter the pots that you want each week.")
-  }
+  if batches.is_empty() { return ui.text(wording.no_orders_hint) }
 
   app.batch_row = ui.table_list("batches", columns, batches.size, app.batch_row, (row, column) => {
     style = if app.is_past(batches[row].sowing().start) { styles.muted } else { styles.plain }

@@ -10,9 +10,7 @@ import /src/wording { area_text }
 
 pub fn show(edit app: App) {
   sheet = app.sheet
-  if sheet.weeks.is_empty() {
-    return ui.text("Press o to enter the pots that you want each week.")
-  }
+  if sheet.weeks.is_empty() { return ui.text(wording.no_orders_hint) }
 
   if ui.is_pressed(:left, help: "earlier") and app.week_row > 0 { app.week_row -= 1 }
   if ui.is_pressed(:right, help: "later") and app.week_row + 1 < sheet.weeks.size {
