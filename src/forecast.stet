@@ -158,7 +158,6 @@ pub proof fn is_unchanged(sheet: Sheet, each: Batch, changed: Batch?, week: Week
       }
   } by {
     batch.takes_space_only_while_growing(each, week, bench)
-    if changed is some(other) { batch.takes_space_only_while_growing(other, week, bench) }
   }
 }
 
@@ -243,9 +242,6 @@ proof fn order_is_ignored(a: [Batch], b: [Batch], amount: fn(Batch) -> Int) {
   decreases a.size
 
   if a.size > 0 and b.find(a[0]) is some(at) {
-    distinct_without(a, 0, each => each.id())
-    distinct_without(b, at, each => each.id())
-    sum_without(b, at, amount)
     prove every each in a { each == a[0] or a.without(0).has(each) }
     prove every each in b { each == a[0] or b.without(at).has(each) }
     order_is_ignored(a.without(0), b.without(at), amount)

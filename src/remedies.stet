@@ -287,7 +287,6 @@ proof fn has_changed_batch(remedy: Remedy, before: Sheet, after: Sheet, changed:
   prove has_changed_order(remedy, before.plan.crops[at], after.plan.crops[at])
   prove changed.ready == remedy.batch.ready
   prove after.plan.crops[at].weeks_early_for(calendar.monday(changed.ready)) == changed.weeks_early
-  prove sheet.is_in_plan(changed, after.plan.crops[at])
   sheet.has_batch(after, at, changed)
 }
 

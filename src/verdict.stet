@@ -90,10 +90,7 @@ pub fn Verdict.sentence(self) -> Text {
 proof fn has_rows_if_ordered(sheet: Sheet) {
   claim (sheet.weeks.size > 0) == has_orders(sheet.plan)
 
-  if sheet.batches.first() is some(each) {
-    batch.has_one_stage_a_week(each, each.ready)
-    prove sheet.weeks.any(row => row.week == each.ready)
-  }
+  if sheet.batches.first() is some(each) { prove sheet.weeks.any(row => row.week == each.ready) }
 }
 
 proof fn empty_week_fits(sheet: Sheet, week: Week) {
