@@ -2,27 +2,19 @@
 # Prints the jobs for 500 crops that are each sold every week for a year, with orders at both ends
 # of the calendar too.
 import datetime
-import json
 import os
 import subprocess
 
+import plans
 
-def stage(name, weeks, cells, loss, bench):
-    return {"name": name, "weeks": weeks, "cells_per_tray": cells, "tray_area": 1.6,
-            "loss_percent": loss, "bench": bench}
-
-
-first = datetime.date(2027, 3, 1)
-orders = {str(first + datetime.timedelta(weeks=week)): 100 + week for week in range(52)}
+orders = plans.weekly(datetime.date(2027, 3, 1), range(100, 152))
 orders.update({"2001-01-01": 1, "2099-12-28": 1_000_000})
-stages = [stage("Plug", 4, 128, 15, "heated"), stage("Pot", 4, 18, 5, "unheated")]
-crops = [{"name": f"{hardiness} {number}", "hardiness": hardiness, "stages": stages, "orders": orders}
+stages = [plans.stage("Plug", 4, cells=128, loss=15), plans.stage("Pot", 4, bench="unheated")]
+crops = [plans.crop(f"{hardiness} {number}", stages, orders, hardiness)
          for hardiness in ("hardy", "tender") for number in range(250)]
-greenhouse = {"heated_area": 1000, "unheated_area": 1000, "frost_date": "2027-05-08"}
-with open("large.json", "w") as file:
-    json.dump({"greenhouse": greenhouse, "crops": crops}, file)
+plans.write(crops, heated_area=1000, unheated_area=1000, frost_date="2027-05-08")
 
-printed = subprocess.run([os.environ["PROGRAM"], "large.json", "--jobs"],
+printed = subprocess.run([os.environ["PROGRAM"], plans.PATH, "--jobs"],
                          check=True, capture_output=True, text=True, timeout=60).stdout
 for job in ("Sow", "Repot", "Ready"):
     assert printed.count(f"[ ] {job} ") == len(crops) * len(orders), job
