@@ -1,9 +1,5 @@
 # Notes
 
-## Open questions about the spec
-
-None.
-
 ## Rules that must always hold
 
 1. I sow whole trays, and enough of them that my target is still met after the losses at every stage.
@@ -31,84 +27,80 @@ None.
 
 ## Other rules
 
-- Space is in square feet, to two places, and time is in whole weeks.
-- "One stage each week" is about one batch, which is the pots of one crop for one sale week. A crop
-  that's sold in several weeks has several batches, which can be in different stages at once.
-- Pots leave the benches on the Monday of their sale week.
+**Quantities**
+- Space is in square feet, to two places, and time is in whole weeks. An order is up to 1,000,000
+  pots. A stage lasts 1 to 104 weeks and loses a whole 0 to 99%. A tray holds 1 to 10,000 plants and
+  takes 0.01 to 100 sq ft. Each kind of bench has up to 10,000,000 sq ft. A crop can hold 0 to 8
+  weeks, and a blank is 0. The calendar ends with 2099.
 - Survivors are rounded down at each stage.
-- Only the sowing is rounded up to whole trays. A later stage names just the plants that it needs,
-  even on a Move, whose trays may hold more. A tray takes its whole space even if it's part full.
-- Batches don't share trays.
-- The two kinds of bench are totaled apart. Spare room on one isn't lent to the other.
-- A move outside is suggested only in a week when the unheated benches are too full, and never in
-  the week that the batch is sown. Hardy batches go before tender ones, and larger before smaller.
-  A tie goes to the earlier sale, and then by name. A batch goes whole, and stays out until it's
-  ready. There's always room outside.
-- A hardy batch's move outside stays, even if a later move would have been enough alone.
-- Tender plants may go out from the frost date on, if they're sold within 120 days of it. Until a
-  frost date is entered, none is suggested for outdoors.
-- Weeks that have passed can have moves outside. The verdict, and the one below the list of remedies,
-  leave those weeks out, from the moment that they pass.
-- The week that Orders opens on is chosen when the program starts. With no sale to come, it's 12 weeks
-  from this one.
-- A change that can't be saved isn't made. If something else has changed the file, the change is
-  refused, the file's plan is shown in its place, and there's nothing left to undo.
-- The file is read every second, unless a form is open, and before each printout. If something else
-  has changed it, its plan is shown, there's nothing left to undo, and that printout isn't made.
-- If the file has been damaged meanwhile, the screen says so, changes and printouts are refused, and
-  it's left alone. If it has been deleted, the next change writes it again.
-- If the disk fails after a change has reached the file, it's reported as not saved, and the file's
-  plan is shown if it can be read. The change can then be undone like any other. If it's shown,
-  and rewrote a past sowing, the warning follows that report.
-- When deleting a stage rewrites a past sowing, the warning takes the place of "Deleted".
-- A week's jobs that free space are listed before those that take it.
-- A page's "Counted as outside" lines come after its totals and any warnings, and before its jobs.
-  The earliest suggestion is first, and those of one week are in the order of its Outside jobs.
-  They have no box, and aren't on the screens.
-- A week in which nothing is growing or ready has no row and no page.
-- An order whose sowing week has passed is still planned, and is marked as past.
+- Batches don't share trays, and a tray takes its whole space even if it's part full. Spare room on
+  one kind of bench isn't lent to the other. Pots leave on the Monday of their sale week.
 - No two crops have the same name. When one is typed, capitals don't make it different.
-- Undo goes back as far as the start of this run. An entry that changes nothing is still saved, but
-  leaves nothing to undo.
-- Repeating an order replaces the pots of any that's in the next week, which stays as early as it was.
-- An early batch starts every stage that much sooner. Its last stage runs on until the sale week, on
-  the same kind of bench and in the same trays, with no extra loss or job.
+
+**Moving outside**
+- Hardy batches go before tender ones, and larger before smaller. A tie goes to the earlier sale, and
+  then by name. A batch goes whole and stays out until it's ready, even if a later move would have
+  been enough alone. There's always room outside.
+
+**Weeks that have passed**
+- They keep their rows, moves outside and pages. An order whose sowing week has passed is still
+  planned, and is marked as past. Both verdicts leave a week out from the moment that it passes.
+- The warning about past sowings counts a batch whose sowing week has passed either before or after
+  the change, and names the last of them to be sold. It takes the place of "Deleted", and follows "Not
+  saved". Undo and another copy's changes give none.
+
+**Early batches**
+- An early batch waits on its last stage's bench, with no extra loss or job. Its Sow job says how many
+  weeks early it is.
 - `e` is refused past the crop's limit, and `l` on a batch that isn't early. Neither looks at today's
   date, so I can enter a sowing that I've already made.
-- While Sowing is open, the cursor stays with its batch through any change, including an undo or
-  another copy's, within the limit that README.md gives.
+- A batch stays as early as it was when its pots are changed, even by `r`. Deleting its order forgets
+  that.
 - A crop's limit can't be lowered below a batch's weeks. The refusal names the batch that's the most
-  weeks early, and of those the first to be sold. A blank limit is 0.
-- A batch stays early when its pots or its crop are changed. Deleting its order forgets that.
-- A file counts as damaged if a batch in it is earlier than its crop can hold, or has no order.
-- Remedies are tried for each batch that's on a kind of bench that's still short after the moves
-  outside, unless it's outside that week or its sowing week has passed. It's sown earlier by each
-  further number of weeks that its crop allows, but never before this week. It's cut by the fewest
-  pots that free what its bench lacks, or to 0, which deletes its order.
-- A try is listed only if that week's Short falls and no week's Short rises.
+  weeks early, and of those the first to be sold. If `w` would take batches past the limit, its
+  refusal names the first to be sold.
+
+**Remedies**
+- They're tried for each batch that's on a kind of bench that's still short after the moves outside,
+  unless it's outside that week or its sowing week has passed. It's sown earlier by each further
+  number of weeks that its crop allows, but never before this week. It's cut by the fewest pots that
+  free what its bench lacks, or to 0, which deletes its order.
 - Earlier sowings are listed before cuts. Within each, the order is the lowest figure, the fewest pots
   lost, the least Short summed over the season, the fewest further weeks, the earlier sale, and then
   by name.
+- The list closes when the plan changes or I go to another screen. If it's left open until a remedy's
+  sowing week has passed, that remedy is refused, and the list is worked out again.
+
+**Cursors**
+- Orders opens on the first sale whose week hasn't passed, or else 12 weeks from this one. That's
+  chosen when the program starts. Its cursor moves on a week after `r` or `w`, and an undo doesn't move
+  it back.
+- On Sowing, if a crop has the same pots in the same order after a change, its orders are taken to have
+  been put off or brought back. Otherwise the cursor goes to the batch with the same crop's name and
+  sale week, or keeps its row if there's none.
 - Taking a remedy returns to its week on Benches. If that's gone, it's the nearest week, or the
   earlier of two that are as near.
-- The list of remedies closes when the plan changes or I go to another screen. If it's left open
-  until a remedy's sowing week has passed, that remedy is refused, and the list is worked out again.
-- Putting off moves a crop's orders for the selected week and after it one week later, all or none.
-  A batch whose sowing week has passed keeps its dates, and is one more week early. Any other moves
-  whole and stays as early as it was, even if it's to be sown this week.
-- Putting off is refused if the selected week has passed, if the crop has no order from then on, or
-  if it has one in the calendar's last week. So it is if a sown batch would wait longer than its crop
-  can hold, and the refusal names the first such batch to be sold.
-- The cursor on Orders moves on a week when orders are put off, and an undo doesn't move it back.
-- Putting off can change which batch is counted as outside in a week that has passed, since the
-  choice depends on sale weeks.
+
+**The file**
+- A change that can't be saved isn't made, unless the disk fails after it has reached the file. Then
+  it's reported as not saved, but is shown if the file can be read, and can be undone. The file is
+  also read before each printout, and every second unless a form is open. If something else has
+  changed it, its plan is shown, the change or printout at hand is refused, and there's nothing left
+  to undo. If it's damaged, the screen says so, changes and printouts are refused, and it's left
+  alone. If it's been deleted, the next change writes it again.
+- A file counts as damaged if it fails the checks in README.md, or has weeks early for a week with no
+  order.
+- Undo goes back a change at a time, as far as the start of this run. A `w` is one change. An entry
+  that changes nothing is still saved, but leaves nothing to undo.
 - A plan in the current folder can't be a link that leads out of it. Name the file itself.
-- A printout replaces an earlier one of the same name, but never the plan.
+
+**Pages and screens**
+- A week's jobs that free space are listed before those that take it.
+- A "Counted as outside" line has the week of the suggestion and the space that the batch now takes.
+  Those of one week are in the order of its Outside jobs. They come after the totals and any warnings,
+  have no box, and aren't on the screens.
+- A printout replaces an earlier one of the same name.
 - At 80 columns, a week's warnings are shown whole, and so are the selected batch's dates and
   quantities, if it has under ten million plants. A name, a heading or a list of dates that doesn't
   fit its column ends in an ellipsis. A batch with over eight stages shows its first seven. A
   remedy's line always has the crop's whole name, and wraps if it must.
-- Ranges: an order is up to 1,000,000 pots. A stage lasts 1 to 104 weeks and loses a whole 0 to 99%.
-  A tray holds 1 to 10,000 plants and takes 0.01 to 100 sq ft. Each kind of bench has up to
-  10,000,000 sq ft. A crop can hold 0 to 8 weeks. A batch is refused if it would need over a billion
-  plants, or fall outside the years 2000 to 2099.

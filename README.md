@@ -1,239 +1,164 @@
 # Greenhouse Bench Planner
 
-Enter how many pots you want ready each week. `benchplan` works backward to the sowing and repotting
-dates, shows when the plants will outrun your heated and unheated benches, suggests what can move
-outside and what to sow early or cut, and prints each week's jobs.
+Every spring, seedlings need several times more room just as the benches fill. You tell this terminal
+program how each crop is grown, and how many pots you want ready each week. It works backward to the
+sowing and repotting dates, shows when the plants will outrun your heated and unheated benches,
+suggests what can move outside, and prints each week's jobs.
 
-```text
-Short of bench space in 3 weeks, first on 12 Apr 2027.
-────────────────────────────────────────────────────────────────────────────────
-Week of       Heated of 260 sq ft      Unheated of 140 sq ft      Outside Short
-  8 Mar 2027   25.60 ■■·············     115.20 ■■■■■■■■■■■·
- 15 Mar 2027   30.40 ■■·············     144.00 ■■■■■■■■■■■■▒▒      43.20
- 22 Mar 2027   65.60 ■■■■···········     161.60 ■■■■■■■■■■■■▒▒▒     43.20
- 29 Mar 2027  123.20 ■■■■■■■■·······     184.00 ■■■■■■■■■■■■▒▒▒▒▒   86.40
-  5 Apr 2027  211.20 ■■■■■■■■■■■■■··     177.60 ■■■■■■■■■■■■▒▒▒▒▒   86.40
- 12 Apr 2027  270.40 ■■■■■■■■■■■■■■■▒▒   163.20 ■■■■■■■■■■■■▒▒▒▒    43.20 10.40
-```
+## Your first plan
 
-Outside is the space that the suggested moves free, and Short is what's still lacking after them.
+Build the program and start it, in a terminal of 80 columns or more:
 
-The top line is the *verdict*. It's about this week and later ones, though weeks that have passed keep
-their rows, moves and pages. A plan has one frost date, for all its years. So if you keep it for a
-second season and enter the new date, last spring's rows may show as short, but they don't count.
+    stet build
+    cd tmp
+    ./main
 
-The sheet never assumes that you pack seedlings together. If a stage's trays hold as many plants and
-take as much space as those of the stage before, its job is a *Move*, and every tray goes along, gaps
-and all. Otherwise it's a *Repot*, into the fewest trays for the plants that are needed.
+It starts a new plan in greenhouse.json, and saves each change at once. `u` undoes a change, and `q`
+quits.
 
-A change in mid-season can put a move outside on a page that you've already done. So each printed
-page names the batches that were suggested for outdoors in an earlier week and aren't yet ready, with
-the space that they now take:
+1. **Enter your benches.** Press `g`, type `50`, press Tab, type `20`, and press Enter. That's 50
+   square feet with heat and 20 without. The third field is for your last frost date.
+2. **Add a crop.** Press `n`, type `Basil`, and press Enter. It's given two typical stages, which you
+   can adjust later.
+3. **Order some pots.** Press `o`, type `100`, and press Enter. That orders 100 pots for the week under
+   the cursor, which is 12 weeks from this one. The *verdict*, at the top, now says "Everything fits on
+   the benches."
+4. **Print a week's jobs.** Press `j` to see the first week's jobs, and `p` to print them. That writes
+   this page to jobs-DATE.txt, in the current folder:
 
-    Counted as outside since 15 Mar: Pansy for 12 Apr, 43.2 sq ft
+       Week of Monday SOWING
+         Heated 1.6 of 50 sq ft, unheated 0 of 20 sq ft
+         [ ] Sow     Basil for SALE: 128 seeds in 1 tray of 128 (Plug, heated)
 
-## Running it
+   You'll see the Monday 4 weeks from this week's in place of SOWING, and the one 12 weeks from it in
+   place of SALE. The rest is the same on any day.
+5. **See what happens when space is short.** Press `g`, then Ctrl-U to clear the field, type `8`, and
+   press Enter. The verdict says that you're short of bench space in 4 weeks. Press `b`, then Down four
+   times to reach the first of them, and then `m`. It offers a *remedy*, which Enter takes:
 
-Build it with `stet build`, which writes tmp/main. Then, in a terminal of 80 columns or more:
+       Cut Basil for SALE from 100 to 85 pots: leaves 0 sq ft short
 
-    tmp/main                          # opens greenhouse.json, or starts a new plan there
-    cp examples/spring.json tmp/      # a sample season to try
-    tmp/main tmp/spring.json
-    tmp/main tmp/spring.json --jobs   # writes every week's jobs to standard output
+To open another plan, name its file. With `--jobs`, the program prints every week's jobs and exits.
+There's a sample season for 2027 to try:
 
-For a new plan, go through `g`, `c` and `o`. Each change is saved at once. `u` undoes one, and `q`
-quits. If the plan is open twice, each copy shows the other's changes.
+    cp ../examples/spring.json .
+    ./main spring.json
+    ./main spring.json --jobs
+
+## The screens
+
+A *batch* is the pots of one crop for one sale week. A week has *passed* once its Sunday is over.
 
 | Key | Screen | What you do there |
 |-|-|-|
 | `g` | Greenhouse | Enter your heated and unheated space, and your last frost date. |
-| `c` | Crops | `n` adds a crop with two typical stages to adjust. `a` adds a stage below the cursor, Enter edits and `d` deletes. A crop's form has the weeks that it can hold. |
-| `o` | Orders | It opens on the first sale whose week hasn't passed. Go to a crop and a week with the arrows, or four weeks at a time with `<` and `>`, and type the pots. `r` repeats them in the next week, and `d` deletes them. `w` puts off that week's order and the crop's later ones by a week. |
-| `s` | Sowing | See each batch's sowing date, trays, seeds and repotting dates. `e` sows it a week earlier, and `l` takes a week of that back. |
-| `b` | Benches | See each week's space. Enter opens that week's jobs, and `m` lists ways to make room. |
-| `j` | Jobs | Left and Right change the week. `p` prints it to jobs-DATE.txt in the current folder, and `P` prints all weeks to jobs-all.txt. |
+| `c` | Crops | `n` adds a crop, and `a` adds a stage below the cursor. Enter edits, and `d` deletes. A crop's form has the weeks that it can *hold*, which is how long its finished plants can wait for their sale. |
+| `o` | Orders | Go to a crop and a week with the arrows, or four weeks at a time with `<` and `>`, and type the pots. `r` repeats them in the next week, and `d` deletes them. `w` puts off that order and the crop's later ones by a week. |
+| `s` | Sowing | See each batch's dates, trays and seeds. `e` sows it a week earlier, and `l` takes a week of that back. |
+| `b` | Benches | See each week's space. *Outside* is what the suggested moves outside would free, and *Short* is what's still lacking after them. Enter opens the week's jobs. `m` lists its remedies, with the verdict that the selected one would give, and Esc goes back. |
+| `j` | Jobs | Left and Right change the week. `p` prints it, and `P` prints all weeks to jobs-all.txt. |
 
-## Making room
+When a stage's trays hold as many plants and take as much space as those of the stage before, its job
+is a *Move*, and every tray goes along, gaps and all. Otherwise it's a *Repot*.
 
-A batch can be sown early, by up to the weeks that its crop can hold. Every stage then starts that
-much sooner, and the last runs on until the sale, in the same trays.
+## Limits
 
-On Benches, `m` lists the *remedies* for the selected week. Each sows one batch earlier or cuts one
-order, so that this week's Short falls and no week's rises. Below the list is the verdict that the
-selected one would give. Enter takes it, and Esc goes back.
+**A plan has one frost date,** for all its years. If you keep it for a second season and enter the new
+date, last spring's weeks may show as short. They don't count in the verdict.
 
-Two remedies make the sample season fit. A remedy never changes a week that has passed, so this is
-what you'll see up to 7 Mar 2027:
-
-1. Go to 12 Apr, press `m`, and press Enter on the first line. That clears 19 Apr too.
-
-       Sow Tomato for 3 May 2 weeks earlier: leaves 0 sq ft short
-
-2. Go to 3 May, and do the same.
-
-       Cut Tomato for 10 May from 600 to 461 pots: leaves 0 sq ft short
-
-No week is short now, as long as the suggested plants move outside. `u` twice takes both back.
-
-## Putting off sales
-
-On Orders, `w` moves the selected crop's orders one week later, from the selected week on, with the
-same pots. A batch whose sowing week has passed keeps its dates and waits in its last stage, so it's
-one more week early. Any other batch moves whole. It's one step of undo.
-
-    Put off Tomato: 5 orders, 2 already sown.
-
-Nothing moves if the selected week has passed, if the crop has no order from then on, or if an order
-would leave the calendar. Nor does it if a sown batch would wait longer than its crop can hold. Raise
-that limit on Crops, or put off from a later week.
-
-On Sowing, the cursor stays with its batch when a `w` is undone, and when another copy makes or undoes
-one. There's a limit, since the file doesn't say which batch is which. If a crop has the same pots in
-the same order as before, its orders are taken to have been put off or brought back. Otherwise the
-cursor goes to the batch with the same crop's name and sale week, or keeps its row if there's none. So
-it can land on another batch if its own is deleted, or if another copy makes several changes before
-this one catches up, as when a `w` comes with a new order or a new name for that crop, or one order is
-deleted and another added with the same pots.
-
-## Changing what's already sown
-
-The plan keeps no record of what you really sowed. It works every sowing out from the orders and
-stages as they now stand, even one whose week has passed. A change that rewrites such a sowing is
-still made, since you may be correcting the record, but it gives a warning:
+**The plan keeps no record of what you really sowed.** It works every sowing out from the orders and
+stages as they now stand. A change that rewrites a past sowing is still made, since you may be
+correcting the record, but it gives a warning:
 
     Changed 3 past sowings. Tomato for 17 May: was 768 seeds on 29 Mar, now 768 seeds on 22 Mar.
 
-A batch counts if its sale week hasn't passed, its sowing week has passed either before or after the
-change, and the change adds it, deletes it, or alters its seeds or its sowing week. The warning names
-the last of them to be sold, and `u` takes the change back.
-
-That goes for every change to an order or a stage, and for `r`, `e` and `l`. Renaming, `w` and
-remedies change no past sowing. Undo, deleting a crop and another copy's changes give no warning.
+**Sowing's cursor can lose its batch.** It follows the batch through a change or an undo, even one
+that's made in a second copy of the program. But the file doesn't say which batch is which. So the
+cursor can land on another batch if its own is deleted, or if another copy makes several changes before
+this one catches up. That can happen when a `w` comes with a new order or a new name for that crop, or
+when one order is deleted and another is added with the same pots.
 
 ## What's proved
 
-A *batch* is the pots of one crop for one sale week. These hold for every plan, once it's been typed
-in or read from the file. They rule out a wrong answer, but not a crash.
-
-A week has *passed* once its Sunday is over. The rules take today's date as given: reading it from
-the computer's clock and time zone is neither proved nor tested.
+The compiler proves these for every plan, once it's been typed in or read from the file. They rule out
+a wrong answer, but not a crash. They take today's date as given, and reading it from the computer's
+clock and time zone is neither proved nor tested.
 
 **Sowing**
-- Each order has exactly one batch, with its pots, its sale week, its weeks early, and its crop's
-  stages and hardiness. There are no other batches.
-- A batch is sown in whole trays. That sowing covers the target after the stated loss at every stage,
-  and one tray fewer wouldn't. Each later stage names just the plants that it needs.
-- A Move has just the trays, and takes just the space, that its batch had the week before. A Repot
-  takes the fewest trays for its plants. Either way, the plants fit.
-- From its sowing until it's ready, a batch is in exactly one stage each week, and at other times
-  it's in none.
-- A batch is never earlier than its crop can hold. Being early starts every stage that much sooner
-  and lengthens only the last. It never changes the seeds, plants, trays, pots or sale week.
-- A plan is refused as unplannable only if an order would need over a billion seeds, or sowing before
-  the year 2000.
+- Each order has exactly one batch, and there are no others. A plan is refused as unplannable only if
+  an order would need over a billion seeds, or sowing before the year 2000.
+- A batch is sown in whole trays. They cover the target after the loss at every stage, and one tray
+  fewer wouldn't. Each later stage names just the plants that it needs. A Move keeps the same trays, and
+  a Repot takes the fewest that hold its plants.
+- From its sowing until it's ready, a batch is in exactly one stage each week.
+- A batch is never earlier than its crop can hold. Being early starts every stage that much sooner and
+  lengthens only the last. It changes no quantity.
 
 **Bench space**
-- Every week in which anything is growing or ready has one row, in order. A week with no row has no
-  trays on the benches.
-- A row's heated and unheated totals are the space of all the trays on those benches, once each.
-- Outside is the space of the unheated trays that have been moved out by then, and is never more than
-  the unheated total. Short is what the two kinds of bench lack for the trays that stay in.
-- The verdict leaves out weeks that have passed. It's "Everything fits" exactly when there are orders
-  and neither this week nor a later one overfills either kind of bench. It's "Short" exactly when one
-  of those weeks is short after the moves, and then has their count and the first of them. Otherwise,
-  if there are orders, it says that plants must move outside, and gives the first of those weeks whose
-  unheated benches are too full.
-- A week has a warning exactly when one kind of bench is too full before any moves.
+- Just the weeks in which anything is growing or ready have a row. Its totals count every tray once,
+  and its Outside and Short agree with the suggested moves. It has a warning exactly when one kind of
+  bench is too full before those moves.
+- The verdict leaves out weeks that have passed. If any other week is short, it gives their count and
+  the first of them. If not, it gives the first in which plants must be outside, if there is one. It
+  says that everything fits exactly when there are orders and none of those weeks is too full.
+- A tender batch is never suggested for outdoors before the frost date, when there's no frost date, or
+  if it's sold more than 120 days after that date. No batch is suggested while it has a heated stage to
+  finish, or in the week that it's sown.
+- A batch goes outside once at most, and only while the unheated benches are too full. If they stay too
+  full, every batch that may go outside has gone.
 
-**Moving outside**
-- A tender batch is never suggested for outdoors before the frost date, when there's no frost date,
-  or if it's sold more than 120 days after that date. No batch is suggested while it still has a
-  heated stage to finish, or in the week that it's sown.
-- A batch goes outside once at most, and only while the unheated benches are still too full after
-  the moves before it. If they stay too full, every batch that may go outside has gone.
-
-**Remedies**
-- Taking a listed remedy lowers its week's Short to the figure on its line, and raises no week's
-  Short. Every other batch stays as it was.
-- A remedy either sows its batch earlier or cuts its pots. Its line names the batch, and says by
-  how many weeks or to how many pots, and what Short it leaves.
-- Taking a remedy saves that change and no other, and only if neither the batch's old sowing week nor
-  its new one has passed. So a week that has passed keeps its batches and its Short.
-
-**Putting off**
-- Putting off moves all of the selected crop's orders from the selected week on, or none of them, and
-  saves no other change.
-- Each of those batches is sold a week later, with the same pots, seeds, plants and trays. Every other
-  batch stays as it was, and none is lost, merged or added.
-- If a batch's sowing week has passed, every stage starts when it did, and it's one more week early.
-  If not, every stage starts a week later, and it's as early as it was.
-- A week that has passed keeps its heated and unheated totals. Its moves outside and its Short can
-  change.
-- Putting off is ruled out in just four cases: the selected week has passed, the crop has no order
-  from then on, it has one in the calendar's last week, or a sown batch would wait longer than the
-  crop can hold.
-
-**Past sowings**
-- Comparing two plans gives a warning exactly when some batch counts, by the rule above.
-- A change that's accepted and has such a batch leaves a warning to be shown, unless it's exempt. It's
-  only tested that the warning reaches the screen, and that nothing is exempt but a crop's form, `w`
-  and deleting a crop.
+**Changes**
+- A remedy sows one batch earlier or cuts its pots, as its line says. Taking it saves no other change,
+  lowers its week's Short to the figure shown, and raises no week's Short. A week that has passed keeps
+  its batches and its Short.
+- `w` puts off all of the crop's orders from the selected week on, or none, and saves no other change.
+  No batch is lost or merged, and no quantity changes. A batch whose sowing week has passed keeps its
+  dates and waits a week longer, and any other moves whole. A week that has passed keeps its heated and
+  unheated totals, though its moves outside and its Short can change.
+- Putting off is ruled out in just four cases: the selected week has passed, the crop has no order from
+  then on, it has one in the calendar's last week, or a sown batch would wait longer than the crop can
+  hold.
+- Comparing two plans gives a warning exactly when a past sowing is added or deleted, or its seeds or
+  its week differ, for a sale that hasn't passed. An accepted change leaves that warning to be shown,
+  unless it's of a kind that's exempt.
+- A change is accepted only once it's been saved, and the plan that's shown only changes to one that
+  was just saved or read from the file. Nothing writes a file but a save and a printout.
 
 **Jobs**
-- A week's jobs are the sowings, repottings, moves, sales and suggested moves outside of that week,
-  once each, and nothing else. No job falls in a week that has no row.
-- A job's line has its batch's seeds or plants and trays, or its pots, or the space that it frees.
-  A sowing says how many weeks early it is, if any.
-  A repotting or a move says "or outside" exactly when the batch has been suggested for outdoors by
-  that week.
-- A page is headed with its week, and ends with a line for each of that week's jobs.
-- Just before the jobs, a page has a "Counted as outside" line for each batch that was suggested for
-  outdoors in an earlier week and isn't yet ready, earliest first. The line has the week of the
-  suggestion and the space that the batch now takes.
-- The space on a page's "Counted as outside" lines and Outside jobs adds up to that week's Outside.
-
-**Saving**
-- A change or an undo only ever puts on the screen a plan that has just been saved, or read from the
-  file. A change is accepted only once it's been saved. Nothing writes a file but a save and a
-  printout.
+- A page has each of its week's jobs once, with that batch's quantities, and no other job. No job falls
+  in a week that has no row. A Move or a Repot says "or outside" exactly when its batch has been
+  suggested for outdoors by then.
+- Just before its jobs, a page has a "Counted as outside" line for each batch that was suggested for
+  outdoors in an earlier week and isn't yet ready, earliest first. The space on those lines and on its
+  Outside jobs adds up to that week's Outside.
 
 ## What's only tested
 
-The proofs stop at the following. Generated plans are compared with a plain planner, src/model.tests,
-for the rows, the moves, the verdict's words, every printed line, every list of remedies, the
-batches that are put off and the warning after each kind of change.
+The rest is only tested. Much of it is compared, on generated plans, with a second and plainer planner
+in src/model.tests. `stet prove` runs the proofs, and `stet test --scripts` runs the tests.
 
-- That what's typed into a form is what goes into the plan, and that the screens show the proved
-  numbers in the right places, and whole at 80 columns.
-- That each key calls on the right rule, and that an allowed change goes through. For `w` and for
-  Enter on a remedy, the proofs limit what can be saved, but don't say that anything is.
-- That the file written by `p` or `P` holds the selected week's page, or every page.
-- Which batch goes outside first, when there's a choice. The moves aren't always the fewest possible.
-- That no remedy is left off the list, that a cut is by the fewest pots, the order of the list, and
-  the verdict below it. That a remedy leaves the moves outside in past weeks as they were.
-- That `e` and `l` change the selected batch by a week, and that it stays early when its crop is
-  changed.
-- That the list of remedies opens within two seconds for 400 batches. It takes under a tenth of a
-  second, even with crops that take eight years.
-- The counts in the message for `w`, the reason that it gives for a refusal, and that the cursor moves
-  on a week.
-- That the cursor on Sowing stays with its batch, and the week that Orders opens on.
-- The count, the batch and the numbers in the warning about past sowings, and that it's also given
-  when a save fails after it has reached the file.
-- How dates and square feet are written, a page's line of totals, the words and numbers of warnings,
-  the order of a week's jobs and of the "Counted" lines that share a date, and that a page has no
-  other lines.
-- That a saved plan reads back the same, that undo goes to the right plan, and that a save never
-  overwrites another copy's change or leaves a damaged file. The tests include a full disk, a failure
-  at each step of a save, power cuts and two copies at once.
-- That the screen catches up within a second when something else changes the file.
+- **The screens.** What you type goes into the plan, each key calls on the right rule, and an allowed
+  change goes through. The numbers appear in the right places, and whole at 80 columns. The cursors
+  start and go where they should.
+- **The words.** This covers how dates and square feet are written, a page's totals and warnings, the
+  order of its jobs, the messages and refusals, and which pages `p` and `P` write.
+- **The choices.** This covers which batch goes outside first, though the moves aren't always the
+  fewest possible. No remedy is left off the list, a cut is by the fewest pots, and the list's order
+  and the verdict below it are right. A remedy leaves past weeks' moves outside alone.
+- **Early batches.** `e` and `l` change the selected batch by a week, and it stays early when its crop
+  is changed.
+- **The warning about past sowings.** It reaches the screen with the right count, batch and numbers,
+  even if a save fails after reaching the file. Only a crop's form, `w` and deleting a crop are exempt.
+- **The file.** A saved plan reads back the same, and undo goes to the right plan. A save never
+  overwrites another copy's change or leaves a damaged file, even with a full disk or a power cut. The
+  screen shows another copy's change within a second.
+- **Speed.** The list of remedies opens within two seconds for 400 batches.
 
 ## What's checked as it runs
 
-- The ranges of numbers, that orders are on Mondays, that crops' names differ and that no order is
-  earlier than its crop can hold, as they're typed or read from the file. The proofs rely on these.
-- That the file still holds the plan on the screen, at each save.
-- That a printout's file isn't the plan, and that the plan's file, if there is one, still holds the
-  plan on the screen. It's proved that no printout is written without those checks.
-- That a total isn't too large to count. If it were, the program would stop with an error. That takes
-  about 900,000 of the largest batches in one week.
+- As a plan is typed or read, the program checks its ranges, that orders are on Mondays, that crops'
+  names differ, and that no order is earlier than its crop can hold. The proofs rely on these.
+- Before each save and printout, it checks that the file, if there is one, still holds the plan on the
+  screen. It also checks that a printout's file isn't the plan.
+- It stops with an error if a total is too large to count. That takes about 900,000 of the largest
+  batches in one week.

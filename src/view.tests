@@ -20,6 +20,31 @@ test "the verdict says whether the plan fits" {
   expect Driver.new(Plan {}).shows("No pots are ordered yet.")
 }
 
+type DayOfCentury = Int where 0 <= it <= 36_000
+
+test "README.md's first plan runs as shown on any day" (day: DayOfCentury) {
+  today = date("2000-01-03").plus_days(day) else panic("it's in the calendar")
+  sowing = today.monday().plus_days(4 * 7) else panic("it's near")
+  sale = model.day_text(today.monday().plus_days(12 * 7) else panic("it's near"))
+  var driver = Driver.new(Plan {}, "{today}")
+  driver.press("g50\t20\rnBasil\ro100\r")
+  expect driver.shows("Everything fits on the benches.")
+
+  driver.press("jp")
+  expect Fs.files["jobs-{sowing}.txt"].utf8_lossy().lines() == [
+    "Week of Monday {model.date_text(sowing)}",
+    "  Heated 1.6 of 50 sq ft, unheated 0 of 20 sq ft",
+    "  [ ] Sow     Basil for {sale}: 128 seeds in 1 tray of 128 (Plug, heated)",
+  ]
+
+  driver.press("g{clear}8\r")
+  expect driver.shows("Short of bench space in 4 weeks")
+  driver.press("b{down.repeat(4)}m")
+  expect driver.selection == "Cut Basil for {sale} from 100 to 85 pots: leaves 0 sq ft short"
+  driver.press("\r")
+  expect driver.shows("Everything fits on the benches.")
+}
+
 test "with nothing ordered, each screen says what to do next, and its keys do nothing" {
   var driver = Driver.new(Plan {})
   driver.press("o")
