@@ -125,23 +125,24 @@ clock and time zone is neither proved nor tested.
   was just saved or read from the file. Nothing writes a file but a save and a printout.
 
 **Jobs**
-- A page has each of its week's jobs once, with that batch's quantities, and no other job. No job falls
-  in a week that has no row. A Move or a Repot says "or outside" exactly when its batch has been
-  suggested for outdoors by then.
+- A page is headed with its week. It ends with a list of just that week's jobs, once each, with their
+  batches' quantities. No job falls in a week that has no row. A Move or a Repot says "or outside"
+  exactly when its batch has been suggested for outdoors by then.
 - Just before its jobs, a page has a "Counted as outside" line for each batch that was suggested for
   outdoors in an earlier week and isn't yet ready, earliest first. The space on those lines and on its
   Outside jobs adds up to that week's Outside.
 
 ## What's only tested
 
-The rest is only tested. Much of it is compared, on generated plans, with a second and plainer planner
-in src/model.tests. `stet prove` runs the proofs, and `stet test --scripts` runs the tests.
+The proofs stop at the following. Much of it is compared, on generated plans, with a second and
+plainer planner in src/model.tests. `stet prove` runs the proofs, and `stet test --scripts` the tests.
 
 - **The screens.** What you type goes into the plan, each key calls on the right rule, and an allowed
   change goes through. The numbers appear in the right places, and whole at 80 columns. The cursors
   start and go where they should.
 - **The words.** This covers how dates and square feet are written, a page's totals and warnings, the
-  order of its jobs, the messages and refusals, and which pages `p` and `P` write.
+  order of its jobs, that it has no other lines, the messages and refusals, and which pages `p` and `P`
+  write.
 - **The choices.** This covers which batch goes outside first, though the moves aren't always the
   fewest possible. No remedy is left off the list, a cut is by the fewest pots, and the list's order
   and the verdict below it are right. A remedy leaves past weeks' moves outside alone.
